@@ -1,0 +1,20 @@
+# Notes
+
+## Open questions about the spec
+
+- **What makes a letter rare or conflicting?** The spec doesn't say. Here a letter is judged by the
+  21 letters on each side of it, and by how many reads have it, or another letter, next to those.
+  Three reads count as support, unless the user chooses another number.
+- **What is the limit measured in?** Here it's Phred points, for each score by itself. Packing a
+  file that was unpacked can lower a score by the limit again.
+- **Which format are the reads in?** Here it's FASTQ, with four lines to a read.
+
+## Rules that must always hold
+
+1. My reads come back with the same names, order, lengths and letters.
+2. No score is ever raised.
+3. A score at a position that's judged rare or conflicting doesn't change.
+4. No other score drops by more than the limit that I chose.
+5. A letter is only smoothed when other reads agree with it. A read can't vouch for itself.
+6. A packed file that's damaged or cut short is refused, and never passes for my reads.
+7. A run that fails leaves my files as they were, and no run overwrites its own input.
