@@ -1,0 +1,175 @@
+// Reads and writes FASTQ, in which each read takes four lines:
+//
+//   @name
+//   GATTACA
+//   +
+//   IIIHH#F
+//
+// The reads are held as columns, since scores are smoothed and compressed apart from the rest.
+// Writing them gives back the very bytes that were read, including line endings and blank lines.
+
+import cursor
+
+const letter_bytes = ascii_set_where(c => c is 'A'..='Z' | 'a'..='z' | '.' | '-' | '*')
+const score_bytes = ascii_set_where(c => c is '!'..='~')
+const line_breaks = ascii_set("\r\n")
+
+pub data Reads {
+  names: List<u8> = [],  // Each is followed by a line feed, and has no @.
+  lengths: List<Size> = [],
+  letters: List<u8> = [],
+  scores: List<u8> = [],
+  layouts: List<u8> = [],  // Each read has a Layout, and after `other` comes its Spacing.
+}
+
+// What a read has between its letters and its scores, and after its scores.
+data Spacing { middle: [u8], end: [u8] }
+
+const plain_spacing = Spacing { middle: "\n+\n", end: "\n" }
+
+// Says which Spacing a read has. The order of the cases is part of the packed format.
+type Layout = as_before | repeats_name | other
+
+pub table Problem | message: Str {
+  no_name         | "expected a read's name, beginning with @"
+  bad_letter      | "expected only DNA letters"
+  no_plus         | "expected a line that begins with + (a read's letters must be on one line)"
+  bad_score       | "expected only scores, from ! to ~"
+  wrong_length    | "expected one score for each letter"
+  cut_short       | "the input ends in the middle of a read"
+}
+
+// The line is counted from 1.
+pub data Invalid { line: Int, problem: Problem }
+
+// Says that columns don't describe any reads.
+pub data Inconsistent {}
+
+// One read, as it is in the text.
+data Record { name: [u8], letters: [u8], scores: [u8], spacing: Spacing, size: Size }
+
+pub fn parse(text: [u8]) -> Reads fails Invalid {
+  var reads = Reads {}, previous = plain_spacing, at = 0
+  reads.letters.reserve(text.size / 2)
+  reads.scores.reserve(text.size / 2)
+  while at < text.size {
+    record = first_record(text[at..]) catch e {
+      fail Invalid { ..e, line: count_lines(text[..at]) + e.line }
+    }
+
+    reads.names.extend(record.name)
+    reads.names.push('\n')
+    reads.lengths.push(record.letters.size)
+    reads.letters.extend(record.letters)
+    reads.scores.extend(record.scores)
+
+    layout = layout_of(record, previous)
+    reads.layouts.push(u8(Int(layout)))
+    if layout is :other {
+      cursor.put_length_prefixed(edit reads.layouts, record.spacing.middle)
+      cursor.put_length_prefixed(edit reads.layouts, record.spacing.end)
+      previous = record.spacing
+    }
+
+    at += record.size
+  }
+
+  reads
+}
+
+pub fn count_lines(text: [u8]) -> Int { text.count(byte => byte == '\n') }
+
+fn first_record(text: [u8]) -> Record fails Invalid {
+  if not text.starts_with("@") { fail Invalid { line: 1, problem: :no_name } }
+  letters_start = next_line(text, 0) else fail Invalid { line: 1, problem: :cut_short }
+
+  letters_end = text.skip(letters_start, letter_bytes)
+  if not is_line_end(text[letters_end..]) { fail Invalid { line: 2, problem: :bad_letter } }
+  plus = next_line(text, letters_end) else fail Invalid { line: 2, problem: :cut_short }
+
+  if plus < text.size and text[plus] != '+' { fail Invalid { line: 3, problem: :no_plus } }
+  scores_start = next_line(text, plus) else fail Invalid { line: 3, problem: :cut_short }
+
+  scores_end = text.skip(scores_start, score_bytes)
+  if not is_line_end(text[scores_end..]) { fail Invalid { line: 4, problem: :bad_score } }
+  missing = (letters_end - letters_start) - (scores_end - scores_start)
+  if missing > 0 and scores_end == text.size { fail Invalid { line: 4, problem: :cut_short } }
+  if missing != 0 { fail Invalid { line: 4, problem: :wrong_length } }
+
+  size = text.skip(scores_end, line_breaks)
+  Record {
+    name: text[1..letters_start - 1],
+    letters: text[letters_start..letters_end],
+    scores: text[scores_start..scores_end],
+    spacing: Spacing { middle: text[letters_end..scores_start], end: text[scores_end..size] },
+    size,
+  }
+}
+
+fn next_line(text: [u8], from: Int) -> Int? { from + (try text[from..].find('\n')) + 1 }
+
+fn is_line_end(rest: [u8]) -> Bool {
+  rest.is_empty() or rest[0] == '\n' or rest == "\r".bytes or rest.starts_with("\r\n")
+}
+
+fn layout_of(record: Record, previous: Spacing) -> Layout {
+  if record.spacing == previous { return :as_before }
+  repeated = record.spacing.middle.strip_prefix("\n+")?.strip_suffix("\n")
+  if repeated == record.name and record.spacing.end == "\n".bytes { :repeats_name } else { :other }
+}
+
+// Returns the text that the reads were parsed from. The columns may have come from a packed file,
+// so they needn't agree with each other.
+pub fn Reads.text(self) -> List<u8> fails Inconsistent {
+  var text = List<u8>(), previous = plain_spacing
+  text.reserve(@names.size + @letters.size + @scores.size + 5 * @lengths.size)
+  var names = cursor.new(@names), layouts = cursor.new(@layouts)
+  var letters = cursor.new(@letters), scores = cursor.new(@scores)
+  {
+    for length in @lengths {
+      name = names.bytes_until('\n')
+      text.push('@')
+      text.extend(name)
+      text.push('\n')
+      text.extend(letters.bytes(length))
+
+      layout = Layout.all.get(layouts.u8()) else fail Inconsistent {}
+      if layout is :other {
+        middle = layouts.length_prefixed()
+        previous = Spacing { middle, end: layouts.length_prefixed() }
+      }
+
+      if layout is :repeats_name {
+        text.extend("\n+")
+        text.extend(name)
+        text.push('\n')
+        text.extend(scores.bytes(length))
+        text.push('\n')
+      } else {
+        text.extend(previous.middle)
+        text.extend(scores.bytes(length))
+        text.extend(previous.end)
+      }
+    }
+  } catch cursor.Error(_) {
+    fail Inconsistent {}
+  }
+
+  is_used_up = names.is_at_end() and layouts.is_at_end() and letters.is_at_end()
+  if not (is_used_up and scores.is_at_end()) { fail Inconsistent {} }
+  text
+}
+
+// Returns where a read near the end of the text begins, so that a long input can be divided without
+// parsing it. It's never 0. A line of scores can begin with @ too, but then the line that's two
+// below it can't begin with +.
+pub fn find_last_read(text: [u8]) -> Size? {
+  var end = text.size, first_bytes_below = (u8('\n'), u8('\n'))
+  loop {
+    start = (try text[..end].find_last('\n')) + 1
+    first_byte = if start < end { text[start] } else { '\n' }
+    if first_byte == '@' and first_bytes_below.1 == '+' { return start }
+    first_bytes_below = (first_byte, first_bytes_below.0)
+    end = start - 1
+  }
+}
