@@ -1,0 +1,149 @@
+// Counts how many reads have each letter beside each context.
+//
+// The counts are exact, up to 15. A sketch would take less memory, but it could make a rare letter
+// look well supported. The keys are divided among shards by their high bits, so that threads can
+// count side by side, and so that the rest of a key fits in one word with its eight counts.
+
+import ./contexts { Key, Neighbor, no_neighbor }
+
+const shard_count = 1 << (contexts.key_bits - 32)
+const prefetch_distance = 16
+
+pub const max_count = 15
+pub type Count = u8 where it <= max_count
+
+// The counts of a context's eight neighbors, in four bits each.
+pub data Tally { bits: u32 }
+
+pub fn Tally.count(self, neighbor: Neighbor) -> Count {
+  u8((u64(@bits) >> (4 * neighbor)) & max_count)
+}
+
+// Adds one to the count of each neighbor that has a one in `ones`, unless that count is full.
+fn Tally.plus(self, ones: u32) -> Tally {
+  claim every n in 0..8 {
+    result.count(u8(n)) == min(@count(u8(n)) + ((ones >> (4 * n)) & 1), max_count)
+  } by bits
+
+  full = @bits & (@bits >> 1) & (@bits >> 2) & (@bits >> 3)
+  Tally { bits: @bits +% (ones & ~full & 0x1111_1111) }
+}
+
+// A slot has the low 32 bits of a key, above a Tally. It's 0 if it's free.
+type Shard { slots: List<u64> = [0], used: Size = 0 }
+
+pub type Counts { shards: List<Shard> }
+
+pub fn Counts.new() -> Counts { Counts { shards: List.filled(shard_count, Shard {}) } }
+
+fn shard_of(key: Key) -> Int { Int(key >> 32) }
+fn slot_of(key: Key, tally: u32) -> u64 { (key <<% 32) | u64(tally) }
+
+// Returns where the search for a slot's key begins.
+inline fn home(slots: [u64], slot: u64) -> Int {
+  Int((slot & 0xffff_ffff_0000_0000).mul_high(u64(slots.size)))
+}
+
+// Returns the position that has the slot's key, or else the free one where it belongs.
+inline fn position(slots: [u64], slot: u64) -> Int {
+  var at = home(slots, slot)
+  while (slots[at] != 0) & ((slots[at] ^ slot) >> 32 != 0) {
+    at = if at + 1 == slots.size { 0 } else { at + 1 }
+  }
+
+  at
+}
+
+pub inline fn Counts.prefetch(self, key: Key) {
+  slots = @shards[shard_of(key)].slots[..]
+  slots.prefetch(home(slots, slot_of(key, 0)))
+}
+
+pub inline fn Counts.get(self, key: Key) -> Tally {
+  slots = @shards[shard_of(key)].slots[..]
+  Tally { bits: u32.wrap(slots[position(slots, slot_of(key, 0))]) }
+}
+
+pub fn Counts.add(edit self, batches: [Sightings]) {
+  @shards.parallel_each((number, edit shard) => {
+    for batch in batches { shard.add(batch.by_shard[number]) }
+  })
+}
+
+fn Shard.add(edit self, sightings: [u64]) {
+  // A search only ends at a free slot, so a quarter of them are kept free.
+  needed = @used + sightings.size
+  if 4 * needed > 3 * @slots.size { @resize(2 * needed) }
+
+  edit slots = @slots[..]
+  for sighting in sightings.first_items(prefetch_distance) { slots.prefetch(home(slots, sighting)) }
+  var added = 0
+  for i, sighting in sightings {
+    if sightings.get(i + prefetch_distance) is some(later) { slots.prefetch(home(slots, later)) }
+    at = position(slots, sighting)
+    added += Int(slots[at] == 0)
+    tally = Tally { bits: u32.wrap(slots[at]) }.plus(u32.wrap(sighting))
+    slots[at] = (sighting & 0xffff_ffff_0000_0000) | u64(tally.bits)
+  }
+
+  @used += added
+}
+
+fn Shard.resize(edit self, size: Size) {
+  require size > @used
+
+  var slots = List.filled(size, u64(0))
+  for slot in @slots {
+    if slot != 0 { slots[position(slots, slot)] = slot }
+  }
+
+  @slots = slots
+}
+
+// What some reads add to the counts, as slots, sorted by shard.
+pub type Sightings { by_shard: List<List<u64>> }
+
+pub fn Sightings.new() -> Sightings { Sightings { by_shard: List.filled(shard_count, []) } }
+
+// Replaces the sightings with those of these reads. A read counts only once for a neighbor, however
+// often it repeats the context, or a repetitive read would vouch for itself.
+pub fn Sightings.collect(edit self, letters: [u8], lengths: [Size]) {
+  for edit sightings in @by_shard { sightings.clear() }
+
+  var seen = List<u64>(), at = 0
+  for length in lengths {
+    seen.clear()
+    seen.grow_to(4 << (length.bit_width()), 0)
+    contexts.each(letters[at..at + length], context => {
+      neighbors = u8.wrap((u32(1) << context.before) | (u32(1) << context.after))
+      unseen = mark_seen(edit seen, context.key, neighbors)
+      if unseen != 0 {
+        @by_shard[shard_of(context.key)].push(slot_of(context.key, spread(unseen)))
+      }
+    })
+
+    at += length
+  }
+}
+
+// `seen` is a hash table of one read's keys, each above a bit for each neighbor that it has had.
+// Returns the bits that are new.
+inline fn mark_seen(edit seen: [u64], key: Key, neighbors: u8) -> u8 {
+  var at = Int((key << (64 - contexts.key_bits)).mul_high(u64(seen.size)))
+  while seen[at] != 0 and seen[at] >> 8 != key {
+    at = if at + 1 == seen.size { 0 } else { at + 1 }
+  }
+
+  unseen = neighbors & ~u8.wrap(seen[at])
+  seen[at] |= (key << 8) | u64(neighbors)
+  unseen
+}
+
+// Moves each neighbor's bit to the bottom of its count.
+fn spread(neighbors: u8) -> u32 {
+  claim every n in 0..8 { (result >> (4 * n)) & 15 == (neighbors >> n) & 1 } by bits
+
+  halves = (u32(neighbors) | (u32(neighbors) << 12)) & 0x000f_000f
+  pairs = (halves | (halves << 6)) & 0x0303_0303
+  (pairs | (pairs << 3)) & 0x1111_1111
+}
