@@ -4,7 +4,7 @@
 // look well supported. The keys are divided among shards by their high bits, so that threads can
 // count side by side, and so that the rest of a key fits in one word with its eight counts.
 
-import ./contexts { Key, Neighbor, no_neighbor }
+import ./contexts { Key, Neighbor }
 
 const shard_count = 1 << (contexts.key_bits - 32)
 const prefetch_distance = 16
@@ -18,6 +18,26 @@ pub data Tally { bits: u32 }
 pub fn Tally.count(self, neighbor: Neighbor) -> Count {
   u8((u64(@bits) >> (4 * neighbor)) & max_count)
 }
+
+// Whether at least `min_count` reads have some other letter in this neighbor's place.
+pub fn Tally.has_rival(self, neighbor: Neighbor, min_count: Count) -> Bool {
+  claim result == any n in 0..8 {
+    n / 4 == neighbor / 4 and n != neighbor and @count(u8(n)) >= min_count
+  } by bits
+
+  // Each count is given a byte of its own, in which adding this carries into bit 4 if it's enough.
+  boost = (16 - u32(min_count)) * 0x0101_0101
+  even = (((@bits & 0x0f0f_0f0f) + boost) >> 4) & 0x0101_0101
+  odd = (((@bits >> 4) & 0x0f0f_0f0f) + boost) & 0x1010_1010
+  (even | odd) & rivals[neighbor] != 0
+}
+
+// For each neighbor, the counts of the other three letters on its side.
+const rivals: [u32; 9] = [
+  0x0000_fff0, 0x0000_ff0f, 0x0000_f0ff, 0x0000_0fff,
+  0xfff0_0000, 0xff0f_0000, 0xf0ff_0000, 0x0fff_0000,
+  0,
+]
 
 // Adds one to the count of each neighbor that has a one in `ones`, unless that count is full.
 fn Tally.plus(self, ones: u32) -> Tally {
