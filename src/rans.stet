@@ -200,7 +200,7 @@ fn decode(coded: [u8], size: Size, model: Model) -> List<u8> {
         bytes[k * lane_size + at] = symbol
         histories[k] = (histories[k] <<% 8) | u32(symbol)
 
-        // This only wraps with forged tables, and the block's checksum refuses what comes of it.
+        // This only wraps with forged tables, which can stand for any bytes anyway.
         share = tables.shares[256 * context + symbol]
         state = u32(share.frequency) *% (states[k] >> scale_bits) +% point -% u32(share.start)
         refills = Int(state < lowest_state)

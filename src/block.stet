@@ -1,0 +1,51 @@
+// Compresses some thousands of reads, exactly. Blocks don't depend on each other, so they can be
+// made and read on all cores. A block has the reads' columns, each compressed by itself:
+//
+//   lengths   a varint for each read
+//   layouts   see the fastq module
+//   names     see the names module
+//   letters
+//   scores
+
+import cursor
+import leb128
+import ./fastq { Reads }
+import ./names
+import ./rans { Invalid }
+
+// The block is decoded again before it's returned, since people delete what they've packed.
+pub fn encode(reads: Reads) -> List<u8> {
+  claim decode(result) == reads
+
+  var lengths = List<u8>(), out = List<u8>()
+  for length in reads.lengths { leb128.put(edit lengths, u64(length)) }
+  rans.put(edit out, lengths, :previous_byte)
+  rans.put(edit out, reads.layouts, :previous_byte)
+  names.put(edit out, reads.names)
+  rans.put(edit out, reads.letters, :previous_byte)
+  rans.put(edit out, reads.scores, :runs)
+
+  decoded = decode(out) catch _ { panic("a block that was just encoded can't be decoded") }
+  if decoded != reads { panic("a block that was just encoded has other reads") }
+  out
+}
+
+pub fn decode(block: [u8]) -> Reads fails Invalid {
+  var input = cursor.new(block), reads = Reads {}
+  reads.lengths = parse_lengths(rans.get(edit input, :previous_byte))
+  reads.layouts = rans.get(edit input, :previous_byte)
+  reads.names = names.get(edit input, reads.lengths.size)
+  reads.letters = rans.get(edit input, :previous_byte)
+  reads.scores = rans.get(edit input, :runs)
+  if not input.is_at_end() { fail Invalid {} }
+  reads
+}
+
+fn parse_lengths(varints: [u8]) -> List<Size> {
+  var input = cursor.new(varints), lengths = List<Size>()
+  while not input.is_at_end() {
+    lengths.push(input.varint_size() catch _ { fail Invalid {} })
+  }
+
+  lengths
+}

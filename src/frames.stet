@@ -1,0 +1,95 @@
+// A packed file is a signature, a frame for each block, and an empty frame that marks the end.
+//
+//   le64   the block's size
+//   le32   a checksum, so that a damaged size is never acted on
+//   the block
+//   le32   a checksum
+//
+// Each checksum is the CRC-32 of all the sizes and blocks so far, so a frame that's lost, repeated
+// or out of place is noticed too.
+
+import crc
+import io
+
+// The last byte is the version of the format.
+pub const signature: [u8] = [0x89, 'S', 'C', 'S', '\r', '\n', 0x1a, 1]
+
+pub table Damage | message: Str {
+  not_packed     | "this isn't a packed file"
+  other_version  | "this was packed by another version of the program"
+  cut_short      | "the packed file is cut short"
+  corrupt        | "the packed file is damaged"
+  trailing_bytes | "there's more data after the end of the packed reads"
+}
+
+pub type Writer { checksum: u32 = 0, pub readonly size: Int = signature.size }
+
+pub fn Writer.start<E>(add: fn([u8]) fails E) -> Writer fails E {
+  add(signature)
+  Writer {}
+}
+
+pub fn Writer.put<E>(edit self, block: [u8], add: fn([u8]) fails E) fails E {
+  require not block.is_empty()
+
+  @put_frame(block, add)
+}
+
+pub fn Writer.finish<E>(edit self, add: fn([u8]) fails E) fails E { @put_frame([], add) }
+
+fn Writer.put_frame<E>(edit self, block: [u8], add: fn([u8]) fails E) fails E {
+  @put_checked(u64(block.size).le_bytes(), add)
+  @put_checked(block, add)
+}
+
+fn Writer.put_checked<E>(edit self, bytes: [u8], add: fn([u8]) fails E) fails E {
+  @checksum = crc.crc32(@checksum, bytes)
+  @size += bytes.size + 4
+  add(bytes)
+  add(@checksum.le_bytes())
+}
+
+pub type Reader { input: io.Reader, checksum: u32 = 0, has_ended: Bool = false }
+
+pub fn Reader.start(take input: io.Reader) -> Reader {
+  var reader = Reader { input }
+  _ = reader.input.fill(signature.size)
+  found = reader.input.buffered().first_items(signature.size)
+  if not found.starts_with(signature[..signature.size - 1]) { fail Damage.not_packed }
+  if found.size < signature.size { fail Damage.cut_short }
+  if found != signature { fail Damage.other_version }
+  reader.input.skip(signature.size)
+  reader
+}
+
+// Returns none once the whole file has been read and found intact.
+pub fn Reader.next_block(edit self) -> List<u8>? {
+  if @has_ended { return none }
+  size = Size.of(@get_checked(8).load_le64(0)) else fail Damage.corrupt
+  block = @get_checked(size)
+  if size > 0 { return block }
+
+  if @input.fill(1) > 0 { fail Damage.trailing_bytes }
+  @has_ended = true
+  none
+}
+
+fn Reader.get_checked(edit self, size: Size) -> List<u8> {
+  bytes = @get(size)
+  @checksum = crc.crc32(@checksum, bytes)
+  if @get(4).load_le32(0) != @checksum { fail Damage.corrupt }
+  bytes
+}
+
+// Memory is only taken as the bytes arrive, since the size may be forged.
+fn Reader.get(edit self, size: Size) -> List<u8> {
+  var bytes = List<u8>()
+  while bytes.size < size {
+    available = min(@input.fill(1), size - bytes.size)
+    if available == 0 { fail Damage.cut_short }
+    bytes.extend(@input.buffered()[..available])
+    @input.skip(available)
+  }
+
+  bytes
+}

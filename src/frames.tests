@@ -1,0 +1,62 @@
+import system { FakeDisk }
+
+with Fs, Disk, FileInfo, FileControl = FakeDisk.new(), Stdin = system.FakeStdin.new([])
+
+fn framed(blocks: [Str]) -> List<u8> {
+  var file = List<u8>()
+  var writer = Writer.start(bytes => file.extend(bytes))
+  for block in blocks { writer.put(block, bytes => file.extend(bytes)) }
+  writer.finish(bytes => file.extend(bytes))
+  expect writer.size == file.size
+  file
+}
+
+fn blocks_of(file: [u8]) -> List<Text> {
+  Fs.files["packed"] = copy file
+  var reader = Reader.start(io.reader("packed")), blocks = List<Text>()
+  while reader.next_block() is some(block) { blocks.push(block.utf8_lossy()) }
+  blocks
+}
+
+test "blocks come back in order" {
+  expect blocks_of(framed([])) == []
+  expect blocks_of(framed(["one", "x".repeat(100_000)])) == ["one", "x".repeat(100_000)]
+}
+
+test "a change to any byte is refused" {
+  file = framed(["one", "two"])
+  for at in 0..file.size {
+    var damaged = copy file
+    damaged[at] ^= 0x10
+    expected: Damage = if at < 7 {
+      :not_packed
+    } else if at == 7 {
+      :other_version
+    } else {
+      :corrupt
+    }
+
+    expect damage_of(damaged) == expected
+  }
+}
+
+test "a file that's cut short anywhere, or has more after it, is refused" {
+  file = framed(["one", "two"])
+  for size in 0..7 { expect damage_of(file[..size]) == :not_packed }
+  for size in 7..file.size { expect damage_of(file[..size]) == :cut_short }
+  expect damage_of(file + file) == :trailing_bytes
+}
+
+test "frames that are lost or swapped are refused" {
+  file = framed(["one", "two"])
+  (start, one, two, end) = (file[..8], file[8..27], file[27..46], file[46..])
+  expect damage_of(concat([start, one, two, end])) is none
+  expect damage_of(concat([start, two, one, end])) == :corrupt
+  expect damage_of(concat([start, one, end])) == :corrupt
+  expect damage_of(concat([start, end])) == :corrupt
+}
+
+fn damage_of(file: [u8]) -> Damage? {
+  _ = blocks_of(file) catch Damage(damage) { return damage }
+  none
+}
