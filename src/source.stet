@@ -1,0 +1,94 @@
+// Reads a FASTQ file in pieces of whole reads, as many times as is needed.
+
+import io
+import ./fastq { Reads }
+
+// A piece becomes a block of the packed file. Larger ones would compress only slightly better.
+const usual_piece_size = 4 << 20
+
+pub type Source {
+  pub readonly name: Text,
+  pub readonly size: Size,
+  file: io.File,
+  opened_as: io.Stat,
+  piece_size: Size = usual_piece_size,
+}
+
+pub data NotFastq { name: Text, line: Int, problem: fastq.Problem }
+
+pub type Piece { offset: Size = 0, text: List<u8> = [] }
+
+// The line is counted from the piece's offset.
+pub type InvalidPiece { offset: Size, invalid: fastq.Invalid }
+
+pub fn Piece.parse(self) -> Reads fails InvalidPiece {
+  fastq.parse(@text) catch invalid { fail InvalidPiece { offset: @offset, invalid } }
+}
+
+pub fn open(path: Path) -> Source {
+  file = io.open(path)
+  Source { name: copy file.name, size: file.size(), opened_as: file.stat(), file }
+}
+
+// Passes on all of the pieces in order, `batch_size` at a time. They don't depend on `batch_size`.
+// Fails if the file has changed since it was opened, as counts from before would no longer be true.
+pub fn Source.each_batch(
+  self,
+  batch_size: Size,
+  handle: fn([Piece]) fails InvalidPiece | io.Error,
+) {
+  require batch_size > 0
+
+  var batch = List.filled(batch_size, Piece {}), offset = 0
+  while offset < @size {
+    var filled = 0
+    while filled < batch_size and offset < @size {
+      @read_piece(offset, edit batch[filled])
+      offset += batch[filled].text.size
+      filled += 1
+    }
+
+    handle(batch[..filled]) catch InvalidPiece(piece) {
+      @fail_if_changed()
+      line = @lines_before(piece.offset) + piece.invalid.line
+      fail NotFastq { name: @name, line, problem: piece.invalid.problem }
+    }
+  }
+
+  @fail_if_changed()
+}
+
+fn Source.read_piece(self, offset: Size, edit piece: Piece) {
+  piece.offset = offset
+  var size = @piece_size
+  loop {
+    size = min(size, @size - offset)
+    piece.text.grow_to(size, 0)
+    piece.text.truncate(size)
+    if @file.read_at(offset, edit piece.text) < size { fail @file.error(:changed) }
+    if offset + size == @size { return }
+    if fastq.find_last_read(piece.text) is some(end) { return piece.text.truncate(end) }
+
+    // Either a read is longer than a piece, or this isn't FASTQ, and shouldn't be read to its end.
+    if not could_begin_fastq(piece.text) { return }
+    size *= 2
+  }
+}
+
+fn could_begin_fastq(text: [u8]) -> Bool {
+  _ = fastq.parse(text) catch invalid { return invalid.problem is :cut_short }
+  true
+}
+
+fn Source.lines_before(self, offset: Size) -> Int {
+  var lines = 0
+  @file.read_with(max_bytes: offset, chunk => { lines += fastq.count_lines(chunk) })
+  lines
+}
+
+fn Source.fail_if_changed(self) {
+  now = @file.stat()
+  if now.size != @opened_as.size or now.modified != @opened_as.modified {
+    fail @file.error(:changed)
+  }
+}

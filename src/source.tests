@@ -1,0 +1,55 @@
+import system { FakeDisk }
+
+with Fs, Disk, FileInfo, FileControl = FakeDisk.new()
+
+pub fn source_of(text: [u8], piece_size: Size) -> Source {
+  Fs.files["reads"] = copy text
+  var source = open("reads")
+  source.piece_size = piece_size
+  source
+}
+
+fn pieces_of(source: Source, batch_size: Size) -> List<List<u8>> {
+  var texts = List<List<u8>>()
+  source.each_batch(batch_size, batch => {
+    for piece in batch {
+      _ = piece.parse()
+      texts.push(piece.text)
+    }
+  })
+
+  texts
+}
+
+const awkward = "@a\nAC\n+\n@+\n\n@b\r\nACGTACGTACGT\r\n+b\r\n+IIIIIIIIIII\r\n@\n\n+\n\n@c\nA\n+\n@"
+
+test "pieces of any size hold whole reads, and all of them" {
+  source = source_of(awkward, each(1..80))
+  expect pieces_of(source, 3).flatten() == awkward.bytes
+  expect pieces_of(source, 3) == pieces_of(source, 1)
+}
+
+test "a mistake's line is counted from the start of the file" {
+  source = source_of("@a\nAC\n+\nII\n".repeat(10) + "@b\nAC\n+\nI\n@c\nA\n+\nI\n", each(8, 30, 999))
+  expect pieces_of(source, 2) fails NotFastq { line: 44, problem: :wrong_length, .. }
+}
+
+test "a file of another kind is refused without being read to its end" {
+  source = source_of(">a\nACGT\n".repeat(1000), 64)
+  var piece = Piece {}
+  source.read_piece(0, edit piece)
+  expect piece.text.size == 64
+  expect pieces_of(source, 2) fails NotFastq { line: 1, problem: :no_name, .. }
+}
+
+test "a file that changes between passes is refused" {
+  source = source_of(awkward, 20)
+  _ = pieces_of(source, 2)
+  if each(true, false) {
+    io.open_to_write("reads").add("\n")
+  } else {
+    io.open_to_write("reads").resize(9)
+  }
+
+  expect pieces_of(source, 2) fails io.Error { reason: :changed, .. }
+}
