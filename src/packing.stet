@@ -1,0 +1,73 @@
+// Packs and unpacks whole files. Packing reads its input twice: once to count, and once to smooth
+// and compress. Each core works on one piece at a time, so only the counts grow with the input.
+
+import cores
+import io
+import parallel
+import ./block
+import ./counts { Counts, Sightings }
+import ./fastq { Reads }
+import ./frames
+import ./smoothing { Histogram, Levels, Limit }
+import ./source { Source }
+import ./support { Rules }
+
+pub data Settings { limit: Limit, rules: Rules }
+
+pub fn pack(input: Source, settings: Settings, add: fn([u8]) fails io.Error) {
+  var counted = Counts.new()
+  levels = Levels.choose(count(input, edit counted), settings.limit)
+
+  var writer = frames.Writer.start(add)
+  input.each_batch(cores.count(), batch => {
+    blocks =
+      parallel.map(batch, piece => pack_block(piece.parse(), counted, settings.rules, levels))
+    for packed in blocks { writer.put(packed, add) }
+  })
+
+  writer.finish(add)
+}
+
+// Adds the reads to the counts, and returns how often each score occurs in them.
+fn count(input: Source, edit counted: Counts) -> Histogram {
+  var sightings = List.filled(cores.count(), Sightings.new())
+  var histograms = List.filled(sightings.size, [0; 256])
+  input.each_batch(sightings.size, batch => {
+    parallel.each_index(batch.size, k => {
+      reads = batch[k].parse()
+      sightings[k].collect(reads.letters, reads.lengths)
+      add_scores(edit histograms[k], reads.scores)
+    })
+
+    counted.add(sightings[..batch.size])
+  })
+
+  var total = [0; 256]
+  for score in 0..256 { total[score] = histograms.sum(histogram => histogram[score]) }
+  total
+}
+
+fn add_scores(edit histogram: Histogram, scores: [u8]) {
+  for score in scores { histogram[score] += 1 }
+}
+
+fn pack_block(take reads: Reads, counted: Counts, rules: Rules, levels: Levels) -> List<u8> {
+  judged = support.judge(reads.letters, reads.lengths, counted, rules)
+  reads.scores = smoothing.smooth(reads.scores, judged, levels)
+  block.encode(reads)
+}
+
+pub fn unpack(take input: io.Reader, add: fn([u8]) fails io.Error) {
+  var reader = frames.Reader.start(input)
+  batch_size = cores.count()
+  loop {
+    var batch = List<List<u8>>()
+    while batch.size < batch_size and reader.next_block() is some(packed) { batch.push(packed) }
+    if batch.is_empty() { return }
+    for text in parallel.map(batch, unpack_block) { add(text) }
+  }
+}
+
+fn unpack_block(packed: List<u8>) -> List<u8> {
+  block.decode(packed).text() catch _ { fail frames.Damage.corrupt }
+}
