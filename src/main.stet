@@ -43,7 +43,9 @@ fn pack(reads: Path, options: Pack) {
   rules = Rules { min_count: options.min_count, margin: options.margin }
   settings = packing.Settings { limit: options.limit, rules }
   input = source.open(reads)
-  io.save_or_print(out, add => packing.pack(input, settings, add))
+  var report = ""
+  io.save_or_print(out, add => { report = packing.pack(input, settings, add).text() })
+  io.print_error(report)
 }
 
 fn unpack(packed: Path, out: Path?) {

@@ -47,6 +47,16 @@ test "scores are kept around a letter where varieties differ" with scenarios {
   })
 }
 
+test "pack reports the changes on standard error" with scenarios {
+  with_tool(() => {
+    result = run_command("pack in -o packed --limit 4")
+    packed = read_file_bytes("packed") else panic("it was just packed")
+    expect result.stdout == ""
+    expect result.stderr.contains("\n3-7 reads       153  100.0%      138       2.59         4\n")
+    expect result.stderr.ends_with("\nreads 3, bytes 342 as FASTQ and {packed.size} packed\n")
+  })
+}
+
 test "the spec's promises hold for generated reads" (seed: Int) with scenarios {
   reads = samples.mixed_reads(seed, 30)
   var rng = random.new(seed), text = ""

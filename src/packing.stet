@@ -8,24 +8,31 @@ import ./block
 import ./counts { Counts, Sightings }
 import ./fastq { Reads }
 import ./frames
+import ./report { Changes, Report }
 import ./smoothing { Histogram, Levels, Limit }
 import ./source { Source }
 import ./support { Rules }
 
 pub data Settings { limit: Limit, rules: Rules }
 
-pub fn pack(input: Source, settings: Settings, add: fn([u8]) fails io.Error) {
+pub fn pack(input: Source, settings: Settings, add: fn([u8]) fails io.Error) -> Report {
   var counted = Counts.new()
   levels = Levels.choose(count(input, edit counted), settings.limit)
 
+  var report = Report { levels, min_count: settings.rules.min_count, fastq_size: input.size }
   var writer = frames.Writer.start(add)
   input.each_batch(cores.count(), batch => {
     blocks =
       parallel.map(batch, piece => pack_block(piece.parse(), counted, settings.rules, levels))
-    for packed in blocks { writer.put(packed, add) }
+    for packed in blocks {
+      writer.put(packed.bytes, add)
+      report.changes.add(packed.changes)
+      report.read_count += packed.read_count
+    }
   })
 
   writer.finish(add)
+  Report { ..report, packed_size: writer.size }
 }
 
 // Adds the reads to the counts, and returns how often each score occurs in them.
@@ -51,10 +58,14 @@ fn add_scores(edit histogram: Histogram, scores: [u8]) {
   for score in scores { histogram[score] += 1 }
 }
 
-fn pack_block(take reads: Reads, counted: Counts, rules: Rules, levels: Levels) -> List<u8> {
+data PackedBlock { bytes: List<u8>, changes: Changes, read_count: Size }
+
+fn pack_block(take reads: Reads, counted: Counts, rules: Rules, levels: Levels) -> PackedBlock {
   judged = support.judge(reads.letters, reads.lengths, counted, rules)
-  reads.scores = smoothing.smooth(reads.scores, judged, levels)
-  block.encode(reads)
+  smoothed = smoothing.smooth(reads.scores, judged, levels)
+  changes = Changes.between(reads.scores, smoothed, judged)
+  reads.scores = smoothed
+  PackedBlock { bytes: block.encode(reads), changes, read_count: reads.lengths.size }
 }
 
 pub fn unpack(take input: io.Reader, add: fn([u8]) fails io.Error) {
