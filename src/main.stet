@@ -6,13 +6,13 @@ import system
 import ./frames
 import ./packing
 import ./smoothing { Limit }
-import ./source
+import ./source { Source }
 import ./support { MinCount, Rules }
 
 // Shrinks the confidence scores of DNA reads, by flattening them where other reads agree.
 type Command =
-  | pack(reads: cli.File, Pack)       // smooth the scores of a FASTQ file, and compress it
-  | unpack(packed: cli.File, Unpack)  // turn a packed file back into FASTQ
+  | pack(reads: cli.FileOrDash, Pack)       // smooth and compress FASTQ, which may be gzipped
+  | unpack(packed: cli.FileOrDash, Unpack)  // turn a packed file back into FASTQ
 
 data Pack {
   out: cli.File?,           // where to save the packed file, instead of printing it
@@ -35,26 +35,36 @@ table Refusal      | message: Str {
   binary_to_screen | "a packed file can't be shown on a terminal, so name one with --out"
 }
 
-fn pack(reads: Path, options: Pack) {
+fn pack(reads: Path?, options: Pack) {
   out = options.out?.path()
   if out is none and Terminal.is_terminal(:output) { fail Refusal.binary_to_screen }
-  refuse_to_overwrite(reads, out)
 
   rules = Rules { min_count: options.min_count, margin: options.margin }
   settings = packing.Settings { limit: options.limit, rules }
-  input = source.open(reads)
+  input = Source.of(open_input(reads, out))
   var report = ""
   io.save_or_print(out, add => { report = packing.pack(input, settings, add).text() })
   io.print_error(report)
 }
 
-fn unpack(packed: Path, out: Path?) {
-  refuse_to_overwrite(packed, out)
-  io.save_or_print(out, add => packing.unpack(io.reader(packed), add))
+fn unpack(packed: Path?, out: Path?) {
+  input = match take open_input(packed, out) {
+    some(file) => file.into_reader()
+    none => io.stdin()
+  }
+
+  var reader = frames.Reader.start(input)
+  io.save_or_print(out, add => packing.unpack(edit reader, add))
 }
 
-fn refuse_to_overwrite(input: Path, out: Path?) {
-  if out is some(path) and io.is_same_file(input, path) { fail Refusal.output_is_input }
+// With no path, this opens standard input, and returns none if that isn't a file.
+fn open_input(path: Path?, out: Path?) -> io.File? {
+  file = if path is some(named) { io.open(named) } else { try io.open_stdin() }
+  if out is some(saved) and io.stat(saved) is some(stat) and stat.is_same_file(file.stat()) {
+    fail Refusal.output_is_input
+  }
+
+  file
 }
 
 fn run(command: Command) {
@@ -78,6 +88,8 @@ fn main() -> u8 {
   run(command) catch failure {
     return match failure {
       source.NotFastq(e) => report_error(bad_input, "{e.name}:{e.line}: {e.problem.message}")
+      source.BadGzip(e) =>
+        report_error(bad_input, "{e.name}: the gzip data is damaged or cut short")
       frames.Damage(damage) => report_error(bad_input, damage.message)
       Refusal(refusal) => report_error(bad_usage, refusal.message)
       io.Error(e) => report_error(file_failed, e.unquoted())

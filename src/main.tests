@@ -1,4 +1,5 @@
 // These tests run the real main on a simulated machine.
+import gzip
 import random
 import server/scenarios { CommandResult, check_all_or_nothing, check_concurrent, run_command }
 import server/scenarios { read_file, read_file_bytes, write_file }
@@ -88,6 +89,32 @@ test "an empty file and unusual layouts come back as they were" with scenarios {
     write_file("odd", text)
     expect round_trip("odd") == text
   })
+}
+
+test "standard input and gzipped files are packed like plain ones" with scenarios {
+  text = fastq_of(gene, wavering, 3)
+  zipped = gzipped(text[..100]) + gzipped(text[100..])
+  with_tool(() => {
+    expected = round_trip("in")
+    write_file("in.gz", zipped)
+    expect round_trip("in.gz") == expected
+
+    for input in [text.bytes, zipped[..]] {
+      expect run_command("pack - -o piped", input: input).exit_code == 0
+      piped = read_file_bytes("piped") else panic("it was just packed")
+      expect run_command("unpack -", input: piped) == CommandResult { stdout: expected }
+    }
+
+    write_file("short.gz", zipped[..zipped.size - 1])
+    expect run_command("pack short.gz -o out")
+      == failure(1, "short.gz: the gzip data is damaged or cut short")
+  })
+}
+
+fn gzipped(text: [u8]) -> List<u8> {
+  var zipped = List<u8>()
+  gzip.Compressor.new(:gzip).compress_to(bytes => zipped.extend(bytes), add => add(text))
+  zipped
 }
 
 test "bad input is refused, and leaves the output alone" with scenarios {

@@ -68,8 +68,7 @@ fn pack_block(take reads: Reads, counted: Counts, rules: Rules, levels: Levels) 
   PackedBlock { bytes: block.encode(reads), changes, read_count: reads.lengths.size }
 }
 
-pub fn unpack(take input: io.Reader, add: fn([u8]) fails io.Error) {
-  var reader = frames.Reader.start(input)
+pub fn unpack(edit reader: frames.Reader, add: fn([u8]) fails io.Error) {
   batch_size = cores.count()
   loop {
     var batch = List<List<u8>>()

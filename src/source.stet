@@ -1,6 +1,9 @@
 // Reads a FASTQ file in pieces of whole reads, as many times as is needed.
 
+import file_changes
+import gzip
 import io
+import system
 import ./fastq { Reads }
 
 // A piece becomes a block of the packed file. Larger ones would compress only slightly better.
@@ -15,6 +18,7 @@ pub type Source {
 }
 
 pub data NotFastq { name: Text, line: Int, problem: fastq.Problem }
+pub data BadGzip { name: Text }
 
 pub type Piece { offset: Size = 0, text: List<u8> = [] }
 
@@ -25,9 +29,36 @@ pub fn Piece.parse(self) -> Reads fails InvalidPiece {
   fastq.parse(@text) catch invalid { fail InvalidPiece { offset: @offset, invalid } }
 }
 
-pub fn open(path: Path) -> Source {
-  file = io.open(path)
-  Source { name: copy file.name, size: file.size(), opened_as: file.stat(), file }
+// Standard input has no file, unless it was redirected from one. What can't be read twice as it is,
+// which is a pipe or gzipped data, is first written out to a temporary file.
+pub fn Source.of(take file: io.File?) -> Source {
+  some(opened) = take file else return spool(io.stdin())
+  is_plain = opened.stat().kind is :file and not is_gzipped(opened.read_exact(0, 2) else [])
+  if is_plain { Source.of_plain_file(opened.name, opened) } else { spool(opened.into_reader()) }
+}
+
+fn Source.of_plain_file(take name: Text, take file: io.File) -> Source {
+  opened_as = file.stat()
+  Source { name, size: opened_as.size, opened_as, file }
+}
+
+fn is_gzipped(start: [u8]) -> Bool { start.starts_with([0x1f, 0x8b]) }
+
+fn spool(take input: io.Reader) -> Source {
+  file = file_changes.create_unnamed(io.temp_folder())
+  _ = input.fill(2)
+  if is_gzipped(input.buffered()) {
+    var unzipper = gzip.Decompressor.new(:gzip, system.no_limit)
+    {
+      while unzipper.next(() => input.next()) is some(chunk) { file.add(chunk) }
+    } catch gzip.Error(_) {
+      fail BadGzip { name: input.name }
+    }
+  } else {
+    while input.next() is some(chunk) { file.add(chunk) }
+  }
+
+  Source.of_plain_file(input.name, file)
 }
 
 // Passes on all of the pieces in order, `batch_size` at a time. They don't depend on `batch_size`.

@@ -4,7 +4,7 @@ with Fs, Disk, FileInfo, FileControl = FakeDisk.new()
 
 pub fn source_of(text: [u8], piece_size: Size) -> Source {
   Fs.files["reads"] = copy text
-  var source = open("reads")
+  var source = Source.of_plain_file("reads", io.open("reads"))
   source.piece_size = piece_size
   source
 }

@@ -22,9 +22,18 @@ three_reads EEEEEEEEEEEEEEEEEEEEEEEEEEEEEEEEEEEEEEEEEEEE > expected
 
 "$PROGRAM" pack reads.fastq > reads.scs
 "$PROGRAM" unpack reads.scs | cmp - expected
+gzip < reads.fastq | "$PROGRAM" pack - | "$PROGRAM" unpack - | cmp - expected
+"$PROGRAM" pack - < reads.fastq | cmp - reads.scs
+
+mkfifo pipe
+cat reads.fastq > pipe &
+"$PROGRAM" pack pipe | cmp - reads.scs
+wait
 
 expect_exit 1 "$PROGRAM" unpack reads.fastq
 ln -s reads.fastq link
 expect_exit 2 "$PROGRAM" pack reads.fastq -o link
+expect_exit 2 "$PROGRAM" pack - -o reads.fastq < reads.fastq
+expect_exit 3 "$PROGRAM" pack . -o packed
 expect_exit 3 "$PROGRAM" pack missing -o packed
 expect_exit 0 "$PROGRAM" --help
