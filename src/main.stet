@@ -16,6 +16,7 @@ type Command =
 
 data Pack {
   out: cli.File?,           // where to save the packed file, instead of printing it
+  others: List<cli.File>,   // more reads to count but not pack, such as another variety's
   limit: Limit = 8,         // the most that a score may be lowered by
   min_count: MinCount = 3,  // how many reads it takes to support a letter, or to dispute it
   margin: Size = 3,         // how many scores to keep on each side of a rare or conflicting letter
@@ -26,12 +27,17 @@ data Unpack {
 }
 
 Command is cli.Cli
-Pack is cli.Cli { out as "-o --out FILE", limit as "-l --limit POINTS" }
+
+Pack is cli.Cli {
+  out as "-o --out FILE", others as "-w --with FILE", limit as "-l --limit POINTS"
+}
+
 Unpack is cli.Cli { out as "-o --out FILE" }
 
 // Something that the command line asks for, but that would do harm.
 table Refusal      | message: Str {
   output_is_input  | "the output would overwrite an input"
+  repeated_input   | "a file is named twice, so its reads would vouch for themselves"
   binary_to_screen | "a packed file can't be shown on a terminal, so name one with --out"
 }
 
@@ -39,11 +45,16 @@ fn pack(reads: Path?, options: Pack) {
   out = options.out?.path()
   if out is none and Terminal.is_terminal(:output) { fail Refusal.binary_to_screen }
 
+  file = open_input(reads, out)
+  other_files = open_others(options.others, file, out)
+  input = Source.of(file)
+  var others = List<Source>()
+  for other in take other_files { others.push(Source.of(other)) }
+
   rules = Rules { min_count: options.min_count, margin: options.margin }
   settings = packing.Settings { limit: options.limit, rules }
-  input = Source.of(open_input(reads, out))
   var report = ""
-  io.save_or_print(out, add => { report = packing.pack(input, settings, add).text() })
+  io.save_or_print(out, add => { report = packing.pack(input, others, settings, add).text() })
   io.print_error(report)
 }
 
@@ -60,12 +71,31 @@ fn unpack(packed: Path?, out: Path?) {
 // With no path, this opens standard input, and returns none if that isn't a file.
 fn open_input(path: Path?, out: Path?) -> io.File? {
   file = if path is some(named) { io.open(named) } else { try io.open_stdin() }
-  if out is some(saved) and io.stat(saved) is some(stat) and stat.is_same_file(file.stat()) {
-    fail Refusal.output_is_input
-  }
-
+  refuse_to_overwrite(file, out)
   file
 }
+
+// Every file is opened before any is read, so that a mistake in a name is reported at once.
+fn open_others(names: [cli.File], input: io.File?, out: Path?) -> List<io.File> {
+  var files = List<io.File>()
+  for name in names {
+    file = io.open(name.path())
+    refuse_to_overwrite(file, out)
+    is_input = input is some(first) and is_same_file(first, file)
+    if is_input or files.any(earlier => is_same_file(earlier, file)) { fail Refusal.repeated_input }
+    files.push(file)
+  }
+
+  files
+}
+
+fn refuse_to_overwrite(input: io.File, out: Path?) {
+  if out is some(path) and io.stat(path) is some(stat) and stat.is_same_file(input.stat()) {
+    fail Refusal.output_is_input
+  }
+}
+
+fn is_same_file(a: io.File, b: io.File) -> Bool { a.stat().is_same_file(b.stat()) }
 
 fn run(command: Command) {
   match command {

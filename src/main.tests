@@ -48,6 +48,29 @@ test "scores are kept around a letter where varieties differ" with scenarios {
   })
 }
 
+test "reads in other files support and dispute letters, and aren't packed" with scenarios {
+  with_tool(() => {
+    write_file("one", fastq_of(gene, wavering, 1))
+    expect round_trip("one") == fastq_of(gene, wavering, 1)
+    expect round_trip("one --with in") == fastq_of(gene, "A".repeat(51), 1)
+
+    write_file("other", fastq_of(gene[..25] + "T" + gene[26..], "#".repeat(51), 3))
+    kept = "A".repeat(25) + wavering[25..26] + "A".repeat(25)
+    expect round_trip("one --with in --with other --margin 0") == fastq_of(gene, kept, 1)
+  })
+}
+
+test "a file can't be counted twice, or be both counted and overwritten" with scenarios {
+  twice = failure(2, "a file is named twice, so its reads would vouch for themselves")
+  with_tool(() => {
+    write_file("one", fastq_of(gene, wavering, 1))
+    expect run_command("pack one --with ./one -o out") == twice
+    expect run_command("pack one --with in --with in -o out") == twice
+    expect run_command("pack one --with in -o in")
+      == failure(2, "the output would overwrite an input")
+  })
+}
+
 test "pack reports the changes on standard error" with scenarios {
   with_tool(() => {
     result = run_command("pack in -o packed --limit 4")

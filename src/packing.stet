@@ -15,9 +15,16 @@ import ./support { Rules }
 
 pub data Settings { limit: Limit, rules: Rules }
 
-pub fn pack(input: Source, settings: Settings, add: fn([u8]) fails io.Error) -> Report {
+// The reads of `others` are counted, but not packed.
+pub fn pack(
+  input: Source,
+  others: [Source],
+  settings: Settings,
+  add: fn([u8]) fails io.Error,
+) -> Report {
   var counted = Counts.new()
   levels = Levels.choose(count(input, edit counted), settings.limit)
+  for other in others { _ = count(other, edit counted) }
 
   var report = Report { levels, min_count: settings.rules.min_count, fastq_size: input.size }
   var writer = frames.Writer.start(add)
