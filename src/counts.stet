@@ -25,11 +25,18 @@ pub fn Tally.has_rival(self, neighbor: Neighbor, min_count: Count) -> Bool {
     n / 4 == neighbor / 4 and n != neighbor and @count(u8(n)) >= min_count
   } by bits
 
+  @enough(min_count) & rivals[neighbor] != 0
+}
+
+// Returns a one in the place of each count that's at least `min_count`.
+fn Tally.enough(self, min_count: Count) -> u32 {
+  claim every n in 0..8 { (result >> (4 * n)) & 15 == Int(@count(u8(n)) >= min_count) } by bits
+
   // Each count is given a byte of its own, in which adding this carries into bit 4 if it's enough.
   boost = (16 - u32(min_count)) * 0x0101_0101
   even = (((@bits & 0x0f0f_0f0f) + boost) >> 4) & 0x0101_0101
   odd = (((@bits >> 4) & 0x0f0f_0f0f) + boost) & 0x1010_1010
-  (even | odd) & rivals[neighbor] != 0
+  even | odd
 }
 
 // For each neighbor, the counts of the other three letters on its side.
@@ -55,6 +62,19 @@ type Shard { slots: List<u64> = [0], used: Size = 0 }
 pub type Counts { shards: List<Shard> }
 
 pub fn Counts.new() -> Counts { Counts { shards: List.filled(shard_count, Shard {}) } }
+
+// To save memory, the keys can be counted in several passes, each of which takes some shards.
+pub type PassCount = Int where 1 <= it <= shard_count, "must be from 1 to 1024"
+pub type Pass { first_shard: Int, end_shard: Int }
+
+pub fn passes(count: PassCount) -> List<Pass> {
+  List.filled_by(count, i => Pass {
+    first_shard: shard_count * i / count,
+    end_shard: shard_count * (i + 1) / count,
+  })
+}
+
+fn Pass.has(self, key: Key) -> Bool { @first_shard <= shard_of(key) < @end_shard }
 
 fn shard_of(key: Key) -> Int { Int(key >> 32) }
 fn slot_of(key: Key, tally: u32) -> u64 { (key <<% 32) | u64(tally) }
@@ -87,6 +107,16 @@ pub inline fn Counts.get(self, key: Key) -> Tally {
 pub fn Counts.add(edit self, batches: [Sightings]) {
   @shards.parallel_each((number, edit shard) => {
     for batch in batches { shard.add(batch.by_shard[number]) }
+  })
+}
+
+// Forgets the pass's contexts that can neither support a letter nor dispute one. Every misread
+// letter makes 21 of those, so they're usually most of the table.
+pub fn Counts.finish(edit self, pass: Pass, min_count: Count) {
+  @shards[pass.first_shard..pass.end_shard].parallel_each((_, edit shard) => {
+    shard.slots.retain(slot => slot != 0 and Tally { bits: u32.wrap(slot) }.enough(min_count) != 0)
+    shard.used = shard.slots.size
+    shard.resize(2 * shard.used + 1)
   })
 }
 
@@ -127,7 +157,7 @@ pub fn Sightings.new() -> Sightings { Sightings { by_shard: List.filled(shard_co
 
 // Replaces the sightings with those of these reads. A read counts only once for a neighbor, however
 // often it repeats the context, or a repetitive read would vouch for itself.
-pub fn Sightings.collect(edit self, letters: [u8], lengths: [Size]) {
+pub fn Sightings.collect(edit self, letters: [u8], lengths: [Size], pass: Pass) {
   for edit sightings in @by_shard { sightings.clear() }
 
   var seen = List<u64>(), at = 0
@@ -135,6 +165,7 @@ pub fn Sightings.collect(edit self, letters: [u8], lengths: [Size]) {
     seen.clear()
     seen.grow_to(4 << (length.bit_width()), 0)
     contexts.each(letters[at..at + length], context => {
+      if not pass.has(context.key) { return }
       neighbors = u8.wrap((u32(1) << context.before) | (u32(1) << context.after))
       unseen = mark_seen(edit seen, context.key, neighbors)
       if unseen != 0 {

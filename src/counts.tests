@@ -1,13 +1,31 @@
 import ./samples { PlainCounts }
 
-pub fn count_reads(reads: [List<u8>]) -> Counts {
+pub fn count_reads(reads: [List<u8>], min_count: Count = 1, pass_count: PassCount = 1) -> Counts {
   var counts = Counts.new(), batch = [Sightings.new()]
-  for part in reads.chunks(16) {
-    batch[0].collect(part.flatten(), part.map(letters => letters.size))
-    counts.add(batch)
+  for pass in passes(pass_count) {
+    for part in reads.chunks(16) {
+      batch[0].collect(part.flatten(), part.map(letters => letters.size), pass)
+      counts.add(batch)
+    }
+
+    counts.finish(pass, min_count)
   }
 
   counts
+}
+
+test "every shard is in exactly one pass" (count: PassCount) {
+  shards = passes(count).flat_map(pass => {
+    List.filled_by(pass.end_shard - pass.first_shard, i => pass.first_shard + i)
+  })
+
+  expect shards == List.filled_by(shard_count, i => i)
+}
+
+test "contexts that too few reads have are forgotten" {
+  reads = List.filled(2, copy "A".repeat(30).bytes) + List.filled(3, copy "C".repeat(30).bytes)
+  expect count_reads(reads, 2).shards.sum(shard => shard.used) == 2
+  expect count_reads(reads, 3).shards.sum(shard => shard.used) == 1
 }
 
 test "the counts match a plain map's" (seed: Int) {

@@ -3,6 +3,7 @@
 import cli
 import io
 import system
+import ./counts { PassCount }
 import ./frames
 import ./packing
 import ./smoothing { Limit }
@@ -20,6 +21,7 @@ data Pack {
   limit: Limit = 8,         // the most that a score may be lowered by
   min_count: MinCount = 3,  // how many reads it takes to support a letter, or to dispute it
   margin: Size = 3,         // how many scores to keep on each side of a rare or conflicting letter
+  passes: PassCount = 1,    // count in N passes, which is slower but takes less memory
 }
 
 data Unpack {
@@ -52,7 +54,7 @@ fn pack(reads: Path?, options: Pack) {
   for other in take other_files { others.push(Source.of(other)) }
 
   rules = Rules { min_count: options.min_count, margin: options.margin }
-  settings = packing.Settings { limit: options.limit, rules }
+  settings = packing.Settings { limit: options.limit, rules, pass_count: options.passes }
   var report = ""
   io.save_or_print(out, add => { report = packing.pack(input, others, settings, add).text() })
   io.print_error(report)

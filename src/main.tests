@@ -60,6 +60,15 @@ test "reads in other files support and dispute letters, and aren't packed" with 
   })
 }
 
+test "the number of passes doesn't change the packed file" with scenarios {
+  with_tool(() => {
+    write_file("other", fastq_of(gene[..25] + "T" + gene[26..], wavering, 3))
+    expect run_command("pack in --with other -o once").exit_code == 0
+    expect run_command("pack in --with other -o often --passes 5").exit_code == 0
+    expect read_file_bytes("often") == read_file_bytes("once")
+  })
+}
+
 test "a file can't be counted twice, or be both counted and overwritten" with scenarios {
   twice = failure(2, "a file is named twice, so its reads would vouch for themselves")
   with_tool(() => {

@@ -5,7 +5,7 @@ import cores
 import io
 import parallel
 import ./block
-import ./counts { Counts, Sightings }
+import ./counts { Counts, Pass, PassCount, Sightings }
 import ./fastq { Reads }
 import ./frames
 import ./report { Changes, Report }
@@ -13,7 +13,7 @@ import ./smoothing { Histogram, Levels, Limit }
 import ./source { Source }
 import ./support { Rules }
 
-pub data Settings { limit: Limit, rules: Rules }
+pub data Settings { limit: Limit, rules: Rules, pass_count: PassCount }
 
 // The reads of `others` are counted, but not packed.
 pub fn pack(
@@ -22,9 +22,8 @@ pub fn pack(
   settings: Settings,
   add: fn([u8]) fails io.Error,
 ) -> Report {
-  var counted = Counts.new()
-  levels = Levels.choose(count(input, edit counted), settings.limit)
-  for other in others { _ = count(other, edit counted) }
+  (counted, histogram) = survey(input, others, settings)
+  levels = Levels.choose(histogram, settings.limit)
 
   var report = Report { levels, min_count: settings.rules.min_count, fastq_size: input.size }
   var writer = frames.Writer.start(add)
@@ -42,14 +41,26 @@ pub fn pack(
   Report { ..report, packed_size: writer.size }
 }
 
+// Returns the counts of all the reads, and how often each score occurs in those of `input`.
+fn survey(input: Source, others: [Source], settings: Settings) -> (Counts, Histogram) {
+  var counted = Counts.new(), histogram = [0; 256]
+  for pass in counts.passes(settings.pass_count) {
+    histogram = count(input, pass, edit counted)
+    for other in others { _ = count(other, pass, edit counted) }
+    counted.finish(pass, settings.rules.min_count)
+  }
+
+  (counted, histogram)
+}
+
 // Adds the reads to the counts, and returns how often each score occurs in them.
-fn count(input: Source, edit counted: Counts) -> Histogram {
+fn count(input: Source, pass: Pass, edit counted: Counts) -> Histogram {
   var sightings = List.filled(cores.count(), Sightings.new())
   var histograms = List.filled(sightings.size, [0; 256])
   input.each_batch(sightings.size, batch => {
     parallel.each_index(batch.size, k => {
       reads = batch[k].parse()
-      sightings[k].collect(reads.letters, reads.lengths)
+      sightings[k].collect(reads.letters, reads.lengths, pass)
       add_scores(edit histograms[k], reads.scores)
     })
 

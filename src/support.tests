@@ -101,6 +101,7 @@ test "the judgment matches a plain version's" (seed: Int) {
   rules = Rules { min_count: u8(2 + seed.floor_mod(3)), margin: seed.floor_mod(5) }
   plain = PlainCounts.of(reads)
   lengths: List<Size> = reads.map(letters => letters.size)
-  expect judge(reads.flatten(), lengths, counts.count_reads(reads), rules)
+  counted = counts.count_reads(reads, rules.min_count, pass_count: 1 + seed.floor_mod(4))
+  expect judge(reads.flatten(), lengths, counted, rules)
     == reads.flat_map(letters => plain_support(letters, plain, rules))
 }
