@@ -2,11 +2,12 @@
 //
 // The counts are exact, up to 15. A sketch would take less memory, but it could make a rare letter
 // look well supported. The keys are divided among shards by their high bits, so that threads can
-// count side by side, and so that the rest of a key fits in one word with its eight counts.
+// count side by side, and so that only the rest of a key has to be stored.
 
 import ./contexts { Key, Neighbor }
 
 const shard_count = 1 << (contexts.key_bits - 32)
+const bucket_size = 8
 const prefetch_distance = 16
 
 pub const max_count = 15
@@ -56,8 +57,18 @@ fn Tally.plus(self, ones: u32) -> Tally {
   Tally { bits: @bits +% (ones & ~full & 0x1111_1111) }
 }
 
-// A slot has the low 32 bits of a key, above a Tally. It's 0 if it's free.
-type Shard { slots: List<u64> = [0], used: Size = 0 }
+// A bucket fills a cache line, and is searched with one vector comparison. It has the low 32 bits
+// of up to eight keys, and their tallies. Its slots are taken in order, and a free one's tally
+// is 0. A key that doesn't fit goes in the next bucket.
+data Bucket {
+  keys: [u32; bucket_size] = [0; bucket_size],
+  tallies: [u32; bucket_size] = [0; bucket_size],
+}
+
+type Shard { buckets: List<Bucket> = [Bucket {}], used: Size = 0 }
+
+// The low 32 bits of a key, and a one in the place of each count that a read adds to.
+data Sighting { key: u32, ones: u32 }
 
 pub type Counts { shards: List<Shard> }
 
@@ -77,31 +88,36 @@ pub fn passes(count: PassCount) -> List<Pass> {
 fn Pass.has(self, key: Key) -> Bool { @first_shard <= shard_of(key) < @end_shard }
 
 fn shard_of(key: Key) -> Int { Int(key >> 32) }
-fn slot_of(key: Key, tally: u32) -> u64 { (key <<% 32) | u64(tally) }
 
-// Returns where the search for a slot's key begins.
-inline fn home(slots: [u64], slot: u64) -> Int {
-  Int((slot & 0xffff_ffff_0000_0000).mul_high(u64(slots.size)))
+// Returns the bucket where the search for a key begins.
+inline fn home(buckets: [Bucket], key: u32) -> Int {
+  Int((u64(key) << 32).mul_high(u64(buckets.size)))
 }
 
-// Returns the position that has the slot's key, or else the free one where it belongs.
-inline fn position(slots: [u64], slot: u64) -> Int {
-  var at = home(slots, slot)
-  while (slots[at] != 0) & ((slots[at] ^ slot) >> 32 != 0) {
-    at = if at + 1 == slots.size { 0 } else { at + 1 }
-  }
+// Returns the bucket and the slot that have the key, or else the free ones where it belongs.
+inline fn position(buckets: [Bucket], key: u32) -> (Int, Int) {
+  var at = home(buckets, key)
+  loop {
+    bucket = buckets[at]
+    var found: u32 = 0
+    for k in 0..bucket_size {
+      found |= if (bucket.keys[k] == key) | (bucket.tallies[k] == 0) { u32(1) << k } else { 0 }
+    }
 
-  at
+    if found != 0 { return (at, found.trailing_zeros()) }
+    at = if at + 1 == buckets.size { 0 } else { at + 1 }
+  }
 }
 
 pub inline fn Counts.prefetch(self, key: Key) {
-  slots = @shards[shard_of(key)].slots[..]
-  slots.prefetch(home(slots, slot_of(key, 0)))
+  buckets = @shards[shard_of(key)].buckets[..]
+  buckets.prefetch(home(buckets, u32.wrap(key)))
 }
 
 pub inline fn Counts.get(self, key: Key) -> Tally {
-  slots = @shards[shard_of(key)].slots[..]
-  Tally { bits: u32.wrap(slots[position(slots, slot_of(key, 0))]) }
+  buckets = @shards[shard_of(key)].buckets[..]
+  (at, slot) = position(buckets, u32.wrap(key))
+  Tally { bits: buckets[at].tallies[slot] }
 }
 
 pub fn Counts.add(edit self, batches: [Sightings]) {
@@ -114,44 +130,60 @@ pub fn Counts.add(edit self, batches: [Sightings]) {
 // letter makes 21 of those, so they're usually most of the table.
 pub fn Counts.finish(edit self, pass: Pass, min_count: Count) {
   @shards[pass.first_shard..pass.end_shard].parallel_each((_, edit shard) => {
-    shard.slots.retain(slot => slot != 0 and Tally { bits: u32.wrap(slot) }.enough(min_count) != 0)
-    shard.used = shard.slots.size
-    shard.resize(2 * shard.used + 1)
+    shard.used = shard.buckets.sum(bucket => {
+      bucket.tallies.count(bits => Tally { bits }.enough(min_count) != 0)
+    })
+
+    shard.rebuild(shard.used, min_count)
   })
 }
 
-fn Shard.add(edit self, sightings: [u64]) {
+simd fn Shard.add(edit self, sightings: [Sighting]) {
   // A search only ends at a free slot, so a quarter of them are kept free.
   needed = @used + sightings.size
-  if 4 * needed > 3 * @slots.size { @resize(2 * needed) }
+  if 4 * needed > 3 * bucket_size * @buckets.size { @rebuild(needed, 1) }
 
-  edit slots = @slots[..]
-  for sighting in sightings.first_items(prefetch_distance) { slots.prefetch(home(slots, sighting)) }
+  edit buckets = @buckets[..]
+  for first in sightings.first_items(prefetch_distance) {
+    buckets.prefetch(home(buckets, first.key))
+  }
+
   var added = 0
   for i, sighting in sightings {
-    if sightings.get(i + prefetch_distance) is some(later) { slots.prefetch(home(slots, later)) }
-    at = position(slots, sighting)
-    added += Int(slots[at] == 0)
-    tally = Tally { bits: u32.wrap(slots[at]) }.plus(u32.wrap(sighting))
-    slots[at] = (sighting & 0xffff_ffff_0000_0000) | u64(tally.bits)
+    if sightings.get(i + prefetch_distance) is some(later) {
+      buckets.prefetch(home(buckets, later.key))
+    }
+
+    (at, slot) = position(buckets, sighting.key)
+    edit bucket = buckets[at]
+    added += Int(bucket.tallies[slot] == 0)
+    bucket.keys[slot] = sighting.key
+    bucket.tallies[slot] = Tally { bits: bucket.tallies[slot] }.plus(sighting.ones).bits
   }
 
   @used += added
 }
 
-fn Shard.resize(edit self, size: Size) {
-  require size > @used
+// Moves the contexts that have a count of at least `min_count` to a table that `room` would half
+// fill.
+simd fn Shard.rebuild(edit self, room: Size, min_count: Count) {
+  require min_count > 0
 
-  var slots = List.filled(size, u64(0))
-  for slot in @slots {
-    if slot != 0 { slots[position(slots, slot)] = slot }
+  var buckets = List.filled(2 * room / bucket_size + 1, Bucket {})
+  for bucket in @buckets {
+    for k, bits in bucket.tallies {
+      if Tally { bits }.enough(min_count) == 0 { continue }
+      (at, slot) = position(buckets, bucket.keys[k])
+      buckets[at].keys[slot] = bucket.keys[k]
+      buckets[at].tallies[slot] = bits
+    }
   }
 
-  @slots = slots
+  @buckets = buckets
 }
 
-// What some reads add to the counts, as slots, sorted by shard.
-pub type Sightings { by_shard: List<List<u64>> }
+// What some reads add to the counts, sorted by shard.
+pub type Sightings { by_shard: List<List<Sighting>> }
 
 pub fn Sightings.new() -> Sightings { Sightings { by_shard: List.filled(shard_count, []) } }
 
@@ -169,7 +201,10 @@ pub fn Sightings.collect(edit self, letters: [u8], lengths: [Size], pass: Pass) 
       neighbors = u8.wrap((u32(1) << context.before) | (u32(1) << context.after))
       unseen = mark_seen(edit seen, context.key, neighbors)
       if unseen != 0 {
-        @by_shard[shard_of(context.key)].push(slot_of(context.key, spread(unseen)))
+        @by_shard[shard_of(context.key)].push(Sighting {
+          key: u32.wrap(context.key),
+          ones: spread(unseen),
+        })
       }
     })
 

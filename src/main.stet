@@ -1,6 +1,7 @@
 // smoother pack READS -o PACKED
 // smoother unpack PACKED -o READS
 import cli
+import cores
 import io
 import system
 import ./counts { PassCount }
@@ -116,6 +117,7 @@ fn report_error(exit_code: u8, message: Str) -> u8 {
 }
 
 fn main() -> u8 {
+  cores.use_huge_pages()
   command = cli.read<Command>("smoother") catch e { return cli.report(e) }
   run(command) catch failure {
     return match failure {

@@ -25,6 +25,10 @@ pub data Rules {
   margin: Size,         // This many letters on each side of a rare or conflicting one are nearby.
 }
 
+// Nearly every lookup misses the cache, so they're made in batches, and each is begun well ahead.
+const lookups_at_once = 1500
+const prefetch_distance = 32
+
 // What the context on one side says about a letter. Without a context, it's all zeros.
 data Evidence { count: Count = 0, has_rival: Bool = false }
 
@@ -32,32 +36,46 @@ data Evidence { count: Count = 0, has_rival: Bool = false }
 pub fn judge(letters: [u8], lengths: [Size], counted: Counts, rules: Rules) -> List<Support> {
   claim result.size == letters.size
 
-  var support = List.filled(letters.size, Support.rare), at = 0
-  var found = List<Context>(), left = List<Evidence>(), right = List<Evidence>()
+  (left, right) = gather_evidence(letters, lengths, counted, rules)
+  var support = List.filled(letters.size, Support.rare), start = 0
   for length in lengths {
-    // Nearly every lookup misses the cache, so all of a read's are started before any is used.
-    found.clear()
-    contexts.each(letters[at..at + length], context => {
-      counted.prefetch(context.key)
-      found.push(context)
+    end = start + length
+    judge_read(left[start + 1..end + 1], right[start + 1..end + 1], rules, edit support[start..end])
+    start = end
+  }
+
+  support
+}
+
+// Returns what the contexts on the left and on the right say about each letter, at that letter's
+// position plus one. A context at the end of a read writes its zeros to the next position, which
+// is either a spare or a letter that has no context on that side.
+simd fn gather_evidence(
+  letters: [u8],
+  lengths: [Size],
+  counted: Counts,
+  rules: Rules,
+) -> (List<Evidence>, List<Evidence>) {
+  var left = List.filled(letters.size + 2, Evidence {}), right = copy left
+  var found = List<Context>(), start = 0
+  for number, length in lengths {
+    contexts.each(letters[start..start + length], context => {
+      found.push(Context { ..context, start: start + context.start })
     })
 
-    // A letter's evidence is one place to its right, so that both ends of the read have a spare.
-    left.clear()
-    left.grow_to(length + 2, Evidence {})
-    right.clear()
-    right.grow_to(length + 2, Evidence {})
-    for context in found {
+    start += length
+    if found.size < lookups_at_once and number + 1 < lengths.size { continue }
+    for i, context in found {
+      if found.get(i + prefetch_distance) is some(later) { counted.prefetch(later.key) }
       tally = counted.get(context.key)
       right[context.start] = evidence(tally, context.before, rules)
       left[context.start + contexts.size + 1] = evidence(tally, context.after, rules)
     }
 
-    judge_read(left[1..length + 1], right[1..length + 1], rules, edit support[at..at + length])
-    at += length
+    found.clear()
   }
 
-  support
+  (left, right)
 }
 
 inline fn evidence(tally: counts.Tally, neighbor: contexts.Neighbor, rules: Rules) -> Evidence {
