@@ -4,12 +4,13 @@
 //   lengths   a varint for each read
 //   layouts   see the fastq module
 //   names     see the names module
-//   letters
 //   scores
+//   letters   see the letters module. There are as many as there are scores
 
 import cursor
 import leb128
 import ./fastq { Reads }
+import ./letters
 import ./names
 import ./rans { Invalid }
 
@@ -22,8 +23,8 @@ pub fn encode(reads: Reads) -> List<u8> {
   rans.put(edit out, lengths, :previous_byte)
   rans.put(edit out, reads.layouts, :previous_byte)
   names.put(edit out, reads.names)
-  rans.put(edit out, reads.letters, :previous_byte)
   rans.put(edit out, reads.scores, :runs)
+  letters.put(edit out, reads.letters)
 
   decoded = decode(out) catch _ { panic("a block that was just encoded can't be decoded") }
   if decoded != reads { panic("a block that was just encoded has other reads") }
@@ -35,8 +36,8 @@ pub fn decode(block: [u8]) -> Reads fails Invalid {
   reads.lengths = parse_lengths(rans.get(edit input, :previous_byte))
   reads.layouts = rans.get(edit input, :previous_byte)
   reads.names = names.get(edit input, reads.lengths.size)
-  reads.letters = rans.get(edit input, :previous_byte)
   reads.scores = rans.get(edit input, :runs)
+  reads.letters = letters.get(edit input, reads.scores.size)
   if not input.is_at_end() { fail Invalid {} }
   reads
 }
