@@ -32,11 +32,13 @@ pub table Model | context_count: Int {
 pub data Invalid {}
 
 // `history` has the last four bytes, with the latest lowest.
-inline fn context_of(model: Model, history: u32) -> Int {
+inline fn context_of(model: Model, history: u32) -> u32 {
+  changes = history ^ (history >> 8)
+  repeats = u32(changes & 0xff == 0) + u32(changes & 0xffff == 0) + u32(changes & 0xff_ffff == 0)
   match model {
     :alone => 0
-    :previous_byte => Int(history & 255)
-    :runs => 4 * Int(history & 127) + ((history ^ (history >> 8)) | (1 << 24)).trailing_zeros() / 8
+    :previous_byte => history & 255
+    :runs => 4 * (history & 127) + repeats
   }
 }
 
@@ -74,27 +76,39 @@ pub fn get(edit input: Cursor, model: Model) -> List<u8> fails Invalid {
   }
 }
 
-inline fn table_index(lane: [u8], at: Int, model: Model) -> Int {
-  var history = u32(0)
-  if at >= 4 {
-    history = lane.load_be32(at - 4)
-  } else {
-    for byte in lane[..at] { history = (history <<% 8) | u32(byte) }
+// Returns each byte's index in the tables.
+simd fn table_indexes(bytes: [u8], lane_size: Size, model: Model) -> List<u32> {
+  var indexes = List.filled(lane_count * lane_size, u32(0))
+  for k in 0..lane_count {
+    lane = bytes.chunk(k, lane_size)
+    edit found = indexes.chunk(k, lane_size)
+    var history = u32(0)
+    for at, byte in lane.first_items(4) {
+      found[at] = 256 * context_of(model, history) + byte
+      history = (history <<% 8) | u32(byte)
+    }
+
+    specialize(model, known => {
+      for at in 4..lane_size {
+        earlier = (u32(lane[at - 4]) << 24)
+          | (u32(lane[at - 3]) << 16)
+          | (u32(lane[at - 2]) << 8)
+          | u32(lane[at - 1])
+        found[at] = 256 * context_of(known, earlier) + lane[at]
+      }
+    })
   }
 
-  256 * context_of(model, history) + lane[at]
+  indexes
 }
 
 fn encode(bytes: [u8], model: Model) -> List<u8> {
   lane_size = bytes.size / lane_count
+  indexes = table_indexes(bytes, lane_size, model)
   var occurrences = List.filled(256 * model.context_count, 0)
-  specialize(model, known => {
-    for at in 0..lane_size {
-      for k in 0..lane_count {
-        occurrences[table_index(bytes.chunk(k, lane_size), at, known)] += 1
-      }
-    }
-  })
+  for at in 0..lane_size {
+    for k in 0..lane_count { occurrences[indexes[k * lane_size + at]] += 1 }
+  }
 
   var out = List<u8>()
   shares = put_tables(edit out, occurrences)
@@ -103,19 +117,18 @@ fn encode(bytes: [u8], model: Model) -> List<u8> {
   // The decoder undoes these steps in reverse, so the words are written from the end.
   var words = List.filled(2 * bytes.size + 2, u8(0)), first_word = words.size
   var states = [u32(lowest_state); lane_count]
-  specialize(model, known => {
-    for at in reverse 0..lane_size {
-      for k in reverse 0..lane_count {
-        share = shares[table_index(bytes.chunk(k, lane_size), at, known)]
-        frequency = u32(share.frequency)
-        spills = Int(states[k] >> (32 - scale_bits) >= frequency)
-        words.store_le16(first_word - 2, u16.wrap(states[k]))
-        first_word -= 2 * spills
-        state = states[k] >> (16 * spills)
-        states[k] = ((state / frequency) << scale_bits) + state % frequency + share.start
-      }
+  for at in reverse 0..lane_size {
+    for turn in 0..lane_count {
+      k = lane_count - 1 - turn  // A loop that counts down isn't unrolled.
+      share = shares[indexes[k * lane_size + at]]
+      frequency = u32(share.frequency)
+      spills = Int(states[k] >> (32 - scale_bits) >= frequency)
+      words.store_le16(first_word - 2, u16.wrap(states[k]))
+      first_word -= 2 * spills
+      state = states[k] >> (16 * spills)
+      states[k] = ((state / frequency) << scale_bits) + state % frequency + share.start
     }
-  })
+  }
 
   for state in states { out.put_le32(state) }
   out.extend(words[first_word..])
@@ -194,7 +207,7 @@ fn decode(coded: [u8], size: Size, model: Model) -> List<u8> {
     for at in 0..lane_size {
       if next_word > input.rest.size { fail Invalid {} }
       for k in 0..lane_count {
-        context = context_of(known, histories[k])
+        context = Int(context_of(known, histories[k]))
         point = states[k] & (scale - 1)
         symbol = tables.symbols[scale * context + Int(point)]
         bytes[k * lane_size + at] = symbol
