@@ -11,7 +11,7 @@ import ./frames
 import ./report { Changes, Report }
 import ./smoothing { Histogram, Levels, Limit }
 import ./source { Source }
-import ./support { Rules }
+import ./support { Rules, Support }
 
 pub data Settings { limit: Limit, rules: Rules, pass_count: PassCount }
 
@@ -79,11 +79,32 @@ fn add_scores(edit histogram: Histogram, scores: [u8]) {
 data PackedBlock { bytes: List<u8>, changes: Changes, read_count: Size }
 
 fn pack_block(take reads: Reads, counted: Counts, rules: Rules, levels: Levels) -> PackedBlock {
+  // What the bytes decode to differs from the reads only in its scores, and only as the spec
+  // allows.
+  claim is_faithful_copy(
+    old reads,
+    block.decode(result.bytes),
+    support.judge(old reads.letters, old reads.lengths, counted, rules),
+    levels.limit,
+  )
+
   judged = support.judge(reads.letters, reads.lengths, counted, rules)
   smoothed = smoothing.smooth(reads.scores, judged, levels)
   changes = Changes.between(reads.scores, smoothed, judged)
   reads.scores = smoothed
   PackedBlock { bytes: block.encode(reads), changes, read_count: reads.lengths.size }
+}
+
+spec fn is_faithful_copy(before: Reads, after: Reads, judged: [Support], limit: Int) -> Bool {
+  after.names == before.names
+    and after.lengths == before.lengths
+    and after.letters == before.letters
+    and after.layouts == before.layouts
+    and after.scores.size == before.scores.size
+    and judged.size == before.scores.size
+    and every at in 0..judged.size {
+      smoothing.is_faithful(before.scores[at], after.scores[at], judged[at], limit)
+    }
 }
 
 pub fn unpack(edit reader: frames.Reader, add: fn([u8]) fails io.Error) {

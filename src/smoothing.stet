@@ -60,16 +60,21 @@ pub fn smooth(scores: [u8], judged: [Support], levels: Levels) -> List<u8> {
   require judged.size == scores.size
 
   claim result.size == scores.size
-  tested claim every at in 0..scores.size {
+  claim every at in 0..scores.size {
     is_faithful(scores[at], result[at], judged[at], levels.limit)
   }
 
-  tested claim every at in 0..scores.size {
-    is_flattened(scores[at], result[at], judged[at], levels)
-  }
+  claim every at in 0..scores.size { is_flattened(scores[at], result[at], judged[at], levels) }
 
   var smoothed = copy scores, start = 0
   while start < scores.size {
+    invariant every at in start..scores.size { smoothed[at] == scores[at] }
+    invariant every at in 0..start {
+      is_faithful(scores[at], smoothed[at], judged[at], levels.limit)
+    }
+
+    invariant every at in 0..start { is_flattened(scores[at], smoothed[at], judged[at], levels) }
+
     if judged[start].is_kept() or levels.nearest[scores[start]] is not some(first_level) {
       start += 1
       continue
@@ -77,6 +82,11 @@ pub fn smooth(scores: [u8], judged: [Support], levels: Levels) -> List<u8> {
 
     var level = first_level, highest = scores[start], end = start + 1
     while end < scores.size and not judged[end].is_kept() {
+      invariant levels.values.has(level) and highest - level <= levels.limit
+      invariant every at in start..end {
+        level <= scores[at] <= highest and not judged[at].is_kept()
+      }
+
       lower = min(level, levels.nearest[scores[end]] else break)
       higher = max(highest, scores[end])
       if higher - lower > levels.limit { break }
