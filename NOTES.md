@@ -5,6 +5,10 @@
 - **What makes a letter rare or conflicting?** The spec doesn't say. Here a letter is judged by the
   21 letters on each side of it, and by how many reads have it, or another letter, next to those.
   Three reads count as support, unless the user chooses another number.
+- **How much doubt is enough to keep a score?** Differences that lie close together can hide each
+  other near a misread letter or the end of a read. The safer choice is made here: such stretches are
+  called unclear, and are kept. That costs about 3% in size for reads of 150 letters, but reads of 75
+  are only a third smoothed, and reads of 50 hardly at all. Is that acceptable, if any are so short?
 - **What is the limit measured in?** Here it's Phred points, for each score by itself. Packing a
   file that was unpacked can lower a score by the limit again.
 - **Which format are the reads in?** Here it's FASTQ, with four lines to a read.

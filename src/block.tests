@@ -3,7 +3,7 @@ import ./samples
 fn sample() -> Reads {
   var text = ""
   for i, letters in samples.mixed_reads(1, 12) {
-    scores = "IIIIIIF#".repeat(20).first_bytes(letters.size)
+    scores = "IIIIIIF#".repeat(25).first_bytes(letters.size)
     text.add("@run7:{i * i * i}\n{letters.utf8_lossy()}\n+\n{scores}\n")
   }
 

@@ -5,8 +5,11 @@ import server/scenarios { CommandResult, check_all_or_nothing, check_concurrent,
 import server/scenarios { read_file, read_file_bytes, write_file }
 import ./samples { PlainCounts }
 
-const gene = "GATTACAGGCTTAACCGTAGCTAGGATCCATGCAAGTCGATTGCCTAGAAC"
-const wavering = "IGHFIIGHEIHGFIIHGIEFHIGIIHFGIHIEGHIFIHGIIFHGEIHIGFA"
+const gene =
+  "AGCGGAATCATCTCGAGTGGGATGCATCGTGTCTCTTAAGATTACAGGCTTAACCGTAGCTAGGATCCATGCAAGTCGATTGCCTAGAAC"
+
+const wavering =
+  "IGHFIIGHEIHGFIIHGIEFHIGIIHFGIHIEGHIFIHGIGHFIIGHEIHGFIIHGIEFHIGIIHFGIHIEGHIFIHGIIFHGEIHIGFA"
 
 fn fastq_of(letters: Str, scores: Str, copies: Size) -> Text {
   List.filled_by(copies, i => "@bean.{i}\n{letters}\n+\n{scores}\n").join("")
@@ -30,8 +33,8 @@ fn failure(exit_code: Int, message: Str) -> CommandResult {
 
 test "scores are flattened where reads agree, and not otherwise" with scenarios {
   with_tool(() => {
-    expect round_trip("in") == fastq_of(gene, "A".repeat(51), 3)
-    expect round_trip("in --limit 4") == fastq_of(gene, "E".repeat(50) + "A", 3)
+    expect round_trip("in") == fastq_of(gene, "A".repeat(90), 3)
+    expect round_trip("in --limit 4") == fastq_of(gene, "E".repeat(89) + "A", 3)
     expect round_trip("in --limit 0") == fastq_of(gene, wavering, 3)
     expect round_trip("in --min-count 4") == fastq_of(gene, wavering, 3)
   })
@@ -43,7 +46,7 @@ test "scores are kept around a letter where varieties differ" with scenarios {
     write_file("two", fastq_of(gene, wavering, 3) + fastq_of(other, wavering, 3))
 
     // The levels are A and F, and both runs have an E, which F is too high for.
-    kept = "A".repeat(23) + wavering[23..28] + "A".repeat(23)
+    kept = "A".repeat(23) + wavering[23..28] + "A".repeat(62)
     expect round_trip("two --margin 2") == fastq_of(gene, kept, 3) + fastq_of(other, kept, 3)
   })
 }
@@ -52,10 +55,10 @@ test "reads in other files support and dispute letters, and aren't packed" with 
   with_tool(() => {
     write_file("one", fastq_of(gene, wavering, 1))
     expect round_trip("one") == fastq_of(gene, wavering, 1)
-    expect round_trip("one --with in") == fastq_of(gene, "A".repeat(51), 1)
+    expect round_trip("one --with in") == fastq_of(gene, "A".repeat(90), 1)
 
-    write_file("other", fastq_of(gene[..25] + "T" + gene[26..], "#".repeat(51), 3))
-    kept = "A".repeat(25) + wavering[25..26] + "A".repeat(25)
+    write_file("other", fastq_of(gene[..25] + "T" + gene[26..], "#".repeat(90), 3))
+    kept = "A".repeat(25) + wavering[25..26] + "A".repeat(64)
     expect round_trip("one --with in --with other --margin 0") == fastq_of(gene, kept, 1)
   })
 }
@@ -85,8 +88,8 @@ test "pack reports the changes on standard error" with scenarios {
     result = run_command("pack in -o packed --limit 4")
     packed = read_file_bytes("packed") else panic("it was just packed")
     expect result.stdout == ""
-    expect result.stderr.contains("\n3-7 reads       153  100.0%      138       2.59         4\n")
-    expect result.stderr.ends_with("\nreads 3, bytes 342 as FASTQ and {packed.size} packed\n")
+    expect result.stderr.contains("\n3-7 reads       270  100.0%      246       2.62         4\n")
+    expect result.stderr.ends_with("\nreads 3, bytes 576 as FASTQ and {packed.size} packed\n")
   })
 }
 

@@ -57,7 +57,7 @@ pub fn Report.text(self) -> Text {
 // Returns none for a level that no letter can have, since so few reads would make it rare.
 fn label(level: Support, min_count: MinCount) -> Text? {
   match level {
-    :rare | :conflicting | :nearby => copy level.name
+    :rare | :conflicting | :nearby | :unclear => copy level.name
     :low => count_label(min_count, medium_count - 1)
     :medium => count_label(max(min_count, medium_count), high_count - 1)
     :high => "{high_count}+ reads"

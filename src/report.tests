@@ -1,6 +1,6 @@
 test "the table, worked by hand" {
   var changes = Changes.between("III#", "IAF#", [:high, :high, :high, :rare])
-  changes.add(Changes.between("IIIG", "IIIF", [:conflicting, :nearby, :nearby, :low]))
+  changes.add(Changes.between("IIIG", "IIIF", [:conflicting, :nearby, :unclear, :low]))
   levels = Levels.of(['A', 'F'], 8)
   report = Report {
     levels,
@@ -15,7 +15,8 @@ test "the table, worked by hand" {
     support      scores   share  changed  mean drop  max drop
     rare              1   12.5%        0       0.00         0
     conflicting       1   12.5%        0       0.00         0
-    nearby            2   25.0%        0       0.00         0
+    nearby            1   12.5%        0       0.00         0
+    unclear           1   12.5%        0       0.00         0
     3-7 reads         1   12.5%        1       1.00         1
     8-14 reads        0    0.0%        0          -         -
     15+ reads         3   37.5%        2       3.67         8

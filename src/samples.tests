@@ -19,15 +19,15 @@ pub fn other_strand(letters: [u8]) -> List<u8> {
 // The genome ends in repeats.
 pub fn mixed_reads(seed: Int, count: Size) -> List<List<u8>> {
   var rng = random.new(seed)
-  first = concat([random_letters(edit rng, 110), "AT".repeat(15), "A".repeat(25)])
+  first = concat([random_letters(edit rng, 200), "AT".repeat(15), "A".repeat(25)])
   var second = copy first
-  for _ in 0..3 { second[rng.below(110)] = 'G' }
-  second.remove(rng.below(110))
+  for _ in 0..3 { second[rng.below(200)] = 'G' }
+  second.remove(rng.below(200))
 
   var reads = List<List<u8>>()
   for _ in 0..count {
     genome = if rng.chance(0.5) { first[..] } else { second[..] }
-    var letters = copy genome[rng.below(genome.size)..].first_items(rng.between(15, 110))
+    var letters = copy genome[rng.below(genome.size - 90)..].first_items(rng.between(15, 170))
     for edit letter in letters {
       if rng.chance(0.01) { letter = "ACGTN".bytes[rng.below(5)] }
     }

@@ -105,7 +105,7 @@ pub fn smooth(scores: [u8], judged: [Support], levels: Levels) -> List<u8> {
 pub spec fn is_faithful(before: u8, after: u8, judged: Support, limit: Int) -> Bool {
   after <= before
     and before - after <= limit
-    and if judged is :rare | :conflicting | :nearby { after == before }
+    and if judged is :rare | :conflicting | :nearby | :unclear { after == before }
 }
 
 // A supported score becomes a level if any is within the limit, and no other score changes.

@@ -5,14 +5,18 @@
 // follows another letter, they *join*. Two varieties that differ in one letter fork and join at
 // that letter. If they differ in several that are close together, or by an insertion, they fork at
 // the first and join at the last, so everything from a fork to a join is a conflict.
+//
+// A side is *blind* if its context says nothing, as near a misread letter or the end of the read.
+// Differences go unseen if their fork and their join both fall on blind sides, so a short stretch
+// from a blind left side to a blind right side is unclear, and is kept too.
 
 import ./contexts { Context }
 import ./counts { Count, Counts }
 
-pub type Support = rare | conflicting | nearby | low | medium | high
+pub type Support = rare | conflicting | nearby | unclear | low | medium | high
 
 // Whether a score has to stay as it is.
-pub fn Support.is_kept(self) -> Bool { self is :rare | :conflicting | :nearby }
+pub fn Support.is_kept(self) -> Bool { self is :rare | :conflicting | :nearby | :unclear }
 
 pub const medium_count = 8
 pub const high_count = counts.max_count
@@ -25,12 +29,17 @@ pub data Rules {
   margin: Size,         // This many letters on each side of a rare or conflicting one are nearby.
 }
 
+// Two differences only hide each other within a context, so this is enough for any three.
+const widest_unclear = 2 * contexts.size
+
 // Nearly every lookup misses the cache, so they're made in batches, and each is begun well ahead.
 const lookups_at_once = 1500
 const prefetch_distance = 32
 
 // What the context on one side says about a letter. Without a context, it's all zeros.
 data Evidence { count: Count = 0, has_rival: Bool = false }
+
+fn Evidence.is_blind(self, rules: Rules) -> Bool { (@count < rules.min_count) & (not @has_rival) }
 
 // Returns the support of each letter of the reads.
 pub fn judge(letters: [u8], lengths: [Size], counted: Counts, rules: Rules) -> List<Support> {
@@ -90,12 +99,17 @@ fn judge_read(left: [Evidence], right: [Evidence], rules: Rules, edit support: [
     if not support[at].is_kept() { is_undisputed(left[at], right[at], rules) }
   }
 
+  // How far back the last blind left side is, where `far` stands for anything further.
+  far = u8(widest_unclear + 1)
+  var since_blind = List.filled(support.size, far), distance = far
   var is_apart = false, kept_until = -1
   for at in 0..support.size {
     invariant every done in 0..at {
       if not support[done].is_kept() { is_undisputed(left[done], right[done], rules) }
     }
 
+    distance = if left[at].is_blind(rules) { 0 } else { min(distance + 1, far) }
+    since_blind[at] = distance
     count = max(left[at].count, right[at].count)
     is_apart = is_apart or left[at].has_rival
     if count < rules.min_count or is_apart or right[at].has_rival {
@@ -109,8 +123,10 @@ fn judge_read(left: [Evidence], right: [Evidence], rules: Rules, edit support: [
 
   // The same from right to left, for a read that begins between a fork and its join.
   is_apart = false
+  distance = far
   var kept_from = support.size
   for at in reverse 0..support.size {
+    distance = if right[at].is_blind(rules) { 0 } else { min(distance + 1, far) }
     is_apart = is_apart or right[at].has_rival
     if is_apart and support[at] != :rare { support[at] = :conflicting }
     is_apart = is_apart and not left[at].has_rival
@@ -118,6 +134,8 @@ fn judge_read(left: [Evidence], right: [Evidence], rules: Rules, edit support: [
       kept_from = at - rules.margin
     } else if at >= kept_from {
       support[at] = :nearby
+    } else if Int(since_blind[at]) + distance < far and support[at] != :nearby {
+      support[at] = :unclear
     }
   }
 }

@@ -15,7 +15,7 @@ fn picture(runs: [(Str, Size)]) -> Text { runs.map(((level, n)) => level.repeat(
 
 fn gene() -> List<u8> {
   var rng = random.new(1)
-  samples.random_letters(edit rng, 100)
+  samples.random_letters(edit rng, 200)
 }
 
 fn gene_changed_at(positions: [Int]) -> List<u8> {
@@ -29,26 +29,42 @@ fn gene_changed_at(positions: [Int]) -> List<u8> {
 
 test "the level follows the number of reads that agree" {
   (reads, level) = each((1, "r"), (2, "r"), (3, "l"), (7, "l"), (8, "m"), (14, "m"), (15, "h"))
-  expect draw(List.filled(reads, gene())) == level.repeat(100)
+  expect draw(List.filled(reads, gene())) == level.repeat(200)
 }
 
 test "a misread letter is rare, and doesn't put the other reads in conflict" {
-  misread = [gene_changed_at([50])].list()
+  misread = [gene_changed_at([100])].list()
   expect draw(misread + List.filled(20, gene()), margin: 2)
-    == picture([("h", 48), ("n", 2), ("r", 1), ("n", 2), ("h", 47)])
-  expect draw(List.filled(20, gene()) + misread) == "h".repeat(100)
+    == picture([("h", 98), ("n", 2), ("r", 1), ("n", 2), ("h", 97)])
+  expect draw(List.filled(20, gene()) + misread) == "h".repeat(200)
 }
 
 test "a letter where varieties differ is a conflict, even for the commoner one" {
-  other = List.filled(3, samples.other_strand(gene_changed_at([50])))
-  expect draw(List.filled(30, gene()) + other) == picture([("h", 50), ("c", 1), ("h", 49)])
+  other = List.filled(3, samples.other_strand(gene_changed_at([100])))
+  expect draw(List.filled(30, gene()) + other) == picture([("h", 100), ("c", 1), ("h", 99)])
 }
 
 test "differences that are close together are all conflicts" {
-  reads = List.filled(20, gene()) + List.filled(20, gene_changed_at([35, 50, 65]))
-  expect draw(reads) == picture([("h", 35), ("c", 31), ("h", 34)])
-  expect draw([copy gene()[40..]].list() + reads) == picture([("c", 26), ("h", 34)])
-  expect draw([copy gene()[..60]].list() + reads) == picture([("h", 35), ("c", 25)])
+  reads = List.filled(20, gene()) + List.filled(20, gene_changed_at([85, 100, 115]))
+  expect draw(reads) == picture([("h", 85), ("c", 31), ("h", 84)])
+  expect draw([copy gene()[90..]].list() + reads) == picture([("c", 26), ("h", 84)])
+  expect draw([copy gene()[..110]].list() + reads) == picture([("h", 85), ("c", 25)])
+}
+
+test "differences whose fork and join are both out of sight are still kept" {
+  reads = List.filled(20, gene()) + List.filled(20, gene_changed_at([85, 100, 115]))
+
+  // The read begins too late to show the fork, and a misread letter hides the join.
+  drawn = draw([copy gene_changed_at([135])[75..]].list() + reads)
+  expect drawn[10..41] == "u".repeat(31)
+
+  // The misread letter and the end of the read could hide differences between them too.
+  expect drawn[60..] == picture([("r", 1), ("h", 1), ("u", 62), ("h", 1)])
+}
+
+test "a read is clear from end to end once it has 84 letters" {
+  expect draw(List.filled(20, copy gene()[..83])) == picture([("h", 20), ("u", 43), ("h", 20)])
+  expect draw(List.filled(20, copy gene()[..84])) == "h".repeat(84)
 }
 
 test "all of an insertion is a conflict" {
@@ -59,8 +75,8 @@ test "all of an insertion is a conflict" {
 
 test "unknown letters, short reads and a read that only agrees with itself are rare" {
   var unknown = gene()
-  unknown[50] = 'N'
-  expect draw(List.filled(20, unknown)) == picture([("h", 50), ("r", 1), ("h", 49)])
+  unknown[100] = 'N'
+  expect draw(List.filled(20, unknown)) == picture([("h", 100), ("r", 1), ("h", 99)])
   expect draw(List.filled(20, copy gene()[..21])) == "r".repeat(21)
   expect draw([copy "A".repeat(200).bytes]) == "r".repeat(200)
 }
@@ -68,6 +84,7 @@ test "unknown letters, short reads and a read that only agrees with itself are r
 // Follows the words of the README, a letter at a time.
 pub fn plain_support(letters: [u8], plain: PlainCounts, rules: Rules) -> List<Support> {
   var agreeing = List<Int>(), forks = List<Bool>(), joins = List<Bool>()
+  var blind_left = List<Bool>(), blind_right = List<Bool>()
   for at, letter in letters.upper_ascii() {
     left = letters.slice(at - 21, at) else []
     right = letters.slice(at + 1, at + 22) else []
@@ -75,6 +92,8 @@ pub fn plain_support(letters: [u8], plain: PlainCounts, rules: Rules) -> List<Su
     agreeing.push(max(plain.get(left + [letter]), plain.get([letter] + right)))
     forks.push(others.any(other => plain.get(left + [other]) >= rules.min_count))
     joins.push(others.any(other => plain.get([other] + right) >= rules.min_count))
+    blind_left.push(not forks[at] and plain.get(left + [letter]) < rules.min_count)
+    blind_right.push(not joins[at] and plain.get([letter] + right) < rules.min_count)
   }
 
   alone = List.filled_by(letters.size, at => {
@@ -91,8 +110,12 @@ pub fn plain_support(letters: [u8], plain: PlainCounts, rules: Rules) -> List<Su
 
   List.filled_by(letters.size, at => {
     around = alone[max(at - rules.margin, 0)..min(at + rules.margin + 1, letters.size)]
-    is_near = around.has(:rare) or around.has(:conflicting)
-    if is_near and alone[at] is :low | :medium | :high { Support.nearby } else { alone[at] }
+    if alone[at] is :rare | :conflicting { return alone[at] }
+    if around.has(:rare) or around.has(:conflicting) { return Support.nearby }
+    is_unclear = blind_left[..at + 1].find_last(true) is some(from)
+      and blind_right[at..].find(true) is some(gap)
+      and at + gap - from <= 42
+    if is_unclear { Support.unclear } else { alone[at] }
   })
 }
 
@@ -104,4 +127,13 @@ test "the judgment matches a plain version's" (seed: Int) {
   counted = counts.count_reads(reads, rules.min_count, pass_count: 1 + seed.floor_mod(4))
   expect judge(reads.flatten(), lengths, counted, rules)
     == reads.flat_map(letters => plain_support(letters, plain, rules))
+}
+
+// Otherwise the comparisons with the plain version could pass without trying much.
+test "the made-up reads have every level of support" {
+  reads = samples.mixed_reads(1, 50)
+  counted = counts.count_reads(reads)
+  rules = Rules { min_count: 3, margin: 3 }
+  judged = reads.flat_map(letters => judge(letters, [letters.size], counted, rules))
+  expect Support.all.all(level => judged.has(level))
 }

@@ -13,12 +13,11 @@ expect_exit() {
   fi
 }
 
-three_reads() {
-  for i in 1 2 3; do printf '@bean.%s\n%s\n+\n%s\n' "$i" GATTACAGGCTTAACCGTAGCTAGGATCCATGCAAGTCGATTGC "$1"; done
-}
-
-three_reads IGHFIIGHEIHGFIIHGIEFHIGIIHFGIHIEGHIFIHGIIFHG > reads.fastq
-three_reads EEEEEEEEEEEEEEEEEEEEEEEEEEEEEEEEEEEEEEEEEEEE > expected
+letters=AGCGGAATCATCTCGAGTGGGATGCATCGTGTCTCTTAAGATTACAGGCTTAACCGTAGCTAGGATCCATGCAAGTCGATTGCCTAGAAC
+for i in 1 2 3; do
+  printf '@bean.%s\n%s\n+\n%s\n' "$i" "$letters" "$(echo "$letters" | tr ACGT EGHI)" >> reads.fastq
+  printf '@bean.%s\n%s\n+\n%s\n' "$i" "$letters" "$(echo "$letters" | tr ACGT EEEE)" >> expected
+done
 
 "$PROGRAM" pack reads.fastq > reads.scs
 "$PROGRAM" unpack reads.scs | cmp - expected

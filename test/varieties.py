@@ -1,0 +1,84 @@
+#!/usr/bin/env python3
+"""Packs two made-up varieties with the built program, $PROGRAM, on enough reads to fill several
+blocks. It knows where they really differ and which letters were misread, so it checks the result
+against the truth, and not against the program's own judgment."""
+import os
+import random
+import subprocess
+
+GENOME, READ, READS, LIMIT = 150_000, 150, 30_000, 8
+rng = random.Random(1)
+complement = bytes.maketrans(b"ACGT", b"TGCA")
+
+
+def run(*args, cores="4"):
+    env = dict(os.environ, STET_CORES=cores)
+    return subprocess.run([os.environ["PROGRAM"], *args], env=env, capture_output=True, check=True)
+
+
+def another(letter):
+    return rng.choice([each for each in b"ACGT" if each != letter])
+
+
+def write_reads(path, genome):
+    """Returns, for each read, the positions whose scores must not change."""
+    precious = []
+    with open(path, "wb") as file:
+        for number in range(READS):
+            start = rng.randrange(GENOME - READ)
+            letters = genome[start:start + READ]
+            kept = [at for at in range(READ) if start + at in differences]
+            if rng.random() < 0.3:
+                at = rng.randrange(READ)
+                letters[at] = another(letters[at])
+                kept.append(at)
+            if rng.random() < 0.5:
+                letters = letters.translate(complement)[::-1]
+                kept = [READ - 1 - at for at in kept]
+            scores = bytes(rng.choices(b"#-7DEFGHIJ", [1, 1, 1] + [20] * 7, k=READ))
+            file.write(b"@%s:%d\n%s\n+\n%s\n" % (path.encode(), number, letters, scores))
+            precious.append(kept)
+    return precious
+
+
+first = bytearray(rng.choices(b"ACGT", k=GENOME))
+second = first.copy()
+differences = set()
+for start in range(500, GENOME - 500, 1000):
+    # Some stand alone, and some are in a cluster that hides the middle one from both sides.
+    differences.update(start + gap for gap in rng.choice([[0], [0], [0, 7], [0, 15, 30]]))
+for at in sorted(differences):
+    second[at] = another(first[at])
+precious = write_reads("first", first)
+write_reads("second", second)
+
+packed = run("pack", "first", "--with", "second")
+assert run("pack", "first", "--with", "second", "--passes", "3", cores="1").stdout == packed.stdout
+open("packed", "wb").write(packed.stdout)
+
+before = open("first", "rb").read().split(b"\n")
+after = run("unpack", "packed").stdout.split(b"\n")
+assert len(after) == len(before)
+for line in range(3):
+    assert after[line::4] == before[line::4]
+
+changed = 0
+for old, new, kept in zip(before[3::4], after[3::4], precious):
+    drops = [a - b for a, b in zip(old, new)]
+    assert len(new) == READ and 0 <= min(drops) and max(drops) <= LIMIT
+    assert all(drops[at] == 0 for at in kept), (old, new, kept)
+    changed += READ - drops.count(0)
+
+totals = next(line.split() for line in packed.stderr.decode().splitlines() if line.startswith("all"))
+assert (totals[1], totals[3]) == (f"{READS * READ:,}", f"{changed:,}")
+
+run("pack", "first", "--limit", "0", "-o", "exact")
+assert run("unpack", "exact").stdout == b"\n".join(before)
+letter_bytes = READS * READ / 4
+assert len(packed.stdout) - letter_bytes < (os.path.getsize("exact") - letter_bytes) / 2
+
+# One read that's longer than a block. Nothing agrees with it, so it comes back unchanged.
+long_read = b"@long\n%s\n+\n%s\n" % (bytes(first) * 20, b"IF5" * (GENOME * 20 // 3))
+open("long", "wb").write(b"@a\nA\n+\nI\n" + long_read + b"@b\nC\n+\nI\n")
+run("pack", "long", "-o", "packed")
+assert run("unpack", "packed").stdout == open("long", "rb").read()
