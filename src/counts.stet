@@ -134,14 +134,14 @@ pub fn Counts.finish(edit self, pass: Pass, min_count: Count) {
       bucket.tallies.count(bits => Tally { bits }.enough(min_count) != 0)
     })
 
-    shard.rebuild(shard.used, min_count)
+    shard.rebuild(3 * shard.used / 2, min_count)
   })
 }
 
 simd fn Shard.add(edit self, sightings: [Sighting]) {
   // A search only ends at a free slot, so a quarter of them are kept free.
   needed = @used + sightings.size
-  if 4 * needed > 3 * bucket_size * @buckets.size { @rebuild(needed, 1) }
+  if 4 * needed > 3 * bucket_size * @buckets.size { @rebuild(2 * needed, 1) }
 
   edit buckets = @buckets[..]
   for first in sightings.first_items(prefetch_distance) {
@@ -164,12 +164,11 @@ simd fn Shard.add(edit self, sightings: [Sighting]) {
   @used += added
 }
 
-// Moves the contexts that have a count of at least `min_count` to a table that `room` would half
-// fill.
-simd fn Shard.rebuild(edit self, room: Size, min_count: Count) {
+// Moves the contexts that have a count of at least `min_count` to a table of more than `slots`.
+simd fn Shard.rebuild(edit self, slots: Size, min_count: Count) {
   require min_count > 0
 
-  var buckets = List.filled(2 * room / bucket_size + 1, Bucket {})
+  var buckets = List.filled(slots / bucket_size + 1, Bucket {})
   for bucket in @buckets {
     for k, bits in bucket.tallies {
       if Tally { bits }.enough(min_count) == 0 { continue }
