@@ -5,7 +5,6 @@
 // The format is a byte for the number of columns, and then each column's streams, in the order that
 // Column declares them, compressed by the rans module.
 
-import arrays
 import cursor { Cursor }
 import ./rans { Invalid }
 
@@ -108,7 +107,7 @@ data ColumnReader {
   tags: Cursor,
   texts: Cursor,
   steps: Cursor,
-  number_bytes: [Cursor; 4],
+  number_bytes: List<Cursor>,
   field: List<u8> = [],
   number: Int = 0,
 }
@@ -136,7 +135,7 @@ fn join_columns(columns: [Column], name_count: Size) -> List<u8> {
     tags: cursor.new(column.tags),
     texts: cursor.new(column.texts),
     steps: cursor.new(column.steps),
-    number_bytes: arrays.map(column.number_bytes, bytes => cursor.new(bytes)),
+    number_bytes: column.number_bytes.map(bytes => cursor.new(bytes)),
   })
 
   var names = List<u8>()
