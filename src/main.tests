@@ -152,6 +152,17 @@ fn gzipped(text: [u8]) -> List<u8> {
   zipped
 }
 
+const pinto: [u8] = embed "../samples/pinto.fastq"
+const pinto_packed: [u8] = embed "../samples/pinto-exact.scs"
+
+// People delete what they've packed, so this file must stay readable. Don't make it again.
+test "a file that was packed in the first format still unpacks" with scenarios {
+  with_tool(() => {
+    write_file("old", pinto_packed)
+    expect run_command("unpack old") == CommandResult { stdout: pinto.utf8_lossy() }
+  })
+}
+
 test "bad input is refused, and leaves the output alone" with scenarios {
   with_tool(() => {
     write_file("out", "precious")
