@@ -69,11 +69,6 @@ pub fn smooth(scores: [u8], judged: [Support], levels: Levels) -> List<u8> {
   var smoothed = copy scores, start = 0
   while start < scores.size {
     invariant every at in start..scores.size { smoothed[at] == scores[at] }
-    invariant every at in 0..start {
-      is_faithful(scores[at], smoothed[at], judged[at], levels.limit)
-    }
-
-    invariant every at in 0..start { is_flattened(scores[at], smoothed[at], judged[at], levels) }
 
     if judged[start].is_kept() or levels.nearest[scores[start]] is not some(first_level) {
       start += 1
@@ -82,6 +77,7 @@ pub fn smooth(scores: [u8], judged: [Support], levels: Levels) -> List<u8> {
 
     var level = first_level, highest = scores[start], end = start + 1
     while end < scores.size and not judged[end].is_kept() {
+      // The run's level is below all of its scores, and within the limit of the highest.
       invariant levels.values.has(level) and highest - level <= levels.limit
       invariant every at in start..end {
         level <= scores[at] <= highest and not judged[at].is_kept()

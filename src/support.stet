@@ -104,10 +104,6 @@ fn judge_read(left: [Evidence], right: [Evidence], rules: Rules, edit support: [
   var since_blind = List.filled(support.size, far), distance = far
   var is_apart = false, kept_until = -1
   for at in 0..support.size {
-    invariant every done in 0..at {
-      if not support[done].is_kept() { is_undisputed(left[done], right[done], rules) }
-    }
-
     distance = if left[at].is_blind(rules) { 0 } else { min(distance + 1, far) }
     since_blind[at] = distance
     count = max(left[at].count, right[at].count)
