@@ -22,3 +22,19 @@
 5. A letter is only smoothed when other reads agree with it. A read can't vouch for itself.
 6. A packed file that's damaged or cut short is refused, and never passes for my reads.
 7. A run that fails leaves my files as they were, and no run overwrites its own input.
+
+## Other rules that a user would notice
+
+- Letters may be A to Z in either case, `.`, `-` or `*`. Only A, C, G and T are counted, in either
+  case, and any other letter is rare. So is every letter of a read that has fewer than 22.
+- Scores may be `!` to `~`. The report shows levels as Phred+33.
+- CR LF, text after the `+`, blank lines after a read and a missing last newline are accepted and
+  kept. A blank first line, and letters that are wrapped over several lines, are refused.
+- The first mistake in a FASTQ file stops the run, with its file and line.
+- Levels are chosen from the packed file's scores, and not from those of `--with` files.
+- Naming one file twice is refused, since its reads would vouch for themselves. A copy isn't noticed.
+- An input that changes while it's being packed fails the run.
+- `pack` won't write to a terminal.
+- Without `--out`, some output may have been printed before a failure, so check the exit code.
+- The packed file is the same on any number of cores.
+- Files that were packed by an earlier version must still unpack.
