@@ -189,6 +189,8 @@ pub fn Sightings.new() -> Sightings { Sightings { by_shard: List.filled(shard_co
 // Replaces the sightings with those of these reads. A read counts only once for a neighbor, however
 // often it repeats the context, or a repetitive read would vouch for itself.
 pub fn Sightings.collect(edit self, letters: [u8], lengths: [Size], pass: Pass) {
+  require lengths.sum() == letters.size
+
   for edit sightings in @by_shard { sightings.clear() }
 
   var seen = List<u64>(), at = 0

@@ -43,6 +43,8 @@ fn Evidence.is_blind(self, rules: Rules) -> Bool { (@count < rules.min_count) & 
 
 // Returns the support of each letter of the reads.
 pub fn judge(letters: [u8], lengths: [Size], counted: Counts, rules: Rules) -> List<Support> {
+  require lengths.sum() == letters.size
+
   claim result.size == letters.size
 
   (left, right) = gather_evidence(letters, lengths, counted, rules)
