@@ -67,8 +67,8 @@ sequencer's data was at hand, and a real genome's repeats will cause more confli
 | 150 million letters | 9.0 GB | 1.37 GB | about a minute | 3.4 GB | 5 s |
 
 In the first, the letters take 12 MB, and the scores go from about 18 MB to 5. Memory grows with the
-number of different sequences, so expect 14 GB or more for a whole bean genome. More passes bring that
-down toward 12 bytes for each letter of the genome.
+number of different sequences, so expect 14 GB or more for a whole bean genome. With `--passes 8`, the
+second took 2.2 GB and four minutes.
 
 ## What's proved, and what isn't
 
