@@ -153,13 +153,18 @@ fn gzipped(text: [u8]) -> List<u8> {
 }
 
 const pinto: [u8] = embed "../samples/pinto.fastq"
-const pinto_packed: [u8] = embed "../samples/pinto-exact.scs"
+const pinto_packed: [u8] = embed "../samples/format-1/pinto.scs"
+const varied: [u8] = embed "../samples/format-1/varied.fastq"
+const varied_packed: [u8] = embed "../samples/format-1/varied.scs"
+const empty_packed: [u8] = embed "../samples/format-1/empty.scs"
 
-// People delete what they've packed, so this file must stay readable. Don't make it again.
-test "a file that was packed in the first format still unpacks" with scenarios {
+// People delete what they've packed, so these files must stay readable. Don't make them again.
+test "files that were packed in the first format still unpack" with scenarios {
+  (packed, text) = each((pinto_packed, pinto), (varied_packed, varied), (empty_packed, "".bytes))
   with_tool(() => {
-    write_file("old", pinto_packed)
-    expect run_command("unpack old") == CommandResult { stdout: pinto.utf8_lossy() }
+    write_file("old", packed)
+    expect run_command("unpack old -o reads") == CommandResult {}
+    expect read_file_bytes("reads") == text
   })
 }
 
