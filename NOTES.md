@@ -33,6 +33,8 @@
 - The first mistake in a FASTQ file stops the run, with its file and line.
 - Levels are chosen from the packed file's scores, and not from those of `--with` files.
 - Naming one file twice is refused, since its reads would vouch for themselves. A copy isn't noticed.
+- An output that's also an input is refused, whether it's named by `--out` or by the shell's `>>`.
+  The file behind a pipe can't be seen, so `cat reads | smoother pack - -o reads` isn't noticed.
 - An input that changes while it's being packed fails the run.
 - `pack` won't write to a terminal.
 - Without `--out`, some output may have been printed before a failure, so check the exit code.

@@ -93,9 +93,14 @@ fn open_others(names: [cli.File], input: io.File?, out: Path?) -> List<io.File> 
 }
 
 fn refuse_to_overwrite(input: io.File, out: Path?) {
-  if out is some(path) and io.stat(path) is some(stat) and stat.is_same_file(input.stat()) {
-    fail Refusal.output_is_input
-  }
+  output = if out is some(path) { io.stat(path) } else { redirected_output() }
+  if output is some(stat) and stat.is_same_file(input.stat()) { fail Refusal.output_is_input }
+}
+
+// Returns the file that the shell has pointed standard output at, as in `pack reads >> reads`.
+fn redirected_output() -> io.Stat? {
+  stat = try io.stat("/dev/stdout")
+  if stat.kind is :file { stat } else { none }
 }
 
 fn is_same_file(a: io.File, b: io.File) -> Bool { a.stat().is_same_file(b.stat()) }

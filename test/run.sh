@@ -33,6 +33,17 @@ expect_exit 1 "$PROGRAM" unpack reads.fastq
 ln -s reads.fastq link
 expect_exit 2 "$PROGRAM" pack reads.fastq -o link
 expect_exit 2 "$PROGRAM" pack - -o reads.fastq < reads.fastq
+
+# Standard output may be an input too, if the shell doesn't empty it first.
+cp reads.fastq other.fastq
+cksum reads.fastq other.fastq reads.scs > before
+expect_exit 2 sh -c '"$PROGRAM" pack reads.fastq >> reads.fastq'
+expect_exit 2 sh -c '"$PROGRAM" pack - < reads.fastq 1<> reads.fastq'
+expect_exit 2 sh -c '"$PROGRAM" pack reads.fastq --with other.fastq >> other.fastq'
+expect_exit 2 sh -c '"$PROGRAM" unpack reads.scs 1<> reads.scs'
+cksum reads.fastq other.fastq reads.scs | cmp - before
+"$PROGRAM" pack /dev/null > /dev/null
+
 expect_exit 3 "$PROGRAM" pack . -o packed
 expect_exit 3 "$PROGRAM" pack missing -o packed
 expect_exit 0 "$PROGRAM" --help
