@@ -11,6 +11,17 @@ import ./smoothing { Limit }
 import ./source { Source }
 import ./support { MinCount, Rules }
 
+// Only the output is written, and a temporary file that has no name.
+claim never uses files except [files.read, io.save_or_print, source.spool]
+
+// The output isn't touched until each input has been found to be another file.
+claim before io.save_or_print(out, _) {
+  (every io.open(_) returned file { refuse_to_overwrite(file, out) returned _ })
+    and every io.open_stdin() returned opened {
+      if opened is some(file) { refuse_to_overwrite(file, out) returned _ }
+    }
+}
+
 // Shrinks the confidence scores of DNA reads, by flattening them where other reads agree.
 type Command =
   | pack(reads: cli.FileOrDash, Pack)       // smooth and compress FASTQ, which may be gzipped

@@ -204,6 +204,14 @@ test "whatever fails, the output is the old file or the whole new one" with scen
   })
 }
 
+test "whatever fails, unpacked reads are saved whole or not at all" with scenarios {
+  with_tool(() => {
+    _ = round_trip("in")
+    write_file("out", "precious")
+    check_all_or_nothing("unpack packed -o out")
+  })
+}
+
 test "two runs that save the same file act as if one ran after the other" with scenarios {
   with_tool(() => check_concurrent("pack in -o out", "pack in -o out --limit 0"))
 }

@@ -45,6 +45,9 @@ fn Source.of_plain_file(take name: Text, take file: io.File) -> Source {
 fn is_gzipped(start: [u8]) -> Bool { start.starts_with([0x1f, 0x8b]) }
 
 fn spool(take input: io.Reader) -> Source {
+  claim never uses files except [files.read, file_changes.create_unnamed, io.File.add]
+  claim before io.File.add(to, _) { file_changes.create_unnamed returned to }
+
   file = file_changes.create_unnamed(io.temp_folder())
   _ = input.fill(2)
   if is_gzipped(input.buffered()) {
