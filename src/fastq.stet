@@ -8,7 +8,9 @@
 // The reads are held as columns, since scores are smoothed and compressed apart from the rest.
 // Writing them gives back the very bytes that were read, including line endings and blank lines.
 
-import cursor
+part proofs/fastq
+
+import cursor { Cursor }
 
 const letter_bytes = ascii_set_where(c => c is 'A'..='Z' | 'a'..='z' | '.' | '-' | '*')
 const score_bytes = ascii_set_where(c => c is '!'..='~')
@@ -48,11 +50,68 @@ pub data Inconsistent {}
 // One read, as it is in the text.
 data Record { name: [u8], letters: [u8], scores: [u8], spacing: Spacing, size: Size }
 
+// A text with its scores left blank. Two texts that fill one form differ in nothing else.
+pub spec data Form { entries: List<Entry> }
+
+// What a form has for one read. `layout` says how its spacing is stored.
+spec data Entry {
+  name: List<u8>,
+  letters: List<u8>,
+  middle: List<u8>,
+  end: List<u8>,
+  layout: Layout,
+}
+
+pub spec fn Form.filled_with(self, scores: [u8]) -> [u8] { filled(@entries, scores) }
+
+spec fn filled(entries: [Entry], scores: [u8]) -> [u8] {
+  last = entries.last() else return []
+  start = max(scores.size - last.letters.size, 0)
+  filled(entries[..entries.size - 1], scores[..start])
+    + (name_line(last.name) + last.letters + last.middle + scores[start..] + last.end)
+}
+
+spec fn name_line(name: [u8]) -> [u8] { ['@'] + name + ['\n'] }
+
+// Whether a read's name is its first line, its letters are its second, and its scores its fourth.
+spec fn is_four_lines(name: [u8], letters: [u8], middle: [u8], end: [u8]) -> Bool {
+  not name.has('\n')
+    and (every letter in letters { letter is not '\r' | '\n' })
+    and (middle.starts_with("\n+") or middle.starts_with("\r\n+"))
+    and middle.count_of('\n') == 2
+    and middle.last() == '\n'
+    and every byte in end { byte is '\r' | '\n' }
+}
+
+// Whether the columns hold just what the form says, and a score for each letter.
+pub spec fn Reads.has_form(self, form: Form) -> Bool {
+  @names == names_of(form.entries)
+    and @lengths.size == form.entries.size
+    and (every i, entry in form.entries { @lengths[i] == entry.letters.size })
+    and @letters == letters_of(form.entries)
+    and @scores.size == @letters.size
+    and @layouts == layouts_of(form.entries)
+    and every i, entry in form.entries { can_follow(entry, form.entries[..i]) }
+}
+
 pub fn parse(text: [u8]) -> Reads fails Invalid {
+  // Nothing in the text is lost.
+  claim if succeeds {
+    any form: Form {
+      result.has_form(form) and form.filled_with(result.scores) == text
+    }
+  }
+
+  spec var entries = List<Entry>()
   var reads = Reads {}, previous = plain_spacing, at = 0
   reads.letters.reserve(text.size / 2)
   reads.scores.reserve(text.size / 2)
   while at < text.size {
+    invariant 0 <= at <= text.size
+    invariant reads.has_form(Form { entries })
+    invariant filled(entries, reads.scores) == text[..at]
+    invariant is_last_spacing(previous, entries)
+
     record = first_record(text[at..]) catch e {
       fail Invalid { ..e, line: count_lines(text[..at]) + e.line }
     }
@@ -71,8 +130,19 @@ pub fn parse(text: [u8]) -> Reads fails Invalid {
       previous = record.spacing
     }
 
+    spec entry = Entry {
+      name: record.name,
+      letters: record.letters,
+      middle: record.spacing.middle,
+      end: record.spacing.end,
+      layout,
+    }
+
+    spec entries = entries + [entry]
     at += record.size
   }
+
+  prove reads.has_form(Form { entries }) and Form { entries }.filled_with(reads.scores) == text
 
   reads
 }
@@ -80,6 +150,21 @@ pub fn parse(text: [u8]) -> Reads fails Invalid {
 pub fn count_lines(text: [u8]) -> Int { text.count(byte => byte == '\n') }
 
 fn first_record(text: [u8]) -> Record fails Invalid {
+  claim if succeeds {
+    result.size <= text.size
+      and result.scores.size == result.letters.size
+      and text[..result.size]
+        == name_line(result.name)
+          + result.letters
+          + result.spacing.middle
+          + result.scores
+          + result.spacing.end
+  }
+
+  claim if succeeds {
+    is_four_lines(result.name, result.letters, result.spacing.middle, result.spacing.end)
+  }
+
   if not text.starts_with("@") { fail Invalid { line: 1, problem: :no_name } }
   letters_start = next_line(text, 0) else fail Invalid { line: 1, problem: :cut_short }
 
@@ -113,6 +198,11 @@ fn is_line_end(rest: [u8]) -> Bool {
 }
 
 fn layout_of(record: Record, previous: Spacing) -> Layout {
+  claim if result is :as_before { record.spacing == previous }
+  claim if result is :repeats_name {
+    record.spacing.middle == ['\n', '+'] + record.name + ['\n'] and record.spacing.end == ['\n']
+  }
+
   if record.spacing == previous { return :as_before }
   repeated = record.spacing.middle.strip_prefix("\n+")?.strip_suffix("\n")
   if repeated == record.name and record.spacing.end == "\n".bytes { :repeats_name } else { :other }
@@ -121,23 +211,55 @@ fn layout_of(record: Record, previous: Spacing) -> Layout {
 // Returns the text that the reads were parsed from. The columns may have come from a packed file,
 // so they needn't agree with each other.
 pub fn Reads.text(self) -> List<u8> fails Inconsistent {
+  claim every form: Form {
+    if @has_form(form) { succeeds and result == form.filled_with(@scores) }
+  }
+
   var text = List<u8>(), previous = plain_spacing
   text.reserve(@names.size + @letters.size + @scores.size + 5 * @lengths.size)
   var names = cursor.new(@names), layouts = cursor.new(@layouts)
   var letters = cursor.new(@letters), scores = cursor.new(@scores)
   {
-    for length in @lengths {
-      name = names.bytes_until('\n')
+    for number, length in @lengths {
+      spec written = @scores.size - scores.rest.size
+
+      invariant written >= 0 and scores.rest == @scores[written..]
+      invariant every form: Form {
+        if @has_form(form) {
+          are_columns(form.entries[number..], names.rest, letters.rest, layouts.rest)
+            and scores.rest.size == letters.rest.size
+        }
+      }
+
+      invariant every form: Form {
+        if @has_form(form) { is_last_spacing(previous, form.entries[..number]) }
+      }
+
+      invariant every form: Form {
+        if @has_form(form) { text == filled(form.entries[..number], @scores[..written]) }
+      }
+
+      prove every form: Form {
+        if @has_form(form) {
+          comes_next(form.entries, number, names.rest, letters.rest, layouts.rest)
+            and length == form.entries[number].letters.size
+        }
+      }
+
+      name = next_name(edit names)
       text.push('@')
       text.extend(name)
       text.push('\n')
       text.extend(letters.bytes(length))
 
       layout = Layout.all.get(layouts.u8()) else fail Inconsistent {}
-      if layout is :other {
-        middle = layouts.length_prefixed()
-        previous = Spacing { middle, end: layouts.length_prefixed() }
+      prove every form: Form {
+        if @has_form(form) {
+          name == form.entries[number].name and layout == form.entries[number].layout
+        }
       }
+
+      if layout is :other { previous = next_spacing(edit layouts) }
 
       if layout is :repeats_name {
         text.extend("\n+")
@@ -158,6 +280,34 @@ pub fn Reads.text(self) -> List<u8> fails Inconsistent {
   is_used_up = names.is_at_end() and layouts.is_at_end() and letters.is_at_end()
   if not (is_used_up and scores.is_at_end()) { fail Inconsistent {} }
   text
+}
+
+fn next_name(edit names: Cursor) -> [u8] {
+  from names
+  claim every entry: Entry {
+    if (old names.rest).starts_with(entry.name + ['\n']) and not entry.name.has('\n') {
+      succeeds and result == entry.name and old names.rest == entry.name + ['\n'] + names.rest
+    }
+  }
+
+  names.bytes_until('\n')
+}
+
+fn next_spacing(edit layouts: Cursor) -> Spacing {
+  from layouts
+  claim every entry: Entry {
+    if (old layouts.rest).starts_with(prefixed(entry.middle) + prefixed(entry.end))
+        and entry.middle.size <= 1 << 48
+        and entry.end.size <= 1 << 48 {
+      succeeds
+        and result.middle == entry.middle
+        and result.end == entry.end
+        and old layouts.rest == prefixed(entry.middle) + prefixed(entry.end) + layouts.rest
+    }
+  }
+
+  middle = layouts.length_prefixed()
+  Spacing { middle, end: layouts.length_prefixed() }
 }
 
 // Returns where a read near the end of the text begins, so that a long input can be divided without
