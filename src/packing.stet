@@ -6,11 +6,11 @@ import io
 import parallel
 import ./block
 import ./counts { Counts, Pass, PassCount, Sightings }
-import ./fastq { Reads }
+import ./fastq { Form, Reads }
 import ./frames
 import ./report { Changes, Report }
 import ./smoothing { Histogram, Levels, Limit }
-import ./source { Source }
+import ./source { Piece, Source }
 import ./support { Rules, Support }
 
 pub data Settings { limit: Limit, rules: Rules, pass_count: PassCount }
@@ -28,8 +28,7 @@ pub fn pack(
   var report = Report { levels, min_count: settings.rules.min_count, fastq_size: input.size }
   var writer = frames.Writer.start(add)
   input.each_batch(cores.count(), batch => {
-    blocks =
-      parallel.map(batch, piece => pack_block(piece.parse(), counted, settings.rules, levels))
+    blocks = parallel.map(batch, piece => pack_block(piece, counted, settings.rules, levels))
     for packed in blocks {
       writer.put(packed.bytes, add)
       report.changes.add(packed.changes)
@@ -78,21 +77,47 @@ fn add_scores(edit histogram: Histogram, scores: [u8]) {
 
 data PackedBlock { bytes: List<u8>, changes: Changes, read_count: Size }
 
-fn pack_block(take reads: Reads, counted: Counts, rules: Rules, levels: Levels) -> PackedBlock {
-  // What the bytes decode to differs from the reads only in its scores, and only as the spec
-  // allows.
-  claim is_faithful_copy(
-    old reads,
-    block.decode(result.bytes),
-    support.judge(old reads.letters, old reads.lengths, counted, rules),
-    levels.limit,
-  )
+fn pack_block(piece: Piece, counted: Counts, rules: Rules, levels: Levels) -> PackedBlock {
+  // The block unpacks to the piece's very bytes, apart from its scores.
+  claim if succeeds {
+    is_rescored(
+      piece.text,
+      piece.parse(),
+      unpack_block(result.bytes),
+      block.decode(result.bytes).scores,
+    )
+  }
 
+  // The scores only differ as the spec allows.
+  claim if succeeds {
+    is_faithful_copy(
+      piece.parse(),
+      block.decode(result.bytes),
+      support.judge(piece.parse().letters, piece.parse().lengths, counted, rules),
+      levels.limit,
+    )
+  }
+
+  var reads = piece.parse()
   judged = support.judge(reads.letters, reads.lengths, counted, rules)
   smoothed = smoothing.smooth(reads.scores, judged, levels)
   changes = Changes.between(reads.scores, smoothed, judged)
+  spec before = reads
   reads.scores = smoothed
+  prove every form: Form {
+    if before.has_form(form) { reads.has_form(form) }
+  }
+
   PackedBlock { bytes: block.encode(reads), changes, read_count: reads.lengths.size }
+}
+
+// Whether `before` is the text of these reads, and `after` is the same with these scores.
+spec fn is_rescored(before: [u8], reads: Reads, after: [u8], scores: [u8]) -> Bool {
+  any form: Form {
+    reads.has_form(form)
+      and before == form.filled_with(reads.scores)
+      and after == form.filled_with(scores)
+  }
 }
 
 spec fn is_faithful_copy(before: Reads, after: Reads, judged: [Support], limit: Int) -> Bool {

@@ -20,7 +20,7 @@ pub type Source {
 pub data NotFastq { name: Text, line: Int, problem: fastq.Problem }
 pub data BadGzip { name: Text }
 
-pub type Piece { offset: Size = 0, text: List<u8> = [] }
+pub type Piece { offset: Size = 0, pub readonly text: List<u8> = [] }
 
 // The line is counted from the piece's offset.
 pub type InvalidPiece { offset: Size, invalid: fastq.Invalid }
