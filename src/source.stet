@@ -73,16 +73,54 @@ pub fn Source.each_batch(
 ) {
   require batch_size > 0
 
+  // Each piece is what the file has at its offset.
+  claim never uses files except [files.read, handle]
+  claim before pass_on(batch, _) {
+    every contents: List<u8> {
+      if io.holds(@file.name, contents) {
+        every piece in batch { appears_at(contents, piece.text, piece.offset) }
+      }
+    }
+  } except [handle]
+
+  // Each begins where the last one ended, and together they cover the file.
+  claim before pass_on(batch, _) {
+    (pass_on never called and spans(batch, 0))
+      or last pass_on(earlier, _) returned _ and spans(batch, end_of(earlier))
+  }
+
+  claim if succeeds {
+    @size == 0 or last pass_on(batch, _) returned _ and end_of(batch) == @size
+  }
+
   var batch = List.filled(batch_size, Piece {}), offset = 0
   while offset < @size {
+    invariant batch.size == batch_size and 0 <= offset <= @size
+    invariant (pass_on never called and offset == 0)
+      or last pass_on(earlier, _) returned _ and end_of(earlier) == offset
+
+    spec first = offset
     var filled = 0
     while filled < batch_size and offset < @size {
+      invariant batch.size == batch_size and 0 <= filled <= batch_size and offset <= @size
+      invariant if filled == 0 {
+        offset == first
+      } else {
+        spans(batch[..filled], first) and end_of(batch[..filled]) == offset
+      }
+
+      invariant every contents: List<u8> {
+        if io.holds(@file.name, contents) {
+          every i in 0..filled { appears_at(contents, batch[i].text, batch[i].offset) }
+        }
+      }
+
       @read_piece(offset, edit batch[filled])
       offset += batch[filled].text.size
       filled += 1
     }
 
-    handle(batch[..filled]) catch InvalidPiece(piece) {
+    pass_on(batch[..filled], handle) catch InvalidPiece(piece) {
       @fail_if_changed()
       line = @lines_before(piece.offset) + piece.invalid.line
       fail NotFastq { name: @name, line, problem: piece.invalid.problem }
@@ -92,7 +130,27 @@ pub fn Source.each_batch(
   @fail_if_changed()
 }
 
+// Claims can't name the calls of a parameter, so they name this.
+fn pass_on(batch: [Piece], handle: fn([Piece]) fails InvalidPiece | io.Error) { handle(batch) }
+
+// Whether the pieces follow each other from `start`, with no gap or overlap.
+spec fn spans(batch: [Piece], start: Int) -> Bool {
+  batch.size > 0 and batch[0].offset == start and every i in 1..batch.size {
+    batch[i].offset == batch[i - 1].offset + batch[i - 1].text.size
+  }
+}
+
+spec fn end_of(batch: [Piece]) -> Int {
+  if batch.last() is some(piece) { piece.offset + piece.text.size } else { 0 }
+}
+
 fn Source.read_piece(self, offset: Size, edit piece: Piece) {
+  proved require offset < @size
+  claim if succeeds { piece.offset == offset and offset + piece.text.size <= @size }
+  claim every contents: List<u8> {
+    if succeeds and io.holds(@file.name, contents) { appears_at(contents, piece.text, offset) }
+  }
+
   piece.offset = offset
   var size = @piece_size
   loop {
