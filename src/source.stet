@@ -159,12 +159,19 @@ fn Source.read_piece(self, offset: Size, edit piece: Piece) {
     piece.text.truncate(size)
     if @file.read_at(offset, edit piece.text) < size { fail @file.error(:changed) }
     if offset + size == @size { return }
-    if fastq.find_last_read(piece.text) is some(end) { return piece.text.truncate(end) }
+    if end_of_whole_reads(piece.text) is some(end) { return piece.text.truncate(end) }
 
     // Either a read is longer than a piece, or this isn't FASTQ, and shouldn't be read to its end.
     if not could_begin_fastq(piece.text) { return }
     size *= 2
   }
+}
+
+// The text isn't cut just after a read that lacks a line, which would pass for the file's end.
+fn end_of_whole_reads(text: [u8]) -> Size? {
+  end = try fastq.find_last_read(text)
+  read_before = fastq.find_last_read(text[..end]) else 0
+  if could_begin_fastq(text[read_before..]) { end } else { none }
 }
 
 fn could_begin_fastq(text: [u8]) -> Bool {

@@ -53,3 +53,21 @@ test "a file that changes between passes is refused" {
 
   expect pieces_of(source, 2) fails io.Error { reason: :changed, .. }
 }
+
+// Returns the line of the first mistake, and whether it's that the input ends too soon.
+fn mistake_in(text: [u8], piece_size: Size) -> (Int, Bool)? {
+  _ = pieces_of(source_of(text, piece_size), 2) catch NotFastq(e) {
+    return (e.line, e.problem is :cut_short)
+  }
+
+  none
+}
+
+test "a line that's missing is the same mistake wherever the pieces end" {
+  var lines = awkward.split('\n').list()
+  lines.remove(each(0..lines.size))
+  text = lines.join("\n")
+  for piece_size in 1..text.size {
+    expect mistake_in(text, piece_size) == mistake_in(text, text.size)
+  }
+}
