@@ -2,9 +2,9 @@ import system { FakeDisk }
 
 with Fs, Disk, FileInfo, FileControl = FakeDisk.new()
 
-pub fn source_of(text: [u8], piece_size: Size) -> Source {
-  Fs.files["reads"] = copy text
-  var source = Source.of_plain_file("reads", io.open("reads"))
+pub fn source_of(text: [u8], piece_size: Size, name: Str = "reads") -> Source {
+  Fs.files[name] = copy text
+  var source = Source.of_plain_file(name, io.open("./{name}"))
   source.piece_size = piece_size
   source
 }

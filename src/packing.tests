@@ -1,0 +1,63 @@
+// These tests use tiny pieces, so that a few reads fill many blocks and many batches.
+import random
+import system { FakeDisk }
+import ./samples { PlainCounts }
+
+with Fs, Disk, FileInfo, FileControl = FakeDisk.new(), Stdin = system.FakeStdin.new([])
+
+fn unpacked(packed: [u8]) -> List<u8> {
+  Fs.files["packed"] = copy packed
+  var reader = frames.Reader.start(io.reader("packed")), text = List<u8>()
+  unpack(edit reader, bytes => text.extend(bytes))
+  text
+}
+
+fn fastq_of(reads: [List<u8>], scores: [List<u8>]) -> List<u8> {
+  List
+    .filled_by(reads.size, i => concat(["@r{i}\r\n", reads[i], "\r\n+\r\n", scores[i], "\r\n"]))
+    .flatten()
+}
+
+test "reads in many blocks come back in order, smoothed just where all the reads agree" (
+  seed: Int,
+) {
+  var rng = random.new(seed)
+  reads = samples.mixed_reads(seed, 40)
+  rules = Rules { min_count: u8(rng.between(2, 4)), margin: rng.below(4) }
+  settings = Settings { limit: 2, rules, pass_count: rng.between(1, 3) }
+
+  // The first read's H becomes the only level, so an I that comes back is a score that was kept.
+  (own, others) = ([copy "N".bytes].list() + reads[..25], reads[25..])
+  before = own.map(letters => letters.map(_ => if letters.size == 1 { u8('H') } else { 'I' }))
+  input = source.source_of(fastq_of(own, before), rng.between(100, 900), "own")
+  other_text = fastq_of(others, others.map(letters => letters.map(_ => u8('~'))))
+  var packed = List<u8>()
+  report = pack(
+    input,
+    [source.source_of(other_text, 300, "other")],
+    settings,
+    bytes => packed.extend(bytes),
+  )
+
+  plain = PlainCounts.of(reads)
+  after = own.map(letters => {
+    support.plain_support(letters, plain, rules).map(level => {
+      if letters.size == 1 or level is :low | :medium | :high { u8('H') } else { 'I' }
+    })
+  })
+
+  expect report.levels.values == ['H']
+  expect unpacked(packed) == fastq_of(own, after)
+  expect (report.read_count, report.packed_size) == (own.size, packed.size)
+}
+
+test "a block that's invalid is refused, even if its checksums are right" {
+  reads = fastq.parse("@a\nAC\n+\nII\n")
+  invalid = each([u8(1), 2, 3].list(), block.encode(Reads { ..reads, lengths: [1] }))
+  var packed = List<u8>()
+  var writer = frames.Writer.start(bytes => packed.extend(bytes))
+  writer.put(block.encode(reads), bytes => packed.extend(bytes))
+  writer.put(invalid, bytes => packed.extend(bytes))
+  writer.finish(bytes => packed.extend(bytes))
+  expect unpacked(packed) fails frames.Damage.corrupt
+}
