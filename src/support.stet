@@ -10,6 +10,8 @@
 // Differences go unseen if their fork and their join both fall on blind sides, so a short stretch
 // from a blind left side to a blind right side is unclear, and is kept too.
 
+part proofs/support
+
 import ./contexts { Context }
 import ./counts { Count, Counts }
 
@@ -101,11 +103,20 @@ fn judge_read(left: [Evidence], right: [Evidence], rules: Rules, edit support: [
     if not support[at].is_kept() { is_undisputed(left[at], right[at], rules) }
   }
 
+  claim every at in 0..support.size { support[at] == level_of(left, right, rules, at) }
+
   // How far back the last blind left side is, where `far` stands for anything further.
   far = u8(widest_unclear + 1)
   var since_blind = List.filled(support.size, far), distance = far
   var is_apart = false, kept_until = -1
   for at in 0..support.size {
+    invariant distance == blind_before(left, rules, at - 1)
+    invariant is_apart == is_apart_before(left, right, at)
+    invariant kept_until == margin_end(left, right, rules, at)
+    invariant since_blind.size == support.size
+      and every i in 0..at { since_blind[i] == blind_before(left, rules, i) }
+    invariant every i in 0..at { support[i] == level_from_left(left, right, rules, i) }
+
     distance = if left[at].is_blind(rules) { 0 } else { min(distance + 1, far) }
     since_blind[at] = distance
     count = max(left[at].count, right[at].count)
@@ -124,6 +135,13 @@ fn judge_read(left: [Evidence], right: [Evidence], rules: Rules, edit support: [
   distance = far
   var kept_from = support.size
   for at in reverse 0..support.size {
+    invariant distance == blind_after(right, rules, at)
+    invariant is_apart == is_apart_after(left, right, at - 1)
+    invariant kept_from == margin_start(left, right, rules, at)
+    invariant every i in 0..at { support[i] == level_from_left(left, right, rules, i) }
+    invariant every i in at..support.size { support[i] == level_of(left, right, rules, i) }
+
+    proof both_ways(left, right, rules, at)
     distance = if right[at].is_blind(rules) { 0 } else { min(distance + 1, far) }
     is_apart = is_apart or right[at].has_rival
     if is_apart and support[at] != :rare { support[at] = :conflicting }
@@ -136,6 +154,63 @@ fn judge_read(left: [Evidence], right: [Evidence], rules: Rules, edit support: [
       support[at] = :unclear
     }
   }
+}
+
+// The README's rules, for the letter at `at` in a read with this evidence.
+spec fn level_of(left: [Evidence], right: [Evidence], rules: Rules, at: Int) -> Support {
+  opaque
+
+  if is_rare(left, right, rules, at) { return :rare }
+  if is_conflicting(left, right, at) { return :conflicting }
+  if is_nearby(left, right, rules, at) { return :nearby }
+  if is_unclear(left, right, rules, at) { return :unclear }
+  by_agreeing(max(side(left, at).count, side(right, at).count))
+}
+
+spec fn by_agreeing(count: Int) -> Support {
+  if count >= 15 { :high } else if count >= 8 { :medium } else { :low }
+}
+
+spec fn side(sides: [Evidence], at: Int) -> Evidence { sides.get(at) else Evidence {} }
+
+spec fn is_rare(left: [Evidence], right: [Evidence], rules: Rules, at: Int) -> Bool {
+  side(left, at).count < rules.min_count and side(right, at).count < rules.min_count
+}
+
+// It's between a fork and the next join, or between a join and the last fork. Either of the two may
+// be beyond the end of the read.
+spec fn is_conflicting(left: [Evidence], right: [Evidence], at: Int) -> Bool {
+  follows_fork(left, right, at) or leads_to_join(left, right, at)
+}
+
+spec fn follows_fork(left: [Evidence], right: [Evidence], at: Int) -> Bool {
+  any fork in 0..at + 1 {
+    side(left, fork).has_rival and every i in fork..at { not side(right, i).has_rival }
+  }
+}
+
+spec fn leads_to_join(left: [Evidence], right: [Evidence], at: Int) -> Bool {
+  any join in at..right.size {
+    side(right, join).has_rival and every i in at + 1..join + 1 { not side(left, i).has_rival }
+  }
+}
+
+spec fn is_nearby(left: [Evidence], right: [Evidence], rules: Rules, at: Int) -> Bool {
+  any other in 0..left.size {
+    at - rules.margin <= other <= at + rules.margin
+      and (is_rare(left, right, rules, other) or is_conflicting(left, right, other))
+  }
+}
+
+spec fn is_unclear(left: [Evidence], right: [Evidence], rules: Rules, at: Int) -> Bool {
+  any from in 0..at + 1 {
+    says_nothing(left, rules, from)
+      and any to in at..right.size { says_nothing(right, rules, to) and to - from <= 42 }
+  }
+}
+
+spec fn says_nothing(sides: [Evidence], rules: Rules, at: Int) -> Bool {
+  side(sides, at).count < rules.min_count and not side(sides, at).has_rival
 }
 
 spec fn is_undisputed(left: Evidence, right: Evidence, rules: Rules) -> Bool {

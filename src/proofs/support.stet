@@ -1,0 +1,170 @@
+// What the two loops of `judge_read` carry along, and why that comes to `level_of`.
+
+part of support
+
+// How far it is from `at` back to a blind left side, or 43 if it's more than that.
+spec fn blind_before(left: [Evidence], rules: Rules, at: Int) -> Int {
+  decreases at + 1
+  claim 0 <= result <= 43
+  claim if result < 43 { at - result >= 0 and says_nothing(left, rules, at - result) }
+  claim every i in 0..at + 1 {
+    if says_nothing(left, rules, i) { result <= at - i }
+  }
+
+  if at < 0 { return 43 }
+  if says_nothing(left, rules, at) { 0 } else { min(blind_before(left, rules, at - 1) + 1, 43) }
+}
+
+spec fn blind_after(right: [Evidence], rules: Rules, at: Int) -> Int {
+  decreases right.size - at
+  claim 0 <= result <= 43
+  claim if result < 43 {
+    at + result < right.size and says_nothing(right, rules, at + result)
+  }
+
+  claim every i in at..right.size {
+    if says_nothing(right, rules, i) { result <= i - at }
+  }
+
+  if at >= right.size { return 43 }
+  if says_nothing(right, rules, at) { 0 } else { min(blind_after(right, rules, at + 1) + 1, 43) }
+}
+
+// Whether the reads have forked before `at`, and not yet joined.
+spec fn is_apart_before(left: [Evidence], right: [Evidence], at: Int) -> Bool {
+  decreases at
+  claim result == any fork in 0..at {
+    side(left, fork).has_rival and every i in fork..at { not side(right, i).has_rival }
+  }
+
+  at > 0
+    and not side(right, at - 1).has_rival
+    and (side(left, at - 1).has_rival or is_apart_before(left, right, at - 1))
+}
+
+spec fn is_apart_after(left: [Evidence], right: [Evidence], at: Int) -> Bool {
+  decreases right.size - at
+  claim result == any join in at + 1..right.size {
+    side(right, join).has_rival and every i in at + 1..join + 1 { not side(left, i).has_rival }
+  }
+
+  at + 1 < right.size
+    and not side(left, at + 1).has_rival
+    and (side(right, at + 1).has_rival or is_apart_after(left, right, at + 1))
+}
+
+// Whether the first loop finds the letter rare or conflicting.
+spec fn is_marked_from_left(left: [Evidence], right: [Evidence], rules: Rules, at: Int) -> Bool {
+  is_rare(left, right, rules, at)
+    or is_apart_before(left, right, at)
+    or side(left, at).has_rival
+    or side(right, at).has_rival
+}
+
+spec fn is_marked(left: [Evidence], right: [Evidence], rules: Rules, at: Int) -> Bool {
+  is_marked_from_left(left, right, rules, at) or is_apart_after(left, right, at)
+}
+
+// Where the margin of the last such letter before `at` ends.
+spec fn margin_end(left: [Evidence], right: [Evidence], rules: Rules, at: Int) -> Int {
+  decreases at
+  claim result == -1
+    or (0 <= result - rules.margin < at
+      and is_marked_from_left(left, right, rules, result - rules.margin))
+  claim every i in 0..at {
+    if is_marked_from_left(left, right, rules, i) { i + rules.margin <= result }
+  }
+
+  if at <= 0 { return -1 }
+  if is_marked_from_left(left, right, rules, at - 1) {
+    at - 1 + rules.margin
+  } else {
+    margin_end(left, right, rules, at - 1)
+  }
+}
+
+spec fn margin_start(left: [Evidence], right: [Evidence], rules: Rules, at: Int) -> Int {
+  decreases left.size - at
+  claim result == left.size
+    or (at <= result + rules.margin < left.size
+      and is_marked(left, right, rules, result + rules.margin))
+  claim every i in at..left.size {
+    if is_marked(left, right, rules, i) { result <= i - rules.margin }
+  }
+
+  if at >= left.size { return left.size }
+  if is_marked(left, right, rules, at) {
+    at - rules.margin
+  } else {
+    margin_start(left, right, rules, at + 1)
+  }
+}
+
+spec fn level_from_left(left: [Evidence], right: [Evidence], rules: Rules, at: Int) -> Support {
+  if is_rare(left, right, rules, at) { return :rare }
+  if is_marked_from_left(left, right, rules, at) { return :conflicting }
+  if at <= margin_end(left, right, rules, at) { return :nearby }
+  by_agreeing(max(side(left, at).count, side(right, at).count))
+}
+
+spec fn level_both_ways(left: [Evidence], right: [Evidence], rules: Rules, at: Int) -> Support {
+  if is_rare(left, right, rules, at) { return :rare }
+  if is_marked(left, right, rules, at) { return :conflicting }
+  if at <= margin_end(left, right, rules, at) or at >= margin_start(left, right, rules, at + 1) {
+    return :nearby
+  }
+
+  if blind_before(left, rules, at) + blind_after(right, rules, at) < 43 { return :unclear }
+  by_agreeing(max(side(left, at).count, side(right, at).count))
+}
+
+proof fn marked_means(left: [Evidence], right: [Evidence], rules: Rules, at: Int) {
+  require left.size == right.size, 0 <= at < left.size
+  claim is_marked(left, right, rules, at)
+    == (is_rare(left, right, rules, at) or is_conflicting(left, right, at))
+
+  prove follows_fork(left, right, at)
+    == (side(left, at).has_rival or is_apart_before(left, right, at))
+  prove leads_to_join(left, right, at)
+    == (side(right, at).has_rival or is_apart_after(left, right, at))
+}
+
+// A stretch that only the second loop finds ends at a join, whose margin the first loop kept.
+proof fn margin_covers(left: [Evidence], right: [Evidence], rules: Rules, other: Int, at: Int) {
+  require left.size == right.size, 0 <= other <= at < left.size, at <= other + rules.margin
+  require is_marked(left, right, rules, other), not is_marked(left, right, rules, at)
+  decreases at - other
+  claim at <= margin_end(left, right, rules, at)
+
+  if not is_marked_from_left(left, right, rules, other) {
+    margin_covers(left, right, rules, other + 1, at)
+  }
+}
+
+proof fn both_ways(left: [Evidence], right: [Evidence], rules: Rules, at: Int) {
+  require left.size == right.size, 0 <= at < left.size
+  claim level_of(left, right, rules, at) == level_both_ways(left, right, rules, at)
+
+  prove every i in 0..left.size {
+    is_marked(left, right, rules, i)
+      == (is_rare(left, right, rules, i) or is_conflicting(left, right, i))
+  } by {
+    marked_means(left, right, rules, i)
+  }
+
+  if not is_marked(left, right, rules, at) {
+    prove every i in 0..at + 1 {
+      if is_marked(left, right, rules, i) and at <= i + rules.margin {
+        at <= margin_end(left, right, rules, at)
+      }
+    } by {
+      margin_covers(left, right, rules, i, at)
+    }
+
+    prove is_nearby(left, right, rules, at)
+      == (at <= margin_end(left, right, rules, at)
+        or at >= margin_start(left, right, rules, at + 1))
+    prove is_unclear(left, right, rules, at)
+      == (blind_before(left, rules, at) + blind_after(right, rules, at) < 43)
+  }
+}
