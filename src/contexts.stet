@@ -45,30 +45,44 @@ fn tabulate_codes() -> [Code; 256] {
 const neighbors_before: [Neighbor; 10] = [0, 1, 2, 3, no_neighbor, 7, 6, 5, 4, no_neighbor]
 const neighbors_after: [Neighbor; 10] = [4, 5, 6, 7, no_neighbor, 3, 2, 1, 0, no_neighbor]
 
-// Visits each context of a read that has only A, C, G and T, from left to right.
-pub inline fn each(letters: [u8], visit: fn(Context)) {
-  var forward = u64(0), backward = u64(0), first_end = size - 1
-  for at, letter in letters {
-    code = codes[letter]
-    if code == unknown {
-      first_end = at + size
-      continue
+// Goes through each context of a read that has only A, C, G and T, from left to right.
+pub type Scan {
+  pub readonly letters: [u8],
+  pub readonly at: Size = 0,  // How many letters have been passed.
+  first_end: Int = size - 1,  // Where a context can first end, given the last unknown letter.
+  forward: u64 = 0,           // The last 21 letters, two bits each.
+  backward: u64 = 0,          // The same on the other strand.
+}
+
+pub inline fn of(letters: [u8]) -> Scan { Scan { letters } }
+
+pub Scan is Iterator {
+  inline fn next(edit self) -> Context? {
+    while @letters.get(@at) is some(letter) {
+      code = codes[letter]
+      @at += 1
+      if code == unknown {
+        @first_end = @at + size - 1
+        continue
+      }
+
+      @forward = ((@forward <<% 2) | u64(code)) & key_mask
+      @backward = (@backward >> 2) | (u64(3 - code) << (key_bits - 2))
+      if @at <= @first_end { continue }
+
+      start = @at - size
+      strand = 5 * Int(@backward < @forward)
+      before = if start > 0 { codes[@letters[start - 1]] } else { unknown }
+      after = if @at < @letters.size { codes[@letters[@at]] } else { unknown }
+      return Context {
+        start,
+        key: scramble(min(@forward, @backward)),
+        before: neighbors_before[strand + before],
+        after: neighbors_after[strand + after],
+      }
     }
 
-    forward = ((forward <<% 2) | u64(code)) & key_mask
-    backward = (backward >> 2) | (u64(3 - code) << (key_bits - 2))
-    if at < first_end { continue }
-
-    start = at + 1 - size
-    strand = 5 * Int(backward < forward)
-    before = if start > 0 { codes[letters[start - 1]] } else { unknown }
-    after = if at + 1 < letters.size { codes[letters[at + 1]] } else { unknown }
-    visit(Context {
-      start,
-      key: scramble(min(forward, backward)),
-      before: neighbors_before[strand + before],
-      after: neighbors_after[strand + after],
-    })
+    none
   }
 }
 

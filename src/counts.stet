@@ -197,8 +197,8 @@ pub fn Sightings.collect(edit self, letters: [u8], lengths: [Size], pass: Pass) 
   for length in lengths {
     seen.clear()
     seen.grow_to(4 << (length.bit_width()), 0)
-    contexts.each(letters[at..at + length], context => {
-      if not pass.has(context.key) { return }
+    for context in contexts.of(letters[at..at + length]) {
+      if not pass.has(context.key) { continue }
       neighbors = u8.wrap((u32(1) << context.before) | (u32(1) << context.after))
       unseen = mark_seen(edit seen, context.key, neighbors)
       if unseen != 0 {
@@ -207,7 +207,7 @@ pub fn Sightings.collect(edit self, letters: [u8], lengths: [Size], pass: Pass) 
           ones: spread(unseen),
         })
       }
-    })
+    }
 
     at += length
   }

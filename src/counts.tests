@@ -34,10 +34,10 @@ test "the counts match a plain map's" (seed: Int) {
   plain = PlainCounts.of(reads)
   for letters in reads {
     var before = List.filled(letters.size, 0), after = List.filled(letters.size, 0)
-    contexts.each(letters, context => {
+    for context in contexts.of(letters) {
       before[context.start] = counts.get(context.key).count(context.before)
       after[context.start] = counts.get(context.key).count(context.after)
-    })
+    }
 
     for start in 0..letters.size {
       expect before[start] == min(plain.get(letters.slice(start - 1, start + 21) else []), 15)
@@ -49,9 +49,9 @@ test "the counts match a plain map's" (seed: Int) {
 fn count_of_poly_a(reads: [List<u8>]) -> Count {
   counts = count_reads(reads)
   var found: Count = 0
-  contexts.each("A".repeat(22), context => {
+  for context in contexts.of("A".repeat(22)) {
     if context.start == 0 { found = counts.get(context.key).count(context.after) }
-  })
+  }
 
   found
 }

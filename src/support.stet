@@ -72,9 +72,9 @@ simd fn gather_evidence(
   var left = List.filled(letters.size + 2, Evidence {}), right = copy left
   var found = List<Context>(), start = 0
   for number, length in lengths {
-    contexts.each(letters[start..start + length], context => {
+    for context in contexts.of(letters[start..start + length]) {
       found.push(Context { ..context, start: start + context.start })
-    })
+    }
 
     start += length
     if found.size < lookups_at_once and number + 1 < lengths.size { continue }
