@@ -4,6 +4,8 @@
 //
 // A read may come from either strand, so a context and its reverse complement share one key.
 
+part proofs/contexts
+
 // This is odd, so that no context is its own reverse complement.
 pub const size = 21
 
@@ -45,35 +47,93 @@ fn tabulate_codes() -> [Code; 256] {
 const neighbors_before: [Neighbor; 10] = [0, 1, 2, 3, no_neighbor, 7, 6, 5, 4, no_neighbor]
 const neighbors_after: [Neighbor; 10] = [4, 5, 6, 7, no_neighbor, 3, 2, 1, 0, no_neighbor]
 
+spec fn code_at(letters: [u8], at: Int) -> Code {
+  if letters.get(at) is some(letter) { code_of(letter) } else { unknown }
+}
+
+// Whether a read has `count` letters from `start` on, and each is A, C, G or T.
+pub spec fn are_known(letters: [u8], start: Int, count: Int) -> Bool {
+  0 <= start <= letters.size - count
+    and every at in start..start + count { code_at(letters, at) != unknown }
+}
+
+// The context that begins at `start`, if a read has one there.
+pub spec fn at(letters: [u8], start: Int) -> Context? {
+  opaque
+
+  claim (result is not none) == (start <= Size.largest() and are_known(letters, start, size))
+  claim if result is some(context) { context.start == start }
+  claim if result is some(context) and start == 0 { context.before == no_neighbor }
+  claim if result is some(context) and start + size == letters.size { context.after == no_neighbor }
+
+  if start > Size.largest() or not are_known(letters, start, size) { return none }
+  (forward, backward) =
+    (packed_forward(letters, start, size), packed_backward(letters, start, size))
+  (before, after) = (code_at(letters, start - 1), code_at(letters, start + size))
+  is_flipped = backward < forward
+  Context {
+    start,
+    key: scramble(min(forward, backward)),
+    before: if before == unknown { no_neighbor } else if is_flipped { 7 - before } else { before },
+    after: if after == unknown { no_neighbor } else if is_flipped { 3 - after } else { 4 + after },
+  }
+}
+
 // Goes through each context of a read that has only A, C, G and T, from left to right.
 pub type Scan {
   pub readonly letters: [u8],
-  pub readonly at: Size = 0,  // How many letters have been passed.
+  passed: Size = 0,
   first_end: Int = size - 1,  // Where a context can first end, given the last unknown letter.
-  forward: u64 = 0,           // The last 21 letters, two bits each.
-  backward: u64 = 0,          // The same on the other strand.
+  forward: Key = 0,           // The last 21 letters, two bits each.
+  backward: Key = 0,          // The same on the other strand.
 }
+  claim is_rolling(@letters, @passed, @first_end, @forward, @backward)
+
+// The contexts that start before this have been returned.
+pub spec fn Scan.position(self) -> Int { @passed + 1 - size }
 
 pub inline fn of(letters: [u8]) -> Scan { Scan { letters } }
 
 pub Scan is Iterator {
   inline fn next(edit self) -> Context? {
-    while @letters.get(@at) is some(letter) {
+    // It returns the next context, and skips none.
+    claim @letters == old @letters and @position() >= (old self).position()
+    claim if result is some(context) {
+      at(@letters, context.start) == context
+        and context.start >= (old self).position()
+        and @position() == context.start + 1
+    } else {
+      @position() == @letters.size + 1 - size
+    }
+
+    claim every start in (old self).position()..@position() {
+      at(@letters, start) is none or (result is some(context) and context.start == start)
+    }
+
+    while @letters.get(@passed) is some(letter) {
+      invariant @letters == old @letters and @passed >= old @passed
+      invariant is_rolling(@letters, @passed, @first_end, @forward, @backward)
+      invariant every start in (old self).position()..@position() { at(@letters, start) is none }
+
+      prove codes[letter] == code_at(@letters, @passed)
+      proof rolls_on(@letters, @passed, @first_end, @forward, @backward)
       code = codes[letter]
-      @at += 1
+      @passed += 1
       if code == unknown {
-        @first_end = @at + size - 1
+        @first_end = @passed + size - 1
         continue
       }
 
-      @forward = ((@forward <<% 2) | u64(code)) & key_mask
-      @backward = (@backward >> 2) | (u64(3 - code) << (key_bits - 2))
-      if @at <= @first_end { continue }
+      @forward = roll_forward(@forward, code)
+      @backward = roll_backward(@backward, code)
+      if @passed <= @first_end { continue }
 
-      start = @at - size
+      start = @passed - size
+      proof is_packed(@letters, start, @forward, @backward)
       strand = 5 * Int(@backward < @forward)
       before = if start > 0 { codes[@letters[start - 1]] } else { unknown }
-      after = if @at < @letters.size { codes[@letters[@at]] } else { unknown }
+      after = if @passed < @letters.size { codes[@letters[@passed]] } else { unknown }
+      prove before == code_at(@letters, start - 1) and after == code_at(@letters, start + size)
       return Context {
         start,
         key: scramble(min(@forward, @backward)),
@@ -86,6 +146,29 @@ pub Scan is Iterator {
   }
 }
 
+inline fn roll_forward(packed: u64, code: u8) -> Key {
+  require code < unknown
+  claim digit(result, 0) == code
+    and every k in 1..21 { digit(result, k) == digit(packed, k - 1) } by bits
+
+  ((packed <<% 2) | u64(code)) & key_mask
+}
+
+inline fn roll_backward(packed: Key, code: u8) -> Key {
+  require code < unknown
+  claim digit(result, 20) == 3 - code
+    and every k in 0..20 { digit(result, k) == digit(packed, k + 1) } by bits
+
+  (packed >> 2) | (u64(3 - code) << (key_bits - 2))
+}
+
 // Mixes the letters into a key's high bits, which choose its place in a table. Multiplying by an
 // odd number can be undone, so different contexts never share a key.
 fn scramble(packed: u64) -> Key { (packed *% 0x278_dde6_e5fd) & key_mask }
+
+pub proof fn keys_are_distinct(a: Key, b: Key) {
+  claim if scramble(a) == scramble(b) { a == b }
+
+  prove (scramble(a) *% 0x4cb92c1f55) & key_mask == a by bits
+  prove (scramble(b) *% 0x4cb92c1f55) & key_mask == b by bits
+}
