@@ -166,9 +166,49 @@ inline fn roll_backward(packed: Key, code: u8) -> Key {
 // odd number can be undone, so different contexts never share a key.
 fn scramble(packed: u64) -> Key { (packed *% 0x278_dde6_e5fd) & key_mask }
 
-pub proof fn keys_are_distinct(a: Key, b: Key) {
-  claim if scramble(a) == scramble(b) { a == b }
+// Whether a read has this neighbor beside this key, in a context that starts before `end`. This is
+// what's counted.
+pub spec fn shows(letters: [u8], key: Key, neighbor: Int, end: Int) -> Bool {
+  any start in 0..end {
+    at(letters, start) is some(context)
+      and context.key == key
+      and (context.before == neighbor or context.after == neighbor)
+  }
+}
 
-  prove (scramble(a) *% 0x4cb92c1f55) & key_mask == a by bits
-  prove (scramble(b) *% 0x4cb92c1f55) & key_mask == b by bits
+// Whether `other` has the 22 letters that are at `start` in `letters`, on either strand.
+pub spec fn has_sequence(other: [u8], letters: [u8], start: Int) -> Bool {
+  any from in 0..other.size {
+    are_same(letters, start, other, from, size + 1)
+      or are_mirrored(letters, start, other, from, size + 1)
+  }
+}
+
+spec fn are_same(a: [u8], a_start: Int, b: [u8], b_start: Int, count: Int) -> Bool {
+  every i in a_start..a_start + count { code_at(a, i) == code_at(b, b_start + i - a_start) }
+}
+
+spec fn are_mirrored(a: [u8], a_start: Int, b: [u8], b_start: Int, count: Int) -> Bool {
+  every i in a_start..a_start + count {
+    code_at(a, i) + code_at(b, b_start + count - 1 - (i - a_start)) == 3
+  }
+}
+
+// A read is counted for a context's neighbor just if it has that neighbor and all of the context's
+// letters. So different sequences never share a count, and the two strands always do.
+pub proof fn counts_stand_for_sequences(letters: [u8], context: Context, other: [u8]) {
+  require at(letters, context.start) == context, other.size <= Size.largest()
+
+  claim if context.after != no_neighbor {
+    shows(other, context.key, context.after, other.size)
+      == has_sequence(other, letters, context.start)
+  }
+
+  claim if context.before != no_neighbor {
+    shows(other, context.key, context.before, other.size)
+      == has_sequence(other, letters, context.start - 1)
+  }
+
+  if context.after != no_neighbor { after_stands_for_sequence(letters, context, other) }
+  if context.before != no_neighbor { before_stands_for_sequence(letters, context, other) }
 }

@@ -85,3 +85,137 @@ proof fn is_packed(letters: [u8], start: Int, forward: Key, backward: Key) {
   same_digits(forward, packed_forward(letters, start, size))
   same_digits(backward, packed_backward(letters, start, size))
 }
+
+proof fn scramble_can_be_undone(packed: Key) {
+  claim (scramble(packed) *% 0x4cb92c1f55) & key_mask == packed by bits
+}
+
+// The middle letter isn't its own complement.
+proof fn strands_differ(letters: [u8], start: Int) {
+  require are_known(letters, start, size)
+  claim packed_forward(letters, start, size) != packed_backward(letters, start, size)
+
+  prove digit(packed_forward(letters, start, size), 10) == code_at(letters, start + 10)
+  prove digit(packed_backward(letters, start, size), 10) == 3 - code_at(letters, start + 10)
+}
+
+proof fn packed_alike(a: [u8], s: Int, b: [u8], t: Int) {
+  require are_known(a, s, size), are_known(b, t, size)
+
+  spec a_forward = packed_forward(a, s, size)
+  spec a_backward = packed_backward(a, s, size)
+  spec b_forward = packed_forward(b, t, size)
+  spec b_backward = packed_backward(b, t, size)
+  claim are_same(a, s, b, t, size) == (a_forward == b_forward)
+  claim are_same(a, s, b, t, size) == (a_backward == b_backward)
+  claim are_mirrored(a, s, b, t, size) == (a_forward == b_backward)
+  claim are_mirrored(a, s, b, t, size) == (a_backward == b_forward)
+
+  prove every i in s..s + size {
+    code_at(a, i) == digit(a_forward, s + size - 1 - i)
+      and code_at(a, i) == 3 - digit(a_backward, i - s)
+  }
+
+  prove every i in t..t + size {
+    code_at(b, i) == digit(b_forward, t + size - 1 - i)
+      and code_at(b, i) == 3 - digit(b_backward, i - t)
+  }
+
+  if are_same(a, s, b, t, size) { is_packed(a, s, b_forward, b_backward) }
+  if are_mirrored(a, s, b, t, size) { is_packed(a, s, b_backward, b_forward) }
+}
+
+// When two contexts add to the same count.
+proof fn count_is_shared(a: [u8], x: Context, b: [u8], y: Context) {
+  require at(a, x.start) == x, at(b, y.start) == y
+  claim if x.after != no_neighbor {
+    (x.key == y.key and x.after == y.after) == are_same(a, x.start, b, y.start, size + 1)
+  }
+
+  claim if x.after != no_neighbor {
+    (x.key == y.key and x.after == y.before) == are_mirrored(a, x.start, b, y.start - 1, size + 1)
+  }
+
+  claim if x.before != no_neighbor {
+    (x.key == y.key and x.before == y.before) == are_same(a, x.start - 1, b, y.start - 1, size + 1)
+  }
+
+  claim if x.before != no_neighbor {
+    (x.key == y.key and x.before == y.after) == are_mirrored(a, x.start - 1, b, y.start, size + 1)
+  }
+
+  (s, t) = (x.start, y.start)
+  packed_alike(a, s, b, t)
+  strands_differ(a, s)
+  scramble_can_be_undone(min(packed_forward(a, s, size), packed_backward(a, s, size)))
+  scramble_can_be_undone(min(packed_forward(b, t, size), packed_backward(b, t, size)))
+  prove (x.key == y.key) == (are_same(a, s, b, t, size) or are_mirrored(a, s, b, t, size))
+  prove are_same(a, s, b, t, size + 1)
+    == (are_same(a, s, b, t, size) and code_at(a, s + size) == code_at(b, t + size))
+  prove are_same(a, s - 1, b, t - 1, size + 1)
+    == (are_same(a, s, b, t, size) and code_at(a, s - 1) == code_at(b, t - 1))
+  prove are_mirrored(a, s, b, t - 1, size + 1)
+    == (are_mirrored(a, s, b, t, size) and code_at(a, s + size) + code_at(b, t - 1) == 3)
+  prove are_mirrored(a, s - 1, b, t, size + 1)
+    == (are_mirrored(a, s, b, t, size) and code_at(a, s - 1) + code_at(b, t + size) == 3)
+}
+
+proof fn copies_are_known(a: [u8], s: Int, b: [u8], t: Int) {
+  require are_known(a, s, size + 1)
+  require are_same(a, s, b, t, size + 1) or are_mirrored(a, s, b, t, size + 1)
+  claim are_known(b, t, size) and are_known(b, t + 1, size)
+
+  prove every i in t..t + size + 1 { code_at(b, i) != unknown } by {
+    prove code_at(a, s + i - t) != unknown and code_at(a, s + size - (i - t)) != unknown
+  }
+
+  prove code_at(b, t) != unknown and code_at(b, t + size) != unknown
+}
+
+proof fn after_stands_for_sequence(a: [u8], x: Context, b: [u8]) {
+  require at(a, x.start) == x, x.after != no_neighbor, b.size <= Size.largest()
+  claim shows(b, x.key, x.after, b.size) == has_sequence(b, a, x.start)
+
+  prove are_known(a, x.start, size + 1)
+  prove every t in 0..b.size {
+    if at(b, t) is some(y) and y.key == x.key and (y.before == x.after or y.after == x.after) {
+      has_sequence(b, a, x.start)
+    }
+  } by {
+    if at(b, t) is some(y) { count_is_shared(a, x, b, y) }
+  }
+
+  prove every t in 0..b.size {
+    if are_same(a, x.start, b, t, size + 1) or are_mirrored(a, x.start, b, t, size + 1) {
+      shows(b, x.key, x.after, b.size)
+    }
+  } by {
+    copies_are_known(a, x.start, b, t)
+    if at(b, t) is some(y) { count_is_shared(a, x, b, y) }
+    if at(b, t + 1) is some(y) { count_is_shared(a, x, b, y) }
+  }
+}
+
+proof fn before_stands_for_sequence(a: [u8], x: Context, b: [u8]) {
+  require at(a, x.start) == x, x.before != no_neighbor, b.size <= Size.largest()
+  claim shows(b, x.key, x.before, b.size) == has_sequence(b, a, x.start - 1)
+
+  prove are_known(a, x.start - 1, size + 1)
+  prove every t in 0..b.size {
+    if at(b, t) is some(y) and y.key == x.key and (y.before == x.before or y.after == x.before) {
+      has_sequence(b, a, x.start - 1)
+    }
+  } by {
+    if at(b, t) is some(y) { count_is_shared(a, x, b, y) }
+  }
+
+  prove every t in 0..b.size {
+    if are_same(a, x.start - 1, b, t, size + 1) or are_mirrored(a, x.start - 1, b, t, size + 1) {
+      shows(b, x.key, x.before, b.size)
+    }
+  } by {
+    copies_are_known(a, x.start - 1, b, t)
+    if at(b, t) is some(y) { count_is_shared(a, x, b, y) }
+    if at(b, t + 1) is some(y) { count_is_shared(a, x, b, y) }
+  }
+}
