@@ -4,6 +4,8 @@
 // look well supported. The keys are divided among shards by their high bits, so that threads can
 // count side by side, and so that only the rest of a key has to be stored.
 
+part proofs/counts
+
 import ./contexts { Key, Neighbor }
 
 const shard_count = 1 << (contexts.key_bits - 32)
@@ -29,9 +31,15 @@ pub fn Tally.has_rival(self, neighbor: Neighbor, min_count: Count) -> Bool {
   @enough(min_count) & rivals[neighbor] != 0
 }
 
+pub spec fn Tally.has_enough(self, min_count: Count) -> Bool {
+  any n in 0..8 { @count(u8(n)) >= min_count }
+}
+
 // Returns a one in the place of each count that's at least `min_count`.
 fn Tally.enough(self, min_count: Count) -> u32 {
   claim every n in 0..8 { (result >> (4 * n)) & 15 == Int(@count(u8(n)) >= min_count) } by bits
+
+  claim (result != 0) == @has_enough(min_count) by bits
 
   // Each count is given a byte of its own, in which adding this carries into bit 4 if it's enough.
   boost = (16 - u32(min_count)) * 0x0101_0101
@@ -53,6 +61,8 @@ fn Tally.plus(self, ones: u32) -> Tally {
     result.count(u8(n)) == min(@count(u8(n)) + ((ones >> (4 * n)) & 1), max_count)
   } by bits
 
+  claim if ones & 0x1111_1111 != 0 { result.bits != 0 } by bits
+
   full = @bits & (@bits >> 1) & (@bits >> 2) & (@bits >> 3)
   Tally { bits: @bits +% (ones & ~full & 0x1111_1111) }
 }
@@ -66,13 +76,25 @@ data Bucket {
 }
 
 type Shard { buckets: List<Bucket> = [Bucket {}], used: Size = 0 }
+  claim is_searchable(@buckets)
 
 // The low 32 bits of a key, and a one in the place of each count that a read adds to.
-data Sighting { key: u32, ones: u32 }
+type Sighting { key: u32, ones: u32 }
+  claim @ones & 0x1111_1111 != 0
 
 pub type Counts { shards: List<Shard> }
+  claim @shards.size == shard_count
 
-pub fn Counts.new() -> Counts { Counts { shards: List.filled(shard_count, Shard {}) } }
+// What the table holds for a key, wherever that is.
+pub spec fn Counts.tally(self, key: Key) -> Tally {
+  Tally { bits: stored(@shards[shard_of(key)].buckets, u32.wrap(key)) }
+}
+
+pub fn Counts.new() -> Counts {
+  claim every key: Key { result.tally(key).bits == 0 }
+
+  Counts { shards: List.filled(shard_count, Shard {}) }
+}
 
 // To save memory, the keys can be counted in several passes, each of which takes some shards.
 pub type PassCount = Int where 1 <= it <= shard_count, "must be from 1 to 1024"
@@ -90,45 +112,101 @@ fn Pass.has(self, key: Key) -> Bool { @first_shard <= shard_of(key) < @end_shard
 fn shard_of(key: Key) -> Int { Int(key >> 32) }
 
 // Returns the bucket where the search for a key begins.
-inline fn home(buckets: [Bucket], key: u32) -> Int {
-  Int((u64(key) << 32).mul_high(u64(buckets.size)))
+inline fn home(bucket_count: Size, key: u32) -> Int {
+  Int((u64(key) << 32).mul_high(u64(bucket_count)))
 }
 
 // Returns the bucket and the slot that have the key, or else the free ones where it belongs.
 inline fn position(buckets: [Bucket], key: u32) -> (Int, Int) {
-  var at = home(buckets, key)
-  loop {
-    bucket = buckets[at]
-    var found: u32 = 0
-    for k in 0..bucket_size {
-      found |= if (bucket.keys[k] == key) | (bucket.tallies[k] == 0) { u32(1) << k } else { 0 }
-    }
+  claim is_position(buckets, key, result.0, result.1)
 
-    if found != 0 { return (at, found.trailing_zeros()) }
+  var at = home(buckets.size, key)
+  loop {
+    invariant passes_over(buckets, key, at)
+
+    found = buckets[at].stops(key)
+    if found != 0 { return (at, first_slot(found)) }
     at = if at + 1 == buckets.size { 0 } else { at + 1 }
   }
 }
 
+// Returns a bit for each slot that has the key or is free.
+inline fn Bucket.stops(self, key: u32) -> u32 {
+  claim result < 256 and every k in 0..8 { ((result >> k) & 1 == 1) == is_stop(self, k, key) }
+
+  var found: u32 = 0
+  for k in 0..bucket_size {
+    found |= if (@keys[k] == key) | (@tallies[k] == 0) { u32(1) << k } else { 0 }
+  }
+
+  found
+}
+
+inline fn first_slot(found: u32) -> Int {
+  proved require 0 < found < 256
+  claim 0 <= result < 8 and every k in 0..8 {
+    if k <= result { ((found >> k) & 1 == 1) == (k == result) }
+  } by bits
+
+  found.trailing_zeros()
+}
+
+// Sets a key's tally, at the position that a search for it gave.
+inline fn put(edit buckets: [Bucket], at: Int, slot: Int, key: u32, bits: u32) {
+  proved require is_searchable(buckets) and is_position(buckets, key, at, slot) and bits != 0
+  claim is_searchable(buckets)
+  claim every other: u32 {
+    stored(buckets, other) == if other == key { bits } else { stored(old buckets, other) }
+  }
+
+  edit bucket = buckets[at]
+  bucket.keys[slot] = key
+  bucket.tallies[slot] = bits
+  proof only_one_changed(old buckets, buckets, at, slot, key, bits)
+}
+
 pub inline fn Counts.prefetch(self, key: Key) {
   buckets = @shards[shard_of(key)].buckets[..]
-  buckets.prefetch(home(buckets, u32.wrap(key)))
+  buckets.prefetch(home(buckets.size, u32.wrap(key)))
 }
 
 pub inline fn Counts.get(self, key: Key) -> Tally {
+  claim result == @tally(key)
+
   buckets = @shards[shard_of(key)].buckets[..]
   (at, slot) = position(buckets, u32.wrap(key))
+  proof search_finds_it(buckets, u32.wrap(key), at, slot)
   Tally { bits: buckets[at].tallies[slot] }
 }
 
 pub fn Counts.add(edit self, batches: [Sightings]) {
+  // Every sighting is counted once, however full the table is and whatever else it has.
+  claim every key: Key {
+    every n in 0..8 {
+      @tally(key).count(u8(n)) == min(
+        (old self).tally(key).count(u8(n)) + batches.sum(batch => batch.times(key, n)),
+        max_count,
+      )
+    }
+  }
+
   @shards.parallel_each((number, edit shard) => {
-    for batch in batches { shard.add(batch.by_shard[number]) }
+    invariant @shards.size == shard_count
+    invariant every i in 0..number { has_added(old @shards[i], @shards[i], batches, i) }
+    invariant every i in number..shard_count { @shards[i] == old @shards[i] }
+
+    shard.add_all(batches, number)
   })
 }
 
 // Forgets the pass's contexts that can neither support a letter nor dispute one. Every misread
 // letter makes 21 of those, so they're usually most of the table.
 pub fn Counts.finish(edit self, pass: Pass, min_count: Count) {
+  claim every key: Key {
+    is_forgotten = pass.has(key) and not (old self).tally(key).has_enough(min_count)
+    @tally(key).bits == if is_forgotten { 0 } else { (old self).tally(key).bits }
+  }
+
   @shards[pass.first_shard..pass.end_shard].parallel_each((_, edit shard) => {
     shard.used = shard.buckets.sum(bucket => {
       bucket.tallies.count(bits => Tally { bits }.enough(min_count) != 0)
@@ -138,27 +216,53 @@ pub fn Counts.finish(edit self, pass: Pass, min_count: Count) {
   })
 }
 
+fn Shard.add_all(edit self, batches: [Sightings], number: Int) {
+  proved require 0 <= number < shard_count
+  claim has_added(old self, self, batches, number)
+
+  for i, batch in batches {
+    invariant has_added(old self, self, batches[..i], number)
+
+    @add(batch.by_shard[number])
+  }
+}
+
 simd fn Shard.add(edit self, sightings: [Sighting]) {
+  claim every key: u32 {
+    every n in 0..8 {
+      count_in(@buckets, key, n)
+        == min(count_in(old @buckets, key, n) + times_seen(sightings, key, n), max_count)
+    }
+  }
+
   // A search only ends at a free slot, so a quarter of them are kept free.
   needed = @used + sightings.size
   if 4 * needed > 3 * bucket_size * @buckets.size { @rebuild(2 * needed, 1) }
 
   edit buckets = @buckets[..]
   for first in sightings.first_items(prefetch_distance) {
-    buckets.prefetch(home(buckets, first.key))
+    buckets.prefetch(home(buckets.size, first.key))
   }
 
   var added = 0
   for i, sighting in sightings {
+    invariant is_searchable(buckets)
+    invariant every key: u32 {
+      every n in 0..8 {
+        count_in(buckets, key, n)
+          == min(count_in(old @buckets, key, n) + times_seen(sightings[..i], key, n), max_count)
+      }
+    }
+
     if sightings.get(i + prefetch_distance) is some(later) {
-      buckets.prefetch(home(buckets, later.key))
+      buckets.prefetch(home(buckets.size, later.key))
     }
 
     (at, slot) = position(buckets, sighting.key)
-    edit bucket = buckets[at]
-    added += Int(bucket.tallies[slot] == 0)
-    bucket.keys[slot] = sighting.key
-    bucket.tallies[slot] = Tally { bits: bucket.tallies[slot] }.plus(sighting.ones).bits
+    tally = Tally { bits: buckets[at].tallies[slot] }
+    proof search_finds_it(buckets, sighting.key, at, slot)
+    added += Int(tally.bits == 0)
+    put(edit buckets, at, slot, sighting.key, tally.plus(sighting.ones).bits)
   }
 
   @used += added
@@ -168,13 +272,23 @@ simd fn Shard.add(edit self, sightings: [Sighting]) {
 simd fn Shard.rebuild(edit self, slots: Size, min_count: Count) {
   require min_count > 0
 
+  claim every key: u32 {
+    stored(@buckets, key) == kept(stored(old @buckets, key), min_count)
+  }
+
   var buckets = List.filled(slots / bucket_size + 1, Bucket {})
-  for bucket in @buckets {
+  for number, bucket in @buckets {
+    invariant is_searchable(buckets)
+      and is_moved(@buckets, buckets, bucket_size * number, min_count)
+
     for k, bits in bucket.tallies {
+      invariant is_searchable(buckets)
+        and is_moved(@buckets, buckets, bucket_size * number + k, min_count)
+
+      proof one_more_slot(@buckets, number, k)
       if Tally { bits }.enough(min_count) == 0 { continue }
       (at, slot) = position(buckets, bucket.keys[k])
-      buckets[at].keys[slot] = bucket.keys[k]
-      buckets[at].tallies[slot] = bits
+      put(edit buckets, at, slot, bucket.keys[k], bits)
     }
   }
 
@@ -183,6 +297,12 @@ simd fn Shard.rebuild(edit self, slots: Size, min_count: Count) {
 
 // What some reads add to the counts, sorted by shard.
 pub type Sightings { by_shard: List<List<Sighting>> }
+  claim @by_shard.size == shard_count
+
+// How many times these add to a neighbor's count.
+pub spec fn Sightings.times(self, key: Key, neighbor: Int) -> Int {
+  times_seen(@by_shard[shard_of(key)], u32.wrap(key), neighbor)
+}
 
 pub fn Sightings.new() -> Sightings { Sightings { by_shard: List.filled(shard_count, []) } }
 
