@@ -166,9 +166,12 @@ inline fn roll_backward(packed: Key, code: u8) -> Key {
 // odd number can be undone, so different contexts never share a key.
 fn scramble(packed: u64) -> Key { (packed *% 0x278_dde6_e5fd) & key_mask }
 
-// Whether a read has this neighbor beside this key, in a context that starts before `end`. This is
-// what's counted.
-pub spec fn shows(letters: [u8], key: Key, neighbor: Int, end: Int) -> Bool {
+// Whether a read has this neighbor beside this key. This is what's counted.
+pub spec fn shows(letters: [u8], key: Key, neighbor: Int) -> Bool {
+  shows_before(letters, key, neighbor, letters.size)
+}
+
+pub spec fn shows_before(letters: [u8], key: Key, neighbor: Int, end: Int) -> Bool {
   any start in 0..end {
     at(letters, start) is some(context)
       and context.key == key
@@ -200,13 +203,11 @@ pub proof fn counts_stand_for_sequences(letters: [u8], context: Context, other: 
   require at(letters, context.start) == context, other.size <= Size.largest()
 
   claim if context.after != no_neighbor {
-    shows(other, context.key, context.after, other.size)
-      == has_sequence(other, letters, context.start)
+    shows(other, context.key, context.after) == has_sequence(other, letters, context.start)
   }
 
   claim if context.before != no_neighbor {
-    shows(other, context.key, context.before, other.size)
-      == has_sequence(other, letters, context.start - 1)
+    shows(other, context.key, context.before) == has_sequence(other, letters, context.start - 1)
   }
 
   if context.after != no_neighbor { after_stands_for_sequence(letters, context, other) }

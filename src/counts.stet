@@ -4,9 +4,10 @@
 // look well supported. The keys are divided among shards by their high bits, so that threads can
 // count side by side, and so that only the rest of a key has to be stored.
 
-part proofs/counts
+part proofs/counts, proofs/seen
 
 import ./contexts { Key, Neighbor }
+import ./fastq { letters_of_read }
 
 const shard_count = 1 << (contexts.key_bits - 32)
 const bucket_size = 8
@@ -311,44 +312,155 @@ pub fn Sightings.new() -> Sightings { Sightings { by_shard: List.filled(shard_co
 pub fn Sightings.collect(edit self, letters: [u8], lengths: [Size], pass: Pass) {
   require lengths.sum() == letters.size
 
+  claim every key: Key {
+    every n in 0..8 {
+      @times(key, n) == if pass.has(key) { reads_showing(letters, lengths, key, n) } else { 0 }
+    }
+  }
+
   for edit sightings in @by_shard { sightings.clear() }
 
   var seen = List<u64>(), at = 0
-  for length in lengths {
-    seen.clear()
-    seen.grow_to(4 << (length.bit_width()), 0)
-    for context in contexts.of(letters[at..at + length]) {
-      if not pass.has(context.key) { continue }
-      neighbors = u8.wrap((u32(1) << context.before) | (u32(1) << context.after))
-      unseen = mark_seen(edit seen, context.key, neighbors)
-      if unseen != 0 {
-        @by_shard[shard_of(context.key)].push(Sighting {
-          key: u32.wrap(context.key),
-          ones: spread(unseen),
-        })
+  for number, length in lengths {
+    invariant at == lengths[..number].sum() and @by_shard.size == shard_count
+    invariant every key: Key {
+      every n in 0..8 {
+        @times(key, n)
+          == if pass.has(key) { first_reads_showing(letters, lengths, number, key, n) } else { 0 }
       }
     }
 
+    seen.clear()
+    seen.grow_to(4 << (length.bit_width()), 0)
+    prove letters[at..at + length] == letters_of_read(letters, lengths, number)
+    @add_read(letters[at..at + length], pass, edit seen)
     at += length
   }
+}
+
+pub spec fn reads_showing(letters: [u8], lengths: [Size], key: Key, neighbor: Int) -> Int {
+  first_reads_showing(letters, lengths, lengths.size, key, neighbor)
+}
+
+spec fn first_reads_showing(
+  letters: [u8],
+  lengths: [Size],
+  count: Int,
+  key: Key,
+  neighbor: Int,
+) -> Int {
+  range_list(0, count)
+    .count(number => contexts.shows(letters_of_read(letters, lengths, number), key, neighbor))
+}
+
+inline fn Sightings.add_read(edit self, letters: [u8], pass: Pass, edit seen: [u64]) {
+  proved require every entry in seen { entry == 0 }
+  claim every key: Key {
+    every n in 0..8 {
+      @times(key, n)
+        == (old self).times(key, n) + Int(pass.has(key) and contexts.shows(letters, key, n))
+    }
+  }
+
+  var scan = contexts.of(letters)
+  loop {
+    invariant scan.letters == letters and @by_shard.size == shard_count and are_findable(seen)
+    invariant every key: Key {
+      every n in 0..8 {
+        has_bit(marks(seen, key), n)
+          == (pass.has(key) and contexts.shows_before(letters, key, n, scan.position()))
+      }
+    }
+
+    invariant every key: Key {
+      every n in 0..8 {
+        @times(key, n) == (old self).times(key, n) + Int(has_bit(marks(seen, key), n))
+      }
+    }
+
+    spec from = scan.position()
+    context = scan.next() else break
+    prove every key: Key {
+      every n in 0..8 {
+        contexts.shows_before(letters, key, n, scan.position())
+          == (contexts.shows_before(letters, key, n, from)
+            or (key == context.key and (n == context.before or n == context.after)))
+      }
+    }
+
+    if not pass.has(context.key) { continue }
+    unseen = mark_seen(edit seen, context.key, neighbor_bits(context.before, context.after))
+    if unseen != 0 { @push(context.key, unseen) }
+  }
+
+  prove every key: Key {
+    every n in 0..8 {
+      contexts.shows_before(letters, key, n, scan.position()) == contexts.shows(letters, key, n)
+    }
+  }
+}
+
+inline fn neighbor_bits(before: Neighbor, after: Neighbor) -> u8 {
+  claim every n in 0..8 { has_bit(result, n) == (n == before or n == after) } by bits
+
+  u8.wrap((u32(1) << before) | (u32(1) << after))
+}
+
+inline fn Sightings.push(edit self, key: Key, neighbors: u8) {
+  proved require neighbors != 0
+  claim every other: Key {
+    every n in 0..8 {
+      @times(other, n) == (old self).times(other, n) + Int(other == key and has_bit(neighbors, n))
+    }
+  }
+
+  prove every other: Key {
+    if shard_of(other) == shard_of(key) and u32.wrap(other) == u32.wrap(key) { other == key }
+  }
+
+  @by_shard[shard_of(key)].push(Sighting { key: u32.wrap(key), ones: spread(neighbors) })
 }
 
 // `seen` is a hash table of one read's keys, each above a bit for each neighbor that it has had.
 // Returns the bits that are new.
 inline fn mark_seen(edit seen: [u64], key: Key, neighbors: u8) -> u8 {
-  var at = Int((key << (64 - contexts.key_bits)).mul_high(u64(seen.size)))
+  proved require are_findable(seen)
+  claim are_findable(seen)
+  claim every n in 0..8 {
+    has_bit(result, n) == (has_bit(neighbors, n) and not has_bit(marks(old seen, key), n))
+  }
+
+  claim every other: Key {
+    every n in 0..8 {
+      has_bit(marks(seen, other), n)
+        == (has_bit(marks(old seen, other), n) or (other == key and has_bit(neighbors, n)))
+    }
+  }
+
+  var at = first_entry(seen.size, key)
   while seen[at] != 0 and seen[at] >> 8 != key {
+    invariant reaches(seen, key, at)
+
     at = if at + 1 == seen.size { 0 } else { at + 1 }
   }
 
+  proof entry_is_found(seen, key, at)
+  proof marking(seen[at], key, neighbors)
   unseen = neighbors & ~u8.wrap(seen[at])
   seen[at] |= (key << 8) | u64(neighbors)
+  proof only_one_entry_changed(old seen, seen, key, at)
   unseen
+}
+
+inline fn first_entry(entry_count: Size, key: Key) -> Int {
+  Int((key << (64 - contexts.key_bits)).mul_high(u64(entry_count)))
 }
 
 // Moves each neighbor's bit to the bottom of its count.
 fn spread(neighbors: u8) -> u32 {
   claim every n in 0..8 { (result >> (4 * n)) & 15 == (neighbors >> n) & 1 } by bits
+  claim every n in 0..8 { ((result >> (4 * n)) & 1 == 1) == has_bit(neighbors, n) } by bits
+  claim if neighbors != 0 { result & 0x1111_1111 != 0 } by bits
 
   halves = (u32(neighbors) | (u32(neighbors) << 12)) & 0x000f_000f
   pairs = (halves | (halves << 6)) & 0x0303_0303

@@ -24,6 +24,13 @@ pub data Reads {
   layouts: List<u8> = [],  // Each read has a Layout, and after `other` comes its Spacing.
 }
 
+// The letters of one read, given two of the columns.
+pub spec fn letters_of_read(letters: [u8], lengths: [Size], number: Int) -> [u8] {
+  if not 0 <= number < lengths.size { return [] }
+  start = lengths[..number].sum()
+  letters.slice(start, start + lengths[number]) else []
+}
+
 // What a read has between its letters and its scores, and after its scores.
 data Spacing { middle: [u8], end: [u8] }
 

@@ -174,7 +174,7 @@ proof fn copies_are_known(a: [u8], s: Int, b: [u8], t: Int) {
 
 proof fn after_stands_for_sequence(a: [u8], x: Context, b: [u8]) {
   require at(a, x.start) == x, x.after != no_neighbor, b.size <= Size.largest()
-  claim shows(b, x.key, x.after, b.size) == has_sequence(b, a, x.start)
+  claim shows(b, x.key, x.after) == has_sequence(b, a, x.start)
 
   prove are_known(a, x.start, size + 1)
   prove every t in 0..b.size {
@@ -187,7 +187,7 @@ proof fn after_stands_for_sequence(a: [u8], x: Context, b: [u8]) {
 
   prove every t in 0..b.size {
     if are_same(a, x.start, b, t, size + 1) or are_mirrored(a, x.start, b, t, size + 1) {
-      shows(b, x.key, x.after, b.size)
+      shows(b, x.key, x.after)
     }
   } by {
     copies_are_known(a, x.start, b, t)
@@ -198,7 +198,7 @@ proof fn after_stands_for_sequence(a: [u8], x: Context, b: [u8]) {
 
 proof fn before_stands_for_sequence(a: [u8], x: Context, b: [u8]) {
   require at(a, x.start) == x, x.before != no_neighbor, b.size <= Size.largest()
-  claim shows(b, x.key, x.before, b.size) == has_sequence(b, a, x.start - 1)
+  claim shows(b, x.key, x.before) == has_sequence(b, a, x.start - 1)
 
   prove are_known(a, x.start - 1, size + 1)
   prove every t in 0..b.size {
@@ -211,7 +211,7 @@ proof fn before_stands_for_sequence(a: [u8], x: Context, b: [u8]) {
 
   prove every t in 0..b.size {
     if are_same(a, x.start - 1, b, t, size + 1) or are_mirrored(a, x.start - 1, b, t, size + 1) {
-      shows(b, x.key, x.before, b.size)
+      shows(b, x.key, x.before)
     }
   } by {
     copies_are_known(a, x.start - 1, b, t)
