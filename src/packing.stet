@@ -93,7 +93,7 @@ fn pack_block(piece: Piece, counted: Counts, rules: Rules, levels: Levels) -> Pa
     is_faithful_copy(
       piece.parse(),
       block.decode(result.bytes),
-      support.judge(piece.parse().letters, piece.parse().lengths, counted, rules),
+      support.support_of(piece.parse().letters, piece.parse().lengths, counted, rules),
       levels.limit,
     )
   }

@@ -10,10 +10,11 @@
 // Differences go unseen if their fork and their join both fall on blind sides, so a short stretch
 // from a blind left side to a blind right side is unclear, and is kept too.
 
-part proofs/support
+part proofs/evidence, proofs/support
 
 import ./contexts { Context }
 import ./counts { Count, Counts }
+import ./fastq { letters_of_read }
 
 pub type Support = rare | conflicting | nearby | unclear | low | medium | high
 
@@ -48,16 +49,62 @@ pub fn judge(letters: [u8], lengths: [Size], counted: Counts, rules: Rules) -> L
   require lengths.sum() == letters.size
 
   claim result.size == letters.size
+  claim result == support_of(letters, lengths, counted, rules)
 
   (left, right) = gather_evidence(letters, lengths, counted, rules)
   var support = List.filled(letters.size, Support.rare), start = 0
-  for length in lengths {
+  for number, length in lengths {
+    invariant start == lengths[..number].sum() and support.size == letters.size
+    invariant support[..start] == range_list(0, number)
+      .flat_map(i => support_in(letters_of_read(letters, lengths, i), counted, rules))
+
     end = start + length
+    proof sides_of_read(letters, lengths, number, counted, rules, left, right)
     judge_read(left[start + 1..end + 1], right[start + 1..end + 1], rules, edit support[start..end])
+    prove support[start..end]
+      == support_in(letters_of_read(letters, lengths, number), counted, rules)
     start = end
   }
 
   support
+}
+
+// Each read is judged by itself.
+pub spec fn support_of(letters: [u8], lengths: [Size], counted: Counts, rules: Rules) -> [Support] {
+  range_list(0, lengths.size)
+    .flat_map(number => support_in(letters_of_read(letters, lengths, number), counted, rules))
+}
+
+spec fn support_in(letters: [u8], counted: Counts, rules: Rules) -> List<Support> {
+  (left, right) = (left_sides(letters, counted, rules), right_sides(letters, counted, rules))
+  range_list(0, letters.size).map(at => level_of(left, right, rules, at))
+}
+
+// What the 21 letters before each letter of a read say about it.
+spec fn left_sides(letters: [u8], counted: Counts, rules: Rules) -> [Evidence] {
+  range_list(0, letters.size)
+    .map(at => about_next(contexts.at(letters, at - contexts.size), counted, rules))
+}
+
+spec fn right_sides(letters: [u8], counted: Counts, rules: Rules) -> [Evidence] {
+  range_list(0, letters.size)
+    .map(at => about_previous(contexts.at(letters, at + 1), counted, rules))
+}
+
+spec fn about_next(context: Context?, counted: Counts, rules: Rules) -> Evidence {
+  if context is some(found) {
+    evidence(counted.tally(found.key), found.after, rules)
+  } else {
+    Evidence {}
+  }
+}
+
+spec fn about_previous(context: Context?, counted: Counts, rules: Rules) -> Evidence {
+  if context is some(found) {
+    evidence(counted.tally(found.key), found.before, rules)
+  } else {
+    Evidence {}
+  }
 }
 
 // Returns what the contexts on the left and on the right say about each letter, at that letter's
@@ -69,20 +116,65 @@ simd fn gather_evidence(
   counted: Counts,
   rules: Rules,
 ) -> (List<Evidence>, List<Evidence>) {
+  proved require lengths.sum() == letters.size
+  claim is_gathered(result.0, result.1, letters, lengths, counted, rules, [], letters.size)
+
   var left = List.filled(letters.size + 2, Evidence {}), right = copy left
   var found = List<Context>(), start = 0
   for number, length in lengths {
-    for context in contexts.of(letters[start..start + length]) {
+    invariant start == lengths[..number].sum() and (number < lengths.size or found.is_empty())
+    invariant is_gathered(left, right, letters, lengths, counted, rules, found, start)
+
+    spec read_letters = letters_of_read(letters, lengths, number)
+    prove letters[start..start + length] == read_letters
+    proof contexts_of_read(letters, lengths, number)
+    var scan = contexts.of(letters[start..start + length])
+    loop {
+      invariant scan.letters == read_letters
+      invariant is_gathered(
+        left,
+        right,
+        letters,
+        lengths,
+        counted,
+        rules,
+        found,
+        start + max(scan.position(), 0),
+      )
+
+      spec from = start + max(scan.position(), 0)
+      context = scan.next() else break
+      proof one_more_found(left, right, letters, lengths, counted, rules, found, from, Context {
+        ..context,
+        start: start + context.start,
+      })
+
       found.push(Context { ..context, start: start + context.start })
     }
 
     start += length
+    prove is_gathered(left, right, letters, lengths, counted, rules, found, start)
     if found.size < lookups_at_once and number + 1 < lengths.size { continue }
     for i, context in found {
+      invariant is_gathered(left, right, letters, lengths, counted, rules, found[i..], start)
+
+      spec was = (left, right)
       if found.get(i + prefetch_distance) is some(later) { counted.prefetch(later.key) }
       tally = counted.get(context.key)
       right[context.start] = evidence(tally, context.before, rules)
       left[context.start + contexts.size + 1] = evidence(tally, context.after, rules)
+      proof one_more_written(
+        was.0,
+        was.1,
+        left,
+        right,
+        letters,
+        lengths,
+        counted,
+        rules,
+        found[i..],
+        start,
+      )
     }
 
     found.clear()
