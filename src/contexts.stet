@@ -63,8 +63,10 @@ pub spec fn at(letters: [u8], start: Int) -> Context? {
 
   claim (result is not none) == (start <= Size.largest() and are_known(letters, start, size))
   claim if result is some(context) { context.start == start }
-  claim if result is some(context) and start == 0 { context.before == no_neighbor }
-  claim if result is some(context) and start + size == letters.size { context.after == no_neighbor }
+  claim if result is some(context) {
+    (context.before != no_neighbor) == are_known(letters, start - 1, 1)
+      and (context.after != no_neighbor) == are_known(letters, start + size, 1)
+  }
 
   if start > Size.largest() or not are_known(letters, start, size) { return none }
   (forward, backward) =
@@ -181,10 +183,16 @@ pub spec fn shows_before(letters: [u8], key: Key, neighbor: Int, end: Int) -> Bo
 
 // Whether `other` has the 22 letters that are at `start` in `letters`, on either strand.
 pub spec fn has_sequence(other: [u8], letters: [u8], start: Int) -> Bool {
-  any from in 0..other.size {
+  are_known(letters, start, size + 1) and any from in 0..other.size {
     are_same(letters, start, other, from, size + 1)
       or are_mirrored(letters, start, other, from, size + 1)
   }
+}
+
+// Whether `variant` is `letters` with another letter at `place`.
+pub spec fn is_variant(variant: [u8], letters: [u8], place: Int) -> Bool {
+  variant.size == letters.size
+    and every i in 0..letters.size { (code_at(variant, i) == code_at(letters, i)) == (i != place) }
 }
 
 spec fn are_same(a: [u8], a_start: Int, b: [u8], b_start: Int, count: Int) -> Bool {

@@ -91,6 +91,18 @@ pub spec fn Counts.tally(self, key: Key) -> Tally {
   Tally { bits: stored(@shards[shard_of(key)].buckets, u32.wrap(key)) }
 }
 
+// Whether each count is how many of these reads show it, up to 15. A context may have been
+// forgotten if none of its counts comes to `min_count`.
+pub spec fn Counts.are_exact(self, reads: [List<u8>], min_count: Count) -> Bool {
+  every key: Key {
+    every n in 0..8 {
+      showing = reads.count(letters => contexts.shows(letters, key, n))
+      @tally(key).count(u8(n)) == min(showing, max_count)
+        or (@tally(key).bits == 0 and showing < min_count)
+    }
+  }
+}
+
 pub fn Counts.new() -> Counts {
   claim every key: Key { result.tally(key).bits == 0 }
 

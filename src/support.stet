@@ -107,6 +107,44 @@ spec fn about_previous(context: Context?, counted: Counts, rules: Rules) -> Evid
   }
 }
 
+// The harm that mustn't happen, in terms of the reads' letters alone. If a letter's score may be
+// smoothed, then enough reads have that letter next to the same 21 others, and on neither side do
+// that many have another letter in its place.
+pub proof fn supported_letters_are_agreed_on(
+  reads: [List<u8>],
+  counted: Counts,
+  rules: Rules,
+  letters: List<u8>,
+  at: Size,
+  variant: List<u8>,
+) {
+  require counted.are_exact(reads, rules.min_count)
+  require at < letters.size, support_in(letters, counted, rules)[at] is :low | :medium | :high
+
+  claim max(reads_with(reads, letters, at - 21), reads_with(reads, letters, at)) >= rules.min_count
+  claim if contexts.is_variant(variant, letters, at) {
+    max(reads_with(reads, variant, at - 21), reads_with(reads, variant, at)) < rules.min_count
+  }
+
+  (left, right) = (left_sides(letters, counted, rules), right_sides(letters, counted, rules))
+  supported_is_undisputed(left, right, rules, at)
+  prove left[at] == about_next(contexts.at(letters, at - 21), counted, rules)
+  prove right[at] == about_previous(contexts.at(letters, at + 1), counted, rules)
+  tally_counts_reads(reads, counted, rules, letters, at - 21)
+  tally_counts_reads(reads, counted, rules, letters, at + 1)
+  if contexts.is_variant(variant, letters, at) {
+    prove contexts.are_known(letters, at, 1)
+    contexts.variants_are_rivals(letters, variant, at)
+    tally_counts_reads(reads, counted, rules, variant, at - 21)
+    tally_counts_reads(reads, counted, rules, variant, at + 1)
+  }
+}
+
+// How many reads have the 22 letters that begin at `start`, on either strand.
+spec fn reads_with(reads: [List<u8>], letters: [u8], start: Int) -> Int {
+  reads.count(other => contexts.has_sequence(other, letters, start))
+}
+
 // Returns what the contexts on the left and on the right say about each letter, at that letter's
 // position plus one. A context at the end of a read writes its zeros to the next position, which
 // is either a spare or a letter that has no context on that side.

@@ -219,3 +219,32 @@ proof fn before_stands_for_sequence(a: [u8], x: Context, b: [u8]) {
     if at(b, t + 1) is some(y) { count_is_shared(a, x, b, y) }
   }
 }
+
+// Whether these are different letters on one side of a context.
+pub spec fn are_rivals(a: Neighbor, b: Neighbor) -> Bool { a != b and a / 4 == b / 4 }
+
+// A read with another letter beside a context has the same key there, and a rival neighbor.
+pub proof fn variants_are_rivals(letters: [u8], variant: [u8], place: Int) {
+  require is_variant(variant, letters, place),
+    are_known(letters, place, 1),
+    letters.size <= Size.largest()
+  claim if are_known(variant, place - size, size + 1) {
+    at(letters, place - size) is some(x)
+      and at(variant, place - size) is some(y)
+      and x.key == y.key
+      and are_rivals(x.after, y.after)
+  }
+
+  claim if are_known(variant, place, size + 1) {
+    at(letters, place + 1) is some(x)
+      and at(variant, place + 1) is some(y)
+      and x.key == y.key
+      and are_rivals(x.before, y.before)
+  }
+
+  if are_known(variant, place - size, size + 1) {
+    packed_alike(letters, place - size, variant, place - size)
+  }
+
+  if are_known(variant, place, size + 1) { packed_alike(letters, place + 1, variant, place + 1) }
+}

@@ -199,3 +199,38 @@ proof fn sides_of_read(
     )
   }
 }
+
+// A neighbor's count is enough just if enough reads have it and its context.
+proof fn tally_counts_reads(
+  reads: [List<u8>],
+  counted: Counts,
+  rules: Rules,
+  letters: List<u8>,
+  start: Int,
+) {
+  require counted.are_exact(reads, rules.min_count),
+    every other in reads { other.size <= Size.largest() }
+
+  spec context = contexts.at(letters, start)
+  claim (about_next(context, counted, rules).count >= rules.min_count)
+    == (reads_with(reads, letters, start) >= rules.min_count)
+  claim (about_previous(context, counted, rules).count >= rules.min_count)
+    == (reads_with(reads, letters, start - 1) >= rules.min_count)
+
+  if context is some(found) {
+    prove every other in reads {
+      contexts.has_sequence(other, letters, start)
+          == (found.after != contexts.no_neighbor and contexts.shows(other, found.key, found.after))
+        and contexts.has_sequence(other, letters, start - 1)
+          == (found.before != contexts.no_neighbor
+            and contexts.shows(other, found.key, found.before))
+    } by {
+      contexts.counts_stand_for_sequences(letters, found, other)
+    }
+  } else {
+    prove every other in reads {
+      not contexts.has_sequence(other, letters, start)
+        and not contexts.has_sequence(other, letters, start - 1)
+    }
+  }
+}

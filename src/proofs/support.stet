@@ -168,3 +168,12 @@ proof fn both_ways(left: [Evidence], right: [Evidence], rules: Rules, at: Int) {
       == (blind_before(left, rules, at) + blind_after(right, rules, at) < 43)
   }
 }
+
+proof fn supported_is_undisputed(left: [Evidence], right: [Evidence], rules: Rules, at: Int) {
+  require left.size == right.size,
+    0 <= at < left.size,
+    level_of(left, right, rules, at) is :low | :medium | :high
+  claim is_undisputed(left[at], right[at], rules)
+
+  both_ways(left, right, rules, at)
+}
