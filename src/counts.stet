@@ -114,13 +114,24 @@ pub type PassCount = Int where 1 <= it <= shard_count, "must be from 1 to 1024"
 pub type Pass { first_shard: Int, end_shard: Int }
 
 pub fn passes(count: PassCount) -> List<Pass> {
+  // Every key is counted in exactly one of them.
+  claim every key: Key {
+    any pass in result { pass.has(key) }
+  } by {
+    prove result[((shard_of(key) + 1) * count - 1) / shard_count].has(key)
+  }
+
+  claim every j in 0..result.size {
+    every i in 0..j { result[i].end_shard <= result[j].first_shard }
+  }
+
   List.filled_by(count, i => Pass {
     first_shard: shard_count * i / count,
     end_shard: shard_count * (i + 1) / count,
   })
 }
 
-fn Pass.has(self, key: Key) -> Bool { @first_shard <= shard_of(key) < @end_shard }
+pub fn Pass.has(self, key: Key) -> Bool { @first_shard <= shard_of(key) < @end_shard }
 
 fn shard_of(key: Key) -> Int { Int(key >> 32) }
 

@@ -5,6 +5,7 @@ import cores
 import io
 import parallel
 import ./block
+import ./contexts { Key }
 import ./counts { Counts, Pass, PassCount, Sightings }
 import ./fastq { Form, Reads }
 import ./frames
@@ -57,18 +58,54 @@ fn count(input: Source, pass: Pass, edit counted: Counts) -> Histogram {
   var sightings = List.filled(cores.count(), Sightings.new())
   var histograms = List.filled(sightings.size, [0; 256])
   input.each_batch(sightings.size, batch => {
-    parallel.each_index(batch.size, k => {
-      reads = batch[k].parse()
-      sightings[k].collect(reads.letters, reads.lengths, pass)
-      add_scores(edit histograms[k], reads.scores)
-    })
-
-    counted.add(sightings[..batch.size])
+    parsed = parallel.map(batch, piece => piece.parse())
+    count_batch(parsed, pass, edit sightings, edit histograms, edit counted)
   })
 
   var total = [0; 256]
   for score in 0..256 { total[score] = histograms.sum(histogram => histogram[score]) }
   total
+}
+
+// Each piece has its own sightings and histogram, so that they can be filled side by side.
+fn count_batch(
+  batch: [Reads],
+  pass: Pass,
+  edit sightings: [Sightings],
+  edit histograms: [Histogram],
+  edit counted: Counts,
+) {
+  require batch.size <= sightings.size
+
+  // Each read of the batch adds one to the counts that it shows, if they're in this pass.
+  claim every key: Key {
+    every n in 0..8 {
+      added = batch.sum(reads => counts.reads_showing(reads.letters, reads.lengths, key, n))
+      before = (old counted).tally(key).count(u8(n))
+      counted.tally(key).count(u8(n))
+        == if pass.has(key) { min(before + added, counts.max_count) } else { before }
+    }
+  }
+
+  parallel.each_index(batch.size, k => {
+    invariant every key: Key {
+      every n in 0..8 {
+        every i in 0..k {
+          sightings[i].times(key, n)
+            == if pass.has(key) {
+              counts.reads_showing(batch[i].letters, batch[i].lengths, key, n)
+            } else {
+              0
+            }
+        }
+      }
+    }
+
+    sightings[k].collect(batch[k].letters, batch[k].lengths, pass)
+    add_scores(edit histograms[k], batch[k].scores)
+  })
+
+  counted.add(sightings[..batch.size])
 }
 
 fn add_scores(edit histogram: Histogram, scores: [u8]) {
