@@ -231,13 +231,15 @@ pub fn Counts.finish(edit self, pass: Pass, min_count: Count) {
     @tally(key).bits == if is_forgotten { 0 } else { (old self).tally(key).bits }
   }
 
-  @shards[pass.first_shard..pass.end_shard].parallel_each((_, edit shard) => {
-    shard.used = shard.buckets.sum(bucket => {
-      bucket.tallies.count(bits => Tally { bits }.enough(min_count) != 0)
-    })
+  @shards[pass.first_shard..pass.end_shard].parallel_each(
+    (_, edit shard) => shard.finish(min_count)
+  )
+}
 
-    shard.rebuild(3 * shard.used / 2, min_count)
-  })
+fn Shard.finish(edit self, min_count: Count) {
+  @used =
+    @buckets.sum(bucket => bucket.tallies.count(bits => Tally { bits }.enough(min_count) != 0))
+  @rebuild(3 * @used / 2, min_count)
 }
 
 fn Shard.add_all(edit self, batches: [Sightings], number: Int) {

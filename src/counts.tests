@@ -1,3 +1,4 @@
+import random
 import ./samples { PlainCounts }
 
 pub fn count_reads(reads: [List<u8>], min_count: Count = 1, pass_count: PassCount = 1) -> Counts {
@@ -30,7 +31,54 @@ test "contexts that too few reads have are forgotten" {
 
 test "the counts match a plain map's" (seed: Int) {
   reads = samples.mixed_reads(seed, 40)
+  expect_plain_counts(count_reads(reads), reads)
+}
+
+test "the counts match a plain map's when every shard has grown several times" {
+  set_time_limit(120s)
+  var rng = random.new(1)
+  genome = samples.random_letters(edit rng, 40_000)
+  reads = List.filled_by(500, _ => copy genome[rng.below(genome.size)..].first_items(150))
   counts = count_reads(reads)
+  expect counts.shards.all(shard => shard.used > bucket_size)
+  expect_plain_counts(counts, reads)
+}
+
+// The keys crowd around the last bucket and the first, so searches are long, and go round the end.
+// The proofs don't say that a search ends, which takes a free slot.
+test "a crowded shard matches a plain map, and keeps a free slot" (seed: Int) {
+  var rng = random.new(seed), shard = Shard {}, plain = Map<u32, [Int; 8]>()
+  for _ in 0..12 {
+    sightings = List.filled_by(rng.below(60), _ => Sighting {
+      key: u32.wrap(rng.between(-50, 20)),
+      ones: spread(u8(rng.between(1, 255))),
+    })
+
+    shard.add(sightings)
+    for sighting in sightings {
+      edit expected = plain.get_or_insert(sighting.key, [0; 8])
+      for n in 0..8 {
+        expected[n] = min(expected[n] + ((sighting.ones >> (4 * n)) & 1), 15)
+      }
+    }
+
+    if rng.chance(0.3) {
+      min_count = u8(rng.between(1, 3))
+      shard.finish(min_count)
+      plain.retain((_, expected) => expected.any(count => count >= min_count))
+    }
+
+    expect shard.used == plain.size and shard.used < bucket_size * shard.buckets.size
+    for number in -51..22 {
+      (at, slot) = position(shard.buckets, u32.wrap(number))
+      tally = Tally { bits: shard.buckets[at].tallies[slot] }
+      expected = plain.get(u32.wrap(number)) else [0; 8]
+      for n in 0..8 { expect tally.count(u8(n)) == expected[n] }
+    }
+  }
+}
+
+fn expect_plain_counts(counts: Counts, reads: [List<u8>]) {
   plain = PlainCounts.of(reads)
   for letters in reads {
     var before = List.filled(letters.size, 0), after = List.filled(letters.size, 0)
