@@ -143,6 +143,12 @@ test "standard input and gzipped files are packed like plain ones" with scenario
     write_file("short.gz", zipped[..zipped.size - 1])
     expect run_command("pack short.gz -o out")
       == failure(1, "short.gz: the gzip data is damaged or cut short")
+
+    var flipped = copy zipped
+    flipped[zipped.size - 8] ^= 1  // This is in the checksum.
+    write_file("flipped.gz", flipped)
+    expect run_command("pack flipped.gz -o out")
+      == failure(1, "flipped.gz: the gzip data is damaged or cut short")
   })
 }
 

@@ -170,6 +170,11 @@ spec fn is_faithful_copy(before: Reads, after: Reads, judged: [Support], limit: 
 }
 
 pub fn unpack(edit reader: frames.Reader, add: fn([u8]) fails io.Error) {
+  // It only succeeds after the reader has found the file's end, and has refused nothing.
+  claim if succeeds {
+    last frames.Reader.next_block returned none and frames.Reader.next_block never failed
+  }
+
   batch_size = cores.count()
   loop {
     var batch = List<List<u8>>()

@@ -5,10 +5,15 @@ import ./samples { PlainCounts }
 
 with Fs, Disk, FileInfo, FileControl = FakeDisk.new(), Stdin = system.FakeStdin.new([])
 
-fn unpacked(packed: [u8]) -> List<u8> {
+fn unpack_to(edit text: List<u8>, packed: [u8]) {
   Fs.files["packed"] = copy packed
-  var reader = frames.Reader.start(io.reader("packed")), text = List<u8>()
+  var reader = frames.Reader.start(io.reader("packed"))
   unpack(edit reader, bytes => text.extend(bytes))
+}
+
+fn unpacked(packed: [u8]) -> List<u8> {
+  var text = List<u8>()
+  unpack_to(edit text, packed)
   text
 }
 
@@ -60,4 +65,22 @@ test "a block that's invalid is refused, even if its checksums are right" {
   writer.put(invalid, bytes => packed.extend(bytes))
   writer.finish(bytes => packed.extend(bytes))
   expect unpacked(packed) fails frames.Damage.corrupt
+}
+
+test "a damaged file of many blocks is refused, and no wrong read comes out first" {
+  text = List.filled_by(9, i => "@r{i}\nACGT\n+\nII#5\n").join("")
+  settings = Settings { limit: 8, rules: Rules { min_count: 3, margin: 3 }, pass_count: 1 }
+  var packed = List<u8>()
+  _ = pack(source.source_of(text, 20), [], settings, bytes => packed.extend(bytes))
+  expect unpacked(packed) == text.bytes
+
+  for at in 0..packed.size {
+    var flipped = copy packed
+    flipped[at] ^= u8(1) << (at % 8)
+    for damaged in [flipped[..], packed[..at]] {
+      var printed = List<u8>()
+      expect unpack_to(edit printed, damaged) fails frames.Damage
+      expect text.bytes.starts_with(printed)
+    }
+  }
 }
