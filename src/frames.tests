@@ -40,6 +40,14 @@ test "a change to any byte is refused" {
   }
 }
 
+test "a large block that's damaged is refused before it's returned" {
+  var file = framed(["x".repeat(100_000)])
+  file[each(20, 70_000, 100_019)] ^= 1
+  Fs.files["packed"] = file
+  var reader = Reader.start(io.reader("packed"))
+  expect reader.next_block() fails Damage.corrupt
+}
+
 test "a file that's cut short anywhere, or has more after it, is refused" {
   file = framed(["one", "two"])
   for size in 0..7 { expect damage_of(file[..size]) == :not_packed }

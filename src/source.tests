@@ -1,4 +1,5 @@
 import system { FakeDisk }
+import tasks
 
 with Fs, Disk, FileInfo, FileControl = FakeDisk.new()
 
@@ -51,6 +52,14 @@ test "a file that changes between passes is refused" {
     io.open_to_write("reads").resize(9)
   }
 
+  expect pieces_of(source, 2) fails io.Error { reason: :changed, .. }
+}
+
+test "a file that's rewritten at the same size is refused, even if it's no longer FASTQ" {
+  source = source_of(awkward, 20)
+  _ = pieces_of(source, 2)
+  _ = tasks.sleep(1s)
+  io.open_to_write("reads").write_at(3, each("G", "?"))
   expect pieces_of(source, 2) fails io.Error { reason: :changed, .. }
 }
 

@@ -2,6 +2,7 @@
 """Packs two made-up varieties with the built program, $PROGRAM, on enough reads to fill several
 blocks. It knows where they really differ and which letters were misread, so it checks the result
 against the truth, and not against the program's own judgment."""
+import gzip
 import os
 import random
 import subprocess
@@ -11,9 +12,10 @@ rng = random.Random(1)
 complement = bytes.maketrans(b"ACGT", b"TGCA")
 
 
-def run(*args, cores="4"):
+def run(*args, cores="4", piped=None):
     env = dict(os.environ, STET_CORES=cores)
-    return subprocess.run([os.environ["PROGRAM"], *args], env=env, capture_output=True, check=True)
+    command = [os.environ["PROGRAM"], *args]
+    return subprocess.run(command, input=piped, env=env, capture_output=True, check=True)
 
 
 def another(letter):
@@ -56,7 +58,13 @@ packed = run("pack", "first", "--with", "second")
 assert run("pack", "first", "--with", "second", "--passes", "3", cores="1").stdout == packed.stdout
 open("packed", "wb").write(packed.stdout)
 
-before = open("first", "rb").read().split(b"\n")
+# A pipe and a gzipped file arrive in many chunks, and none may be lost.
+text = open("first", "rb").read()
+open("second.gz", "wb").write(gzip.compress(open("second", "rb").read(), 1))
+for piped in text, gzip.compress(text, 1):
+    assert run("pack", "-", "--with", "second.gz", piped=piped).stdout == packed.stdout
+
+before = text.split(b"\n")
 after = run("unpack", "packed").stdout.split(b"\n")
 assert len(after) == len(before)
 for line in range(3):
@@ -73,7 +81,8 @@ totals = next(line.split() for line in packed.stderr.decode().splitlines() if li
 assert (totals[1], totals[3]) == (f"{READS * READ:,}", f"{changed:,}")
 
 run("pack", "first", "--limit", "0", "-o", "exact")
-assert run("unpack", "exact").stdout == b"\n".join(before)
+assert run("unpack", "exact").stdout == text
+assert run("unpack", "-", piped=open("exact", "rb").read()).stdout == text
 letter_bytes = READS * READ / 4
 assert len(packed.stdout) - letter_bytes < (os.path.getsize("exact") - letter_bytes) / 2
 
