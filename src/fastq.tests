@@ -66,6 +66,19 @@ test refusal {
   "@a\nAC\n+\nI"                => (4, :cut_short)
 }
 
+test "just these bytes are letters, and just these are scores" {
+  letters = "*-.ABCDEFGHIJKLMNOPQRSTUVWXYZabcdefghijklmnopqrstuvwxyz"
+  for byte in 0..256 {
+    expect is_accepted(concat(["@a\n", [u8(byte)], "\n+\nI\n"])) == letters.bytes.has(u8(byte))
+    expect is_accepted(concat(["@a\nA\n+\n", [u8(byte)], "\n"])) == (33 <= byte <= 126)
+  }
+}
+
+fn is_accepted(text: [u8]) -> Bool {
+  _ = parse(text) catch _ { return false }
+  true
+}
+
 test "columns that disagree are refused" {
   reads = parse("@a\nAC\n+\nII\n")
   expect Reads { ..reads, lengths: [3] }.text() fails Inconsistent {}

@@ -93,6 +93,18 @@ test "pack reports the changes on standard error" with scenarios {
   })
 }
 
+test "whatever limit is chosen, no score drops by more" with scenarios {
+  limit = each(0, 1, 2, 9, 30, 60, 92, 93)
+  scores = List.filled_by(90, i => "{Char('!' + u8(i * 31 % 94))}").join("")
+  with_tool(() => {
+    write_file("wide", fastq_of(gene, scores, 3))
+    expect run_command("pack wide -o out --limit {limit}").stderr.contains("\nlimit {limit}, ")
+    after = run_command("unpack out").stdout.lines()[3]
+    drops = List.filled_by(90, at => Int(scores[at]) - after[at])
+    expect drops.all(drop => 0 <= drop <= limit) and (drops.sum() > 0) == (limit > 0)
+  })
+}
+
 test "the spec's promises hold for generated reads" (seed: Int) with scenarios {
   reads = samples.mixed_reads(seed, 30)
   var rng = random.new(seed), text = ""
@@ -171,6 +183,28 @@ test "files that were packed in the first format still unpack" with scenarios {
     write_file("old", packed)
     expect run_command("unpack old -o reads") == CommandResult {}
     expect read_file_bytes("reads") == text
+  })
+}
+
+const navy: [u8] = embed "../samples/navy.fastq"
+const readme: [u8] = embed "../README.md"
+
+test "the README's example gives the report that it shows" with scenarios {
+  with_tool(() => {
+    write_file("pinto", pinto)
+    write_file("navy", navy)
+    report = run_command("pack pinto --with navy -o out").stderr
+    expect report.lines().size == 11
+    expect readme.contains(report.lines().map(line => "    {line}\n").join(""))
+  })
+}
+
+test "with a limit of 0, every kind of read comes back byte for byte" with scenarios {
+  with_tool(() => {
+    write_file("varied", varied)
+    expect run_command("pack varied --limit 0 -o packed").exit_code == 0
+    expect run_command("unpack packed -o reads") == CommandResult {}
+    expect read_file_bytes("reads") == varied
   })
 }
 

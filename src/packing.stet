@@ -23,6 +23,8 @@ pub fn pack(
   settings: Settings,
   add: fn([u8]) fails io.Error,
 ) -> Report {
+  claim if succeeds { result.levels.limit == settings.limit }
+
   (counted, histogram) = survey(input, others, settings)
   levels = Levels.choose(histogram, settings.limit)
 

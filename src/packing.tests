@@ -56,6 +56,13 @@ test "reads in many blocks come back in order, smoothed just where all the reads
   expect (report.read_count, report.packed_size) == (own.size, packed.size)
 }
 
+test "levels are chosen from the scores of every piece, each counted once" {
+  text = "ABCDEFGHI".bytes.map(score => "@r\nAC\n+\n{Char(score)}#\n").join("")
+  settings = Settings { limit: 8, rules: Rules { min_count: 3, margin: 3 }, pass_count: each(1, 3) }
+  (_, histogram) = survey(source.source_of(text, 16), [], settings)
+  expect histogram[..] == List.filled_by(256, i => if i == '#' { 9 } else { Int('A' <= i <= 'I') })
+}
+
 test "a block that's invalid is refused, even if its checksums are right" {
   reads = fastq.parse("@a\nAC\n+\nII\n")
   invalid = each([u8(1), 2, 3].list(), block.encode(Reads { ..reads, lengths: [1] }))

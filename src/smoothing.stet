@@ -41,6 +41,7 @@ pub fn Levels.of(take values: List<u8>, limit: Limit) -> Levels {
 // scores that the sequencer has already binned aren't lowered for nothing.
 pub fn Levels.choose(histogram: Histogram, limit: Limit) -> Levels {
   claim result.limit == limit
+  claim result.values.size <= 8 and every level in result.values { histogram[level] > 0 }
 
   var candidates = List.filled_by(256, i => u8(255 - i)).filter(score => histogram[score] > 0)
   candidates.sort_by(level => -histogram[Int(level)..min(Int(level) + limit + 1, 256)].sum())
