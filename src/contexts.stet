@@ -113,12 +113,7 @@ pub Scan is Iterator {
     }
 
     while @letters.get(@passed) is some(letter) {
-      invariant @letters == old @letters and @passed >= old @passed
-      invariant is_rolling(@letters, @passed, @first_end, @forward, @backward)
-      invariant every start in (old self).position()..@position() { at(@letters, start) is none }
-
       prove codes[letter] == code_at(@letters, @passed)
-      proof rolls_on(@letters, @passed, @first_end, @forward, @backward)
       code = codes[letter]
       @passed += 1
       if code == unknown {

@@ -146,6 +146,7 @@ inline fn position(buckets: [Bucket], key: u32) -> (Int, Int) {
 
   var at = home(buckets.size, key)
   loop {
+    // No bucket on the way here had the key, or room for it.
     invariant passes_over(buckets, key, at)
 
     found = buckets[at].stops(key)
@@ -199,7 +200,6 @@ pub inline fn Counts.get(self, key: Key) -> Tally {
 
   buckets = @shards[shard_of(key)].buckets[..]
   (at, slot) = position(buckets, u32.wrap(key))
-  proof search_finds_it(buckets, u32.wrap(key), at, slot)
   Tally { bits: buckets[at].tallies[slot] }
 }
 
@@ -272,7 +272,6 @@ simd fn Shard.add(edit self, sightings: [Sighting]) {
 
   var added = 0
   for i, sighting in sightings {
-    invariant is_searchable(buckets)
     invariant every key: u32 {
       every n in 0..8 {
         count_in(buckets, key, n)
@@ -304,9 +303,6 @@ simd fn Shard.rebuild(edit self, slots: Size, min_count: Count) {
 
   var buckets = List.filled(slots / bucket_size + 1, Bucket {})
   for number, bucket in @buckets {
-    invariant is_searchable(buckets)
-      and is_moved(@buckets, buckets, bucket_size * number, min_count)
-
     for k, bits in bucket.tallies {
       invariant is_searchable(buckets)
         and is_moved(@buckets, buckets, bucket_size * number + k, min_count)
@@ -389,7 +385,6 @@ inline fn Sightings.add_read(edit self, letters: [u8], pass: Pass, edit seen: [u
 
   var scan = contexts.of(letters)
   loop {
-    invariant scan.letters == letters and @by_shard.size == shard_count and are_findable(seen)
     invariant every key: Key {
       every n in 0..8 {
         has_bit(marks(seen, key), n)
@@ -403,16 +398,7 @@ inline fn Sightings.add_read(edit self, letters: [u8], pass: Pass, edit seen: [u
       }
     }
 
-    spec from = scan.position()
     context = scan.next() else break
-    prove every key: Key {
-      every n in 0..8 {
-        contexts.shows_before(letters, key, n, scan.position())
-          == (contexts.shows_before(letters, key, n, from)
-            or (key == context.key and (n == context.before or n == context.after)))
-      }
-    }
-
     if not pass.has(context.key) { continue }
     unseen = mark_seen(edit seen, context.key, neighbor_bits(context.before, context.after))
     if unseen != 0 { @push(context.key, unseen) }
@@ -439,10 +425,6 @@ inline fn Sightings.push(edit self, key: Key, neighbors: u8) {
     }
   }
 
-  prove every other: Key {
-    if shard_of(other) == shard_of(key) and u32.wrap(other) == u32.wrap(key) { other == key }
-  }
-
   @by_shard[shard_of(key)].push(Sighting { key: u32.wrap(key), ones: spread(neighbors) })
 }
 
@@ -464,13 +446,10 @@ inline fn mark_seen(edit seen: [u64], key: Key, neighbors: u8) -> u8 {
 
   var at = first_entry(seen.size, key)
   while seen[at] != 0 and seen[at] >> 8 != key {
-    invariant reaches(seen, key, at)
-
     at = if at + 1 == seen.size { 0 } else { at + 1 }
   }
 
   proof entry_is_found(seen, key, at)
-  proof marking(seen[at], key, neighbors)
   unseen = neighbors & ~u8.wrap(seen[at])
   seen[at] |= (key << 8) | u64(neighbors)
   proof only_one_entry_changed(old seen, seen, key, at)

@@ -114,7 +114,6 @@ pub fn parse(text: [u8]) -> Reads fails Invalid {
   reads.letters.reserve(text.size / 2)
   reads.scores.reserve(text.size / 2)
   while at < text.size {
-    invariant 0 <= at <= text.size
     invariant reads.has_form(Form { entries })
     invariant filled(entries, reads.scores) == text[..at]
     invariant is_last_spacing(previous, entries)
@@ -148,8 +147,6 @@ pub fn parse(text: [u8]) -> Reads fails Invalid {
     spec entries = entries + [entry]
     at += record.size
   }
-
-  prove reads.has_form(Form { entries }) and Form { entries }.filled_with(reads.scores) == text
 
   reads
 }

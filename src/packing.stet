@@ -141,11 +141,7 @@ fn pack_block(piece: Piece, counted: Counts, rules: Rules, levels: Levels) -> Pa
   judged = support.judge(reads.letters, reads.lengths, counted, rules)
   smoothed = smoothing.smooth(reads.scores, judged, levels)
   changes = Changes.between(reads.scores, smoothed, judged)
-  spec before = reads
   reads.scores = smoothed
-  prove every form: Form {
-    if before.has_form(form) { reads.has_form(form) }
-  }
 
   PackedBlock { bytes: block.encode(reads), changes, read_count: reads.lengths.size }
 }

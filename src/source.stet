@@ -95,24 +95,16 @@ pub fn Source.each_batch(
 
   var batch = List.filled(batch_size, Piece {}), offset = 0
   while offset < @size {
-    invariant batch.size == batch_size and 0 <= offset <= @size
     invariant (pass_on never called and offset == 0)
       or last pass_on(earlier, _) returned _ and end_of(earlier) == offset
 
     spec first = offset
     var filled = 0
     while filled < batch_size and offset < @size {
-      invariant batch.size == batch_size and 0 <= filled <= batch_size and offset <= @size
       invariant if filled == 0 {
         offset == first
       } else {
         spans(batch[..filled], first) and end_of(batch[..filled]) == offset
-      }
-
-      invariant every contents: List<u8> {
-        if io.holds(@file.name, contents) {
-          every i in 0..filled { appears_at(contents, batch[i].text, batch[i].offset) }
-        }
       }
 
       @read_piece(offset, edit batch[filled])

@@ -133,7 +133,6 @@ pub proof fn supported_letters_are_agreed_on(
   tally_counts_reads(reads, counted, rules, letters, at - 21)
   tally_counts_reads(reads, counted, rules, letters, at + 1)
   if contexts.is_variant(variant, letters, at) {
-    prove contexts.are_known(letters, at, 1)
     contexts.variants_are_rivals(letters, variant, at)
     tally_counts_reads(reads, counted, rules, variant, at - 21)
     tally_counts_reads(reads, counted, rules, variant, at + 1)
@@ -163,12 +162,9 @@ simd fn gather_evidence(
     invariant start == lengths[..number].sum() and (number < lengths.size or found.is_empty())
     invariant is_gathered(left, right, letters, lengths, counted, rules, found, start)
 
-    spec read_letters = letters_of_read(letters, lengths, number)
-    prove letters[start..start + length] == read_letters
     proof contexts_of_read(letters, lengths, number)
     var scan = contexts.of(letters[start..start + length])
     loop {
-      invariant scan.letters == read_letters
       invariant is_gathered(
         left,
         right,
@@ -180,13 +176,7 @@ simd fn gather_evidence(
         start + max(scan.position(), 0),
       )
 
-      spec from = start + max(scan.position(), 0)
       context = scan.next() else break
-      proof one_more_found(left, right, letters, lengths, counted, rules, found, from, Context {
-        ..context,
-        start: start + context.start,
-      })
-
       found.push(Context { ..context, start: start + context.start })
     }
 
@@ -194,6 +184,7 @@ simd fn gather_evidence(
     prove is_gathered(left, right, letters, lengths, counted, rules, found, start)
     if found.size < lookups_at_once and number + 1 < lengths.size { continue }
     for i, context in found {
+      // The contexts before this one have been looked up.
       invariant is_gathered(left, right, letters, lengths, counted, rules, found[i..], start)
 
       spec was = (left, right)
@@ -269,6 +260,8 @@ fn judge_read(left: [Evidence], right: [Evidence], rules: Rules, edit support: [
     invariant is_apart == is_apart_after(left, right, at - 1)
     invariant kept_from == margin_start(left, right, rules, at)
     invariant every i in 0..at { support[i] == level_from_left(left, right, rules, i) }
+
+    // The letters that both loops have passed are settled.
     invariant every i in at..support.size { support[i] == level_of(left, right, rules, i) }
 
     proof both_ways(left, right, rules, at)

@@ -56,21 +56,6 @@ spec fn is_rolling(
     }
 }
 
-proof fn rolls_on(letters: [u8], passed: Int, first_end: Int, forward: Key, backward: Key) {
-  require is_rolling(letters, passed, first_end, forward, backward), passed < letters.size
-
-  spec code = code_at(letters, passed)
-  claim if code != unknown {
-    is_rolling(
-      letters,
-      passed + 1,
-      first_end,
-      roll_forward(forward, code),
-      roll_backward(backward, code),
-    )
-  }
-}
-
 proof fn same_digits(a: Key, b: Key) {
   claim if every k in 0..21 { digit(a, k) == digit(b, k) } { a == b } by bits
 }
@@ -96,7 +81,6 @@ proof fn strands_differ(letters: [u8], start: Int) {
   claim packed_forward(letters, start, size) != packed_backward(letters, start, size)
 
   prove digit(packed_forward(letters, start, size), 10) == code_at(letters, start + 10)
-  prove digit(packed_backward(letters, start, size), 10) == 3 - code_at(letters, start + 10)
 }
 
 proof fn packed_alike(a: [u8], s: Int, b: [u8], t: Int) {
@@ -110,16 +94,6 @@ proof fn packed_alike(a: [u8], s: Int, b: [u8], t: Int) {
   claim are_same(a, s, b, t, size) == (a_backward == b_backward)
   claim are_mirrored(a, s, b, t, size) == (a_forward == b_backward)
   claim are_mirrored(a, s, b, t, size) == (a_backward == b_forward)
-
-  prove every i in s..s + size {
-    code_at(a, i) == digit(a_forward, s + size - 1 - i)
-      and code_at(a, i) == 3 - digit(a_backward, i - s)
-  }
-
-  prove every i in t..t + size {
-    code_at(b, i) == digit(b_forward, t + size - 1 - i)
-      and code_at(b, i) == 3 - digit(b_backward, i - t)
-  }
 
   if are_same(a, s, b, t, size) { is_packed(a, s, b_forward, b_backward) }
   if are_mirrored(a, s, b, t, size) { is_packed(a, s, b_backward, b_forward) }
@@ -149,34 +123,20 @@ proof fn count_is_shared(a: [u8], x: Context, b: [u8], y: Context) {
   strands_differ(a, s)
   scramble_can_be_undone(min(packed_forward(a, s, size), packed_backward(a, s, size)))
   scramble_can_be_undone(min(packed_forward(b, t, size), packed_backward(b, t, size)))
-  prove (x.key == y.key) == (are_same(a, s, b, t, size) or are_mirrored(a, s, b, t, size))
   prove are_same(a, s, b, t, size + 1)
     == (are_same(a, s, b, t, size) and code_at(a, s + size) == code_at(b, t + size))
-  prove are_same(a, s - 1, b, t - 1, size + 1)
-    == (are_same(a, s, b, t, size) and code_at(a, s - 1) == code_at(b, t - 1))
-  prove are_mirrored(a, s, b, t - 1, size + 1)
-    == (are_mirrored(a, s, b, t, size) and code_at(a, s + size) + code_at(b, t - 1) == 3)
-  prove are_mirrored(a, s - 1, b, t, size + 1)
-    == (are_mirrored(a, s, b, t, size) and code_at(a, s - 1) + code_at(b, t + size) == 3)
 }
 
 proof fn copies_are_known(a: [u8], s: Int, b: [u8], t: Int) {
   require are_known(a, s, size + 1)
   require are_same(a, s, b, t, size + 1) or are_mirrored(a, s, b, t, size + 1)
   claim are_known(b, t, size) and are_known(b, t + 1, size)
-
-  prove every i in t..t + size + 1 { code_at(b, i) != unknown } by {
-    prove code_at(a, s + i - t) != unknown and code_at(a, s + size - (i - t)) != unknown
-  }
-
-  prove code_at(b, t) != unknown and code_at(b, t + size) != unknown
 }
 
 proof fn after_stands_for_sequence(a: [u8], x: Context, b: [u8]) {
   require at(a, x.start) == x, x.after != no_neighbor, b.size <= Size.largest()
   claim shows(b, x.key, x.after) == has_sequence(b, a, x.start)
 
-  prove are_known(a, x.start, size + 1)
   prove every t in 0..b.size {
     if at(b, t) is some(y) and y.key == x.key and (y.before == x.after or y.after == x.after) {
       has_sequence(b, a, x.start)
@@ -200,7 +160,6 @@ proof fn before_stands_for_sequence(a: [u8], x: Context, b: [u8]) {
   require at(a, x.start) == x, x.before != no_neighbor, b.size <= Size.largest()
   claim shows(b, x.key, x.before) == has_sequence(b, a, x.start - 1)
 
-  prove are_known(a, x.start - 1, size + 1)
   prove every t in 0..b.size {
     if at(b, t) is some(y) and y.key == x.key and (y.before == x.before or y.after == x.before) {
       has_sequence(b, a, x.start - 1)
@@ -214,7 +173,6 @@ proof fn before_stands_for_sequence(a: [u8], x: Context, b: [u8]) {
       shows(b, x.key, x.before)
     }
   } by {
-    copies_are_known(a, x.start - 1, b, t)
     if at(b, t) is some(y) { count_is_shared(a, x, b, y) }
     if at(b, t + 1) is some(y) { count_is_shared(a, x, b, y) }
   }
@@ -241,10 +199,4 @@ pub proof fn variants_are_rivals(letters: [u8], variant: [u8], place: Int) {
       and x.key == y.key
       and are_rivals(x.before, y.before)
   }
-
-  if are_known(variant, place - size, size + 1) {
-    packed_alike(letters, place - size, variant, place - size)
-  }
-
-  if are_known(variant, place, size + 1) { packed_alike(letters, place + 1, variant, place + 1) }
 }

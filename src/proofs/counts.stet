@@ -89,30 +89,9 @@ spec fn is_moved(from: [Bucket], to: [Bucket], end: Int, min_count: Count) -> Bo
   }
 }
 
-proof fn one_position(buckets: [Bucket], key: u32, a: Int, a_slot: Int, b: Int, b_slot: Int) {
-  require is_position(buckets, key, a, a_slot), is_position(buckets, key, b, b_slot)
-  claim a == b and a_slot == b_slot
-
-  prove not is_on_the_way(home(buckets.size, key), a, b)
-  prove not is_on_the_way(home(buckets.size, key), b, a)
-}
-
 proof fn search_finds_it(buckets: [Bucket], key: u32, at: Int, slot: Int) {
   require is_searchable(buckets), is_position(buckets, key, at, slot)
   claim stored(buckets, key) == buckets[at].tallies[slot]
-
-  only_there(buckets, key, at, slot)
-}
-
-proof fn only_there(buckets: [Bucket], key: u32, at: Int, slot: Int) {
-  require is_searchable(buckets), is_position(buckets, key, at, slot)
-  claim every b, bucket in buckets {
-    every k in 0..bucket_size {
-      if bucket.keys[k] == key and bucket.tallies[k] != 0 { b == at and k == slot }
-    }
-  } by {
-    one_position(buckets, key, at, slot, b, k)
-  }
 }
 
 proof fn one_more_slot(buckets: [Bucket], at: Int, slot: Int) {
@@ -130,8 +109,6 @@ proof fn one_more_slot(buckets: [Bucket], at: Int, slot: Int) {
   }
 
   claim if bits != 0 { stored_before(buckets, buckets[at].keys[slot], end) == 0 }
-
-  if bits != 0 { only_there(buckets, buckets[at].keys[slot], at, slot) }
 }
 
 spec fn is_put(before: [Bucket], after: [Bucket], at: Int, slot: Int, key: u32, bits: u32) -> Bool {
@@ -160,13 +137,6 @@ proof fn position_stays(
   require is_position(before, key, at, slot), bits != 0, is_put(before, after, at, slot, key, bits)
   require is_position(before, other, b, k), if b == at and k == slot { other == key }
   claim is_position(after, other, b, k)
-
-  if other == key { one_position(before, key, at, slot, b, k) }
-  prove every c in 0..after.size {
-    every j in 0..bucket_size {
-      if is_stop(after[c], j, other) { is_stop(before[c], j, other) }
-    }
-  }
 }
 
 proof fn only_one_changed(

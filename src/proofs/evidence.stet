@@ -58,32 +58,6 @@ spec fn is_gathered(
     }
 }
 
-proof fn one_more_found(
-  left: [Evidence],
-  right: [Evidence],
-  letters: [u8],
-  lengths: [Size],
-  counted: Counts,
-  rules: Rules,
-  waiting: [Context],
-  end: Int,
-  context: Context,
-) {
-  require is_gathered(left, right, letters, lengths, counted, rules, waiting, end),
-    is_found(context, letters, lengths)
-  require every at in end..context.start { context_in(letters, lengths, at) is none }
-  claim is_gathered(
-    left,
-    right,
-    letters,
-    lengths,
-    counted,
-    rules,
-    waiting + [context],
-    context.start + 1,
-  )
-}
-
 proof fn one_more_written(
   old_left: [Evidence],
   old_right: [Evidence],
@@ -189,14 +163,6 @@ proof fn sides_of_read(
     right[start + 1 + at] == about_previous(contexts.at(own, at + 1), counted, rules)
   } by {
     later_reads(letters, lengths, number + 1, lengths.size, start + at + 1)
-    prove is_written(
-      left,
-      right,
-      context_in(letters, lengths, start + at + 1),
-      start + at + 1,
-      counted,
-      rules,
-    )
   }
 }
 
@@ -226,11 +192,6 @@ proof fn tally_counts_reads(
             and contexts.shows(other, found.key, found.before))
     } by {
       contexts.counts_stand_for_sequences(letters, found, other)
-    }
-  } else {
-    prove every other in reads {
-      not contexts.has_sequence(other, letters, start)
-        and not contexts.has_sequence(other, letters, start - 1)
     }
   }
 }

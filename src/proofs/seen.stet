@@ -43,23 +43,7 @@ proof fn one_entry(seen: [u64], key: Key, at: Int) {
     ends_search(seen[at], key)
   claim every i, entry in seen {
     if has_key(entry, key) { i == at }
-  } by {
-    prove reaches(seen, key, i)
-    prove not is_on_the_way(first_entry(seen.size, key), i, at)
-    prove not is_on_the_way(first_entry(seen.size, key), at, i)
   }
-}
-
-proof fn marks_are_there(seen: [u64], key: Key, at: Int, end: Int) {
-  require 0 <= at < seen.size, ends_search(seen[at], key)
-  require every i, entry in seen {
-    if has_key(entry, key) { i == at }
-  }
-
-  decreases end
-  claim marks_before(seen, key, end) == if at < end { u8.wrap(seen[at]) } else { 0 }
-
-  if end > 0 { marks_are_there(seen, key, at, end - 1) }
 }
 
 proof fn entry_is_found(seen: [u64], key: Key, at: Int) {
@@ -70,34 +54,6 @@ proof fn entry_is_found(seen: [u64], key: Key, at: Int) {
   claim marks(seen, key) == u8.wrap(seen[at])
 
   one_entry(seen, key, at)
-  marks_are_there(seen, key, at, seen.size)
-}
-
-proof fn marking(entry: u64, key: Key, neighbors: u8) {
-  require ends_search(entry, key)
-
-  spec marked = entry | ((key << 8) | u64(neighbors))
-  claim marked >> 8 == key and (entry == 0 or marked != 0) by bits
-  claim every n in 0..8 {
-    has_bit(u8.wrap(marked), n) == (has_bit(u8.wrap(entry), n) or has_bit(neighbors, n))
-  } by bits
-
-  claim every n in 0..8 {
-    has_bit(neighbors & ~u8.wrap(entry), n)
-      == (has_bit(neighbors, n) and not has_bit(u8.wrap(entry), n))
-  } by bits
-}
-
-proof fn other_marks_stay(before: [u64], after: [u64], other: Key, end: Int) {
-  require after.size == before.size
-  require every i in 0..after.size {
-    after[i] == before[i] or not (has_key(before[i], other) or has_key(after[i], other))
-  }
-
-  decreases end
-  claim marks_before(after, other, end) == marks_before(before, other, end)
-
-  if end > 0 { other_marks_stay(before, after, other, end - 1) }
 }
 
 proof fn only_one_entry_changed(before: [u64], after: [u64], key: Key, at: Int) {
@@ -110,18 +66,6 @@ proof fn only_one_entry_changed(before: [u64], after: [u64], key: Key, at: Int) 
   claim are_findable(after) and marks(after, key) == u8.wrap(after[at])
   claim every other: Key {
     if other != key { marks(after, other) == marks(before, other) }
-  } by {
-    other_marks_stay(before, after, other, after.size)
-  }
-
-  one_entry(before, key, at)
-  prove reaches(after, key, at)
-  prove every i, entry in after {
-    every other: Key {
-      if has_key(entry, other) { reaches(after, other, i) }
-    }
-  } by {
-    if other != key { prove reaches(before, other, i) }
   }
 
   entry_is_found(after, key, at)

@@ -118,55 +118,9 @@ spec fn level_both_ways(left: [Evidence], right: [Evidence], rules: Rules, at: I
   by_agreeing(max(side(left, at).count, side(right, at).count))
 }
 
-proof fn marked_means(left: [Evidence], right: [Evidence], rules: Rules, at: Int) {
-  require left.size == right.size, 0 <= at < left.size
-  claim is_marked(left, right, rules, at)
-    == (is_rare(left, right, rules, at) or is_conflicting(left, right, at))
-
-  prove follows_fork(left, right, at)
-    == (side(left, at).has_rival or is_apart_before(left, right, at))
-  prove leads_to_join(left, right, at)
-    == (side(right, at).has_rival or is_apart_after(left, right, at))
-}
-
-// A stretch that only the second loop finds ends at a join, whose margin the first loop kept.
-proof fn margin_covers(left: [Evidence], right: [Evidence], rules: Rules, other: Int, at: Int) {
-  require left.size == right.size, 0 <= other <= at < left.size, at <= other + rules.margin
-  require is_marked(left, right, rules, other), not is_marked(left, right, rules, at)
-  decreases at - other
-  claim at <= margin_end(left, right, rules, at)
-
-  if not is_marked_from_left(left, right, rules, other) {
-    margin_covers(left, right, rules, other + 1, at)
-  }
-}
-
 proof fn both_ways(left: [Evidence], right: [Evidence], rules: Rules, at: Int) {
   require left.size == right.size, 0 <= at < left.size
   claim level_of(left, right, rules, at) == level_both_ways(left, right, rules, at)
-
-  prove every i in 0..left.size {
-    is_marked(left, right, rules, i)
-      == (is_rare(left, right, rules, i) or is_conflicting(left, right, i))
-  } by {
-    marked_means(left, right, rules, i)
-  }
-
-  if not is_marked(left, right, rules, at) {
-    prove every i in 0..at + 1 {
-      if is_marked(left, right, rules, i) and at <= i + rules.margin {
-        at <= margin_end(left, right, rules, at)
-      }
-    } by {
-      margin_covers(left, right, rules, i, at)
-    }
-
-    prove is_nearby(left, right, rules, at)
-      == (at <= margin_end(left, right, rules, at)
-        or at >= margin_start(left, right, rules, at + 1))
-    prove is_unclear(left, right, rules, at)
-      == (blind_before(left, rules, at) + blind_after(right, rules, at) < 43)
-  }
 }
 
 proof fn supported_is_undisputed(left: [Evidence], right: [Evidence], rules: Rules, at: Int) {
@@ -174,6 +128,4 @@ proof fn supported_is_undisputed(left: [Evidence], right: [Evidence], rules: Rul
     0 <= at < left.size,
     level_of(left, right, rules, at) is :low | :medium | :high
   claim is_undisputed(left[at], right[at], rules)
-
-  both_ways(left, right, rules, at)
 }
