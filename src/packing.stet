@@ -142,7 +142,6 @@ fn pack_block(piece: Piece, counted: Counts, rules: Rules, levels: Levels) -> Pa
   smoothed = smoothing.smooth(reads.scores, judged, levels)
   changes = Changes.between(reads.scores, smoothed, judged)
   reads.scores = smoothed
-
   PackedBlock { bytes: block.encode(reads), changes, read_count: reads.lengths.size }
 }
 

@@ -38,6 +38,10 @@ pub fn Source.of(take file: io.File?) -> Source {
 }
 
 fn Source.of_plain_file(take name: Text, take file: io.File) -> Source {
+  claim if succeeds {
+    any io.File.stat(_) returned stat { result.size == stat.size }
+  }
+
   opened_as = file.stat()
   Source { name, size: opened_as.size, opened_as, file }
 }
