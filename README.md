@@ -72,20 +72,49 @@ second took 2.2 GB and four minutes.
 
 ## What's proved, and what isn't
 
-**Proved,** for each block of reads that's packed:
-- No score is raised, none drops by more than the limit, and none changes where the letter was
-  judged rare, conflicting, nearby or unclear.
-- A supported score becomes one of the levels, if any is within the limit.
-- A letter is only judged supported if the counts that were found for it show enough reads that
-  agree, and no other letter with enough. Counting the reads and finding the counts are only tested.
+The proofs are about runs that finish, and each stops where its line says.
 
-**Checked on every run:** each block is decoded before it's written, and must give the same names,
-order, lengths, letters and smoothed scores. `unpack` checks CRC-32s that cover all blocks, in order.
+**Proved about your reads**
+- The file is divided into pieces with no gap or overlap, from its start to the size that it had when
+  it was opened, as long as nothing changes it meanwhile.
+- Each piece's block unpacks to the very bytes of that piece, apart from the scores. This relies on
+  the check of compression that's described below. That valid FASTQ is accepted is only tested.
 
-**Only tested:**
-- Reading and writing FASTQ, and dividing it into blocks.
-- The counts and the judgment, against plain versions, and against varieties with known differences.
+**Proved about scores,** for each block and whatever the counts are
+- Each letter is judged by exactly the rules above, including the stretch from where reads part to
+  where they meet, the margin and what's unclear.
+- No score is raised, none drops by more than the limit, and none changes where those rules say
+  rare, conflicting, nearby or unclear.
+- Smoothing turns a supported score into one of the levels, if any is within the limit. There are at
+  most eight levels.
+
+**Proved about counts**
+- Different sequences never share a count, and a sequence's two strands always do.
+- Each read of a batch adds exactly one to the count of each sequence that it has, up to 15, however
+  often it repeats it and however full the tables are. Each sequence is in exactly one pass, and
+  is only forgotten if fewer than `--min-count` reads have it.
+- If the counts are exact, a letter is only supported when `--min-count` reads have it next to the
+  same 21 letters, and on neither side do that many have another letter there. That every batch of
+  every file is counted once in each pass, which is what makes them exact, is only tested.
+
+**Proved about files**
+- A run writes only its output and a temporary file that has no name, and doesn't touch the output
+  until each file that it opened has been compared with it. The comparison is only tested.
+- `unpack` only succeeds once its reader has reported the file's end and has refused nothing. That
+  the reader notices damage is only tested.
+
+**Checked on every run:** compression isn't proved, so each block is decoded before it's written, and
+the run stops unless that gives what was encoded. `unpack` checks CRC-32s that cover all blocks, in
+order. `pack` checks that its inputs' sizes and times haven't changed.
+
+**Only tested,** besides what's named above:
+- That the options reach the rules, and that blocks are written and read back in their pieces' order.
+- Copying a pipe or a gzipped file, and which bytes count as A, C, G and T.
+- That the rules keep the real differences between two made-up varieties.
 - The choice of levels, that they're used in the fewest runs, and the report.
-- That damaged files are refused, and that a failure leaves `--out` and the inputs as they were.
+- That a failure leaves `--out` as it was.
+- That files from the first version still unpack. Those in samples/format-1 have every kind of name,
+  letter, score and line ending, and one has six blocks.
 
-The packed format is described at the top of src/frames.stet and src/block.stet.
+The claims stand beside the code, and their lemmas are in src/proofs. The packed format is described
+at the top of src/frames.stet and src/block.stet.
