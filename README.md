@@ -75,8 +75,8 @@ second took 2.2 GB and four minutes.
 The proofs are about runs that finish, and each stops where its line says.
 
 **Proved about your reads**
-- The file is divided into pieces with no gap or overlap, from its start to the size that it had when
-  it was opened, as long as nothing changes it meanwhile.
+- The file is divided into pieces with no gap or overlap, from its start to the size that it had
+  when it was opened, as long as nothing changes it meanwhile.
 - Each piece's block unpacks to the very bytes of that piece, apart from the scores. This relies on
   the check of compression that's described below. That valid FASTQ is accepted is only tested.
 
