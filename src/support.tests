@@ -62,6 +62,14 @@ test "differences whose fork and join are both out of sight are still kept" {
   expect drawn[60..] == picture([("r", 1), ("h", 1), ("u", 62), ("h", 1)])
 }
 
+test "a third variety doesn't hide the middle of a cluster of differences" {
+  third = each([89, 111], [85, 115])
+  reads = [gene(), gene_changed_at([85, 100, 115]), gene_changed_at(third)].flat_map(
+    letters => List.filled(20, letters)
+  )
+  expect judge_among(gene(), reads, Rules { min_count: 3, margin: 3 })[100].is_kept()
+}
+
 test "a read is clear from end to end once it has 84 letters" {
   expect draw(List.filled(20, copy gene()[..83])) == picture([("h", 20), ("u", 43), ("h", 20)])
   expect draw(List.filled(20, copy gene()[..84])) == "h".repeat(84)
