@@ -190,6 +190,17 @@ pub spec fn is_variant(variant: [u8], letters: [u8], place: Int) -> Bool {
     and every i in 0..letters.size { (code_at(variant, i) == code_at(letters, i)) == (i != place) }
 }
 
+// Whether these are the first and the last place where `variant` differs from `letters`.
+pub spec fn differs_between(variant: [u8], letters: [u8], first: Int, last: Int) -> Bool {
+  variant.size == letters.size
+    and 0 <= first <= last < letters.size
+    and code_at(variant, first) != code_at(letters, first)
+    and code_at(variant, last) != code_at(letters, last)
+    and every i in 0..letters.size {
+      first <= i <= last or code_at(variant, i) == code_at(letters, i)
+    }
+}
+
 spec fn are_same(a: [u8], a_start: Int, b: [u8], b_start: Int, count: Int) -> Bool {
   every i in a_start..a_start + count { code_at(a, i) == code_at(b, b_start + i - a_start) }
 }

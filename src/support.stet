@@ -133,10 +133,39 @@ pub proof fn supported_letters_are_agreed_on(
   tally_counts_reads(reads, counted, rules, letters, at - 21)
   tally_counts_reads(reads, counted, rules, letters, at + 1)
   if contexts.is_variant(variant, letters, at) {
-    contexts.variants_are_rivals(letters, variant, at)
+    contexts.variants_are_rivals(letters, variant, at, at)
     tally_counts_reads(reads, counted, rules, variant, at - 21)
     tally_counts_reads(reads, counted, rules, variant, at + 1)
   }
+}
+
+// Nor is a letter smoothed where another variety differs in several letters that are close
+// together, whatever other varieties the reads are from. `variant` is what that variety has in
+// place of the read's letters.
+pub proof fn clusters_of_differences_are_kept(
+  reads: [List<u8>],
+  counted: Counts,
+  rules: Rules,
+  letters: List<u8>,
+  variant: List<u8>,
+  first: Size,
+  last: Size,
+  at: Size,
+) {
+  require counted.are_exact(reads, rules.min_count)
+  require contexts.differs_between(variant, letters, first, last), last - first <= 42
+  require contexts.are_known(variant, 0, variant.size),
+    every start in 0..variant.size - 21 { reads_with(reads, variant, start) >= rules.min_count }
+  require first <= at <= last
+
+  claim support_in(letters, counted, rules)[at] is not :low | :medium | :high
+
+  parting_is_noticed(reads, counted, rules, letters, variant, first, last)
+  meeting_is_noticed(reads, counted, rules, letters, variant, first, last)
+  (left, right) = (left_sides(letters, counted, rules), right_sides(letters, counted, rules))
+  prove left[first] == about_next(contexts.at(letters, first - 21), counted, rules)
+  prove right[last] == about_previous(contexts.at(letters, last + 1), counted, rules)
+  doubts_enclose(left, right, rules, first, last, at)
 }
 
 // How many reads have the 22 letters that begin at `start`, on either strand.

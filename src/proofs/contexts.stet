@@ -182,20 +182,18 @@ proof fn before_stands_for_sequence(a: [u8], x: Context, b: [u8]) {
 pub spec fn are_rivals(a: Neighbor, b: Neighbor) -> Bool { a != b and a / 4 == b / 4 }
 
 // A read with another letter beside a context has the same key there, and a rival neighbor.
-pub proof fn variants_are_rivals(letters: [u8], variant: [u8], place: Int) {
-  require is_variant(variant, letters, place),
-    are_known(letters, place, 1),
-    letters.size <= Size.largest()
-  claim if are_known(variant, place - size, size + 1) {
-    at(letters, place - size) is some(x)
-      and at(variant, place - size) is some(y)
+pub proof fn variants_are_rivals(letters: [u8], variant: [u8], first: Int, last: Int) {
+  require differs_between(variant, letters, first, last), letters.size <= Size.largest()
+  claim if are_known(letters, first, 1) and are_known(variant, first - size, size + 1) {
+    at(letters, first - size) is some(x)
+      and at(variant, first - size) is some(y)
       and x.key == y.key
       and are_rivals(x.after, y.after)
   }
 
-  claim if are_known(variant, place, size + 1) {
-    at(letters, place + 1) is some(x)
-      and at(variant, place + 1) is some(y)
+  claim if are_known(letters, last, 1) and are_known(variant, last, size + 1) {
+    at(letters, last + 1) is some(x)
+      and at(variant, last + 1) is some(y)
       and x.key == y.key
       and are_rivals(x.before, y.before)
   }

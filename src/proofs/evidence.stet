@@ -195,3 +195,48 @@ proof fn tally_counts_reads(
     }
   }
 }
+
+// At a variety's first difference, the left side either shows its letter, or says nothing.
+proof fn parting_is_noticed(
+  reads: [List<u8>],
+  counted: Counts,
+  rules: Rules,
+  letters: List<u8>,
+  variant: List<u8>,
+  first: Int,
+  last: Int,
+) {
+  require counted.are_exact(reads, rules.min_count),
+    every other in reads { other.size <= Size.largest() }
+  require contexts.differs_between(variant, letters, first, last)
+  require contexts.are_known(variant, 0, variant.size),
+    first < 21 or reads_with(reads, variant, first - 21) >= rules.min_count
+
+  spec said = about_next(contexts.at(letters, first - 21), counted, rules)
+  claim said.has_rival or said.count < rules.min_count
+
+  contexts.variants_are_rivals(letters, variant, first, last)
+  tally_counts_reads(reads, counted, rules, variant, first - 21)
+}
+
+proof fn meeting_is_noticed(
+  reads: [List<u8>],
+  counted: Counts,
+  rules: Rules,
+  letters: List<u8>,
+  variant: List<u8>,
+  first: Int,
+  last: Int,
+) {
+  require counted.are_exact(reads, rules.min_count),
+    every other in reads { other.size <= Size.largest() }
+  require contexts.differs_between(variant, letters, first, last)
+  require contexts.are_known(variant, 0, variant.size),
+    last + 21 >= variant.size or reads_with(reads, variant, last) >= rules.min_count
+
+  spec said = about_previous(contexts.at(letters, last + 1), counted, rules)
+  claim said.has_rival or said.count < rules.min_count
+
+  contexts.variants_are_rivals(letters, variant, first, last)
+  tally_counts_reads(reads, counted, rules, variant, last + 1)
+}

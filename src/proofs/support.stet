@@ -129,3 +129,17 @@ proof fn supported_is_undisputed(left: [Evidence], right: [Evidence], rules: Rul
     level_of(left, right, rules, at) is :low | :medium | :high
   claim is_undisputed(left[at], right[at], rules)
 }
+
+proof fn doubts_enclose(
+  left: [Evidence],
+  right: [Evidence],
+  rules: Rules,
+  first: Int,
+  last: Int,
+  at: Int,
+) {
+  require left.size == right.size, 0 <= first <= at <= last < left.size, last - first <= 42
+  require left[first].has_rival or left[first].count < rules.min_count
+  require right[last].has_rival or right[last].count < rules.min_count
+  claim level_of(left, right, rules, at) is not :low | :medium | :high
+}
