@@ -16,13 +16,13 @@ is rare or where varieties differ. Everything else in the FASTQ file comes back 
     rare             62    0.5%        0       0.00         0
     conflicting     262    2.2%        0       0.00         0
     nearby          297    2.5%        0       0.00         0
-    unclear         369    3.1%        0       0.00         0
+    unclear       1,039    8.7%        0       0.00         0
     3-7 reads        78    0.7%       76       4.21         8
     8-14 reads      256    2.1%      235       3.67         8
-    15+ reads    10,676   89.0%   10,219       4.05         8
-    all          12,000  100.0%   10,530       3.71         8
+    15+ reads    10,006   83.4%    9,571       4.05         8
+    all          12,000  100.0%    9,882       3.48         8
     limit 8, levels 4 9 14 22 27 32 37
-    reads 80, bytes 26,131 as FASTQ and 5,766 packed
+    reads 80, bytes 26,131 as FASTQ and 6,125 packed
 
 **Name the other varieties with `--with`.** A difference can only be seen between reads that are
 counted together. Do the same for the second file of a pair.
@@ -47,10 +47,12 @@ A read counts once, and its own letter is in the count. The first of these that 
 
 - **Rare:** on neither side do `--min-count` reads have this letter.
 - **Conflicting:** that many reads have another letter here. So is everything from where such reads
-  part to where they meet again, or to the end of the read. Copies of a repeat can conflict too.
+  part to the next place where any meet again, or to the end of the read, and the same backward.
+  Copies of a repeat can conflict too.
 - **Nearby:** it's within `--margin` of a rare or conflicting letter.
-- **Unclear:** it's between a letter whose left side says nothing and one, at most 42 further on,
-  whose right side says nothing. Differences could hide each other there.
+- **Unclear:** it's between a letter whose left side is in doubt and one, at most 42 further on,
+  whose right side is. A side is in doubt if too few reads have the letter, or enough have another.
+  Differences could hide each other there.
 - Otherwise it's **supported**, and only then is its score smoothed.
 
 Up to eight levels are chosen from the scores that occur. Each run is as long as one level can cover
@@ -81,8 +83,7 @@ The proofs are about runs that finish, and each stops where its line says.
   the check of compression that's described below. That valid FASTQ is accepted is only tested.
 
 **Proved about scores,** for each block and whatever the counts are
-- Each letter is judged by exactly the rules above, including the stretch from where reads part to
-  where they meet, the margin and what's unclear.
+- Each letter is judged by exactly the rules above.
 - No score is raised, none drops by more than the limit, and none changes where those rules say
   rare, conflicting, nearby or unclear.
 - Smoothing turns a supported score into one of the levels, if any is within the limit. There are at
@@ -94,8 +95,10 @@ The proofs are about runs that finish, and each stops where its line says.
   often it repeats it and however full the tables are. Each sequence is in exactly one pass, and
   is only forgotten if fewer than `--min-count` reads have it.
 - If the counts are exact, a letter is only supported when `--min-count` reads have it next to the
-  same 21 letters, and on neither side do that many have another letter there. That every batch of
-  every file is counted once in each pass, which is what makes them exact, is only tested.
+  same 21 letters, and on neither side do that many have another letter there.
+- Nor is it supported if it's in a cluster of changed letters that spans at most 43, when that many
+  reads have the other version. That holds however many varieties there are.
+- Those two need every batch of every file to be counted once in each pass, which is only tested.
 
 **Proved about files**
 - A run writes only its output and a temporary file that has no name, and doesn't touch the output

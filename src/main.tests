@@ -11,6 +11,11 @@ const gene =
 const wavering =
   "IGHFIIGHEIHGFIIHGIEFHIGIIHFGIHIEGHIFIHGIGHFIIGHEIHGFIIHGIEFHIGIIHFGIHIEGHIFIHGIIFHGEIHIGFA"
 
+// These differ at 65, which is too far from their ends for anything else to be hidden.
+const long_gene = gene + "TTGACCGATACGGCTAAGTCCATTGCAGGATCTACGTTAGC"
+const long_variant = long_gene[..65] + "A" + long_gene[66..]
+const long_wavering = wavering + wavering[49..]
+
 fn fastq_of(letters: Str, scores: Str, copies: Size) -> Text {
   List.filled_by(copies, i => "@bean.{i}\n{letters}\n+\n{scores}\n").join("")
 }
@@ -41,25 +46,29 @@ test "scores are flattened where reads agree, and not otherwise" with scenarios 
 }
 
 test "scores are kept around a letter where varieties differ" with scenarios {
-  other = gene[..25] + "T" + gene[26..]
   with_tool(() => {
-    write_file("two", fastq_of(gene, wavering, 3) + fastq_of(other, wavering, 3))
+    write_file(
+      "two",
+      fastq_of(long_gene, long_wavering, 3) + fastq_of(long_variant, long_wavering, 3),
+    )
 
     // The levels are A and F, and both runs have an E, which F is too high for.
-    kept = "A".repeat(23) + wavering[23..28] + "A".repeat(62)
-    expect round_trip("two --margin 2") == fastq_of(gene, kept, 3) + fastq_of(other, kept, 3)
+    kept = "A".repeat(63) + long_wavering[63..68] + "A".repeat(63)
+    expect round_trip("two --margin 2")
+      == fastq_of(long_gene, kept, 3) + fastq_of(long_variant, kept, 3)
   })
 }
 
 test "reads in other files support and dispute letters, and aren't packed" with scenarios {
   with_tool(() => {
-    write_file("one", fastq_of(gene, wavering, 1))
-    expect round_trip("one") == fastq_of(gene, wavering, 1)
-    expect round_trip("one --with in") == fastq_of(gene, "A".repeat(90), 1)
+    write_file("one", fastq_of(long_gene, long_wavering, 1))
+    write_file("same", fastq_of(long_gene, long_wavering, 3))
+    expect round_trip("one") == fastq_of(long_gene, long_wavering, 1)
+    expect round_trip("one --with same") == fastq_of(long_gene, "A".repeat(131), 1)
 
-    write_file("other", fastq_of(gene[..25] + "T" + gene[26..], "#".repeat(90), 3))
-    kept = "A".repeat(25) + wavering[25..26] + "A".repeat(64)
-    expect round_trip("one --with in --with other --margin 0") == fastq_of(gene, kept, 1)
+    write_file("other", fastq_of(long_variant, "#".repeat(131), 3))
+    kept = "A".repeat(65) + long_wavering[65..66] + "A".repeat(65)
+    expect round_trip("one --with same --with other --margin 0") == fastq_of(long_gene, kept, 1)
   })
 }
 

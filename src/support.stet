@@ -6,9 +6,10 @@
 // that letter. If they differ in several that are close together, or by an insertion, they fork at
 // the first and join at the last, so everything from a fork to a join is a conflict.
 //
-// A side is *blind* if its context says nothing, as near a misread letter or the end of the read.
-// Differences go unseen if their fork and their join both fall on blind sides, so a short stretch
-// from a blind left side to a blind right side is unclear, and is kept too.
+// That can miss differences. A side is *blind* if its context says nothing, as near a misread
+// letter or the end of the read, and then it shows no fork or join. And the next join may be a
+// third variety's. So a side is *doubtful* if it's blind or has a rival, and a short stretch from a
+// doubtful left side to a doubtful right side is unclear, and is kept too.
 
 part proofs/evidence, proofs/support
 
@@ -42,7 +43,7 @@ const prefetch_distance = 32
 // What the context on one side says about a letter. Without a context, it's all zeros.
 data Evidence { count: Count = 0, has_rival: Bool = false }
 
-fn Evidence.is_blind(self, rules: Rules) -> Bool { (@count < rules.min_count) & (not @has_rival) }
+fn Evidence.is_doubtful(self, rules: Rules) -> Bool { (@count < rules.min_count) | @has_rival }
 
 // Returns the support of each letter of the reads.
 pub fn judge(letters: [u8], lengths: [Size], counted: Counts, rules: Rules) -> List<Support> {
@@ -255,20 +256,20 @@ fn judge_read(left: [Evidence], right: [Evidence], rules: Rules, edit support: [
 
   claim every at in 0..support.size { support[at] == level_of(left, right, rules, at) }
 
-  // How far back the last blind left side is, where `far` stands for anything further.
+  // How far back the last doubtful left side is, where `far` stands for anything further.
   far = u8(widest_unclear + 1)
-  var since_blind = List.filled(support.size, far), distance = far
+  var since_doubt = List.filled(support.size, far), distance = far
   var is_apart = false, kept_until = -1
   for at in 0..support.size {
-    invariant distance == blind_before(left, rules, at - 1)
+    invariant distance == doubt_before(left, rules, at - 1)
     invariant is_apart == is_apart_before(left, right, at)
     invariant kept_until == margin_end(left, right, rules, at)
-    invariant since_blind.size == support.size
-      and every i in 0..at { since_blind[i] == blind_before(left, rules, i) }
+    invariant since_doubt.size == support.size
+      and every i in 0..at { since_doubt[i] == doubt_before(left, rules, i) }
     invariant every i in 0..at { support[i] == level_from_left(left, right, rules, i) }
 
-    distance = if left[at].is_blind(rules) { 0 } else { min(distance + 1, far) }
-    since_blind[at] = distance
+    distance = if left[at].is_doubtful(rules) { 0 } else { min(distance + 1, far) }
+    since_doubt[at] = distance
     count = max(left[at].count, right[at].count)
     is_apart = is_apart or left[at].has_rival
     if count < rules.min_count or is_apart or right[at].has_rival {
@@ -285,7 +286,7 @@ fn judge_read(left: [Evidence], right: [Evidence], rules: Rules, edit support: [
   distance = far
   var kept_from = support.size
   for at in reverse 0..support.size {
-    invariant distance == blind_after(right, rules, at)
+    invariant distance == doubt_after(right, rules, at)
     invariant is_apart == is_apart_after(left, right, at - 1)
     invariant kept_from == margin_start(left, right, rules, at)
     invariant every i in 0..at { support[i] == level_from_left(left, right, rules, i) }
@@ -294,7 +295,7 @@ fn judge_read(left: [Evidence], right: [Evidence], rules: Rules, edit support: [
     invariant every i in at..support.size { support[i] == level_of(left, right, rules, i) }
 
     proof both_ways(left, right, rules, at)
-    distance = if right[at].is_blind(rules) { 0 } else { min(distance + 1, far) }
+    distance = if right[at].is_doubtful(rules) { 0 } else { min(distance + 1, far) }
     is_apart = is_apart or right[at].has_rival
     if is_apart and support[at] != :rare { support[at] = :conflicting }
     is_apart = is_apart and not left[at].has_rival
@@ -302,7 +303,7 @@ fn judge_read(left: [Evidence], right: [Evidence], rules: Rules, edit support: [
       kept_from = at - rules.margin
     } else if at >= kept_from {
       support[at] = :nearby
-    } else if Int(since_blind[at]) + distance < far and support[at] != :nearby {
+    } else if Int(since_doubt[at]) + distance < far and support[at] != :nearby {
       support[at] = :unclear
     }
   }
@@ -356,13 +357,13 @@ spec fn is_nearby(left: [Evidence], right: [Evidence], rules: Rules, at: Int) ->
 
 spec fn is_unclear(left: [Evidence], right: [Evidence], rules: Rules, at: Int) -> Bool {
   any from in 0..at + 1 {
-    says_nothing(left, rules, from)
-      and any to in at..right.size { says_nothing(right, rules, to) and to - from <= 42 }
+    casts_doubt(left, rules, from)
+      and any to in at..right.size { casts_doubt(right, rules, to) and to - from <= 42 }
   }
 }
 
-spec fn says_nothing(sides: [Evidence], rules: Rules, at: Int) -> Bool {
-  side(sides, at).count < rules.min_count and not side(sides, at).has_rival
+spec fn casts_doubt(sides: [Evidence], rules: Rules, at: Int) -> Bool {
+  side(sides, at).count < rules.min_count or side(sides, at).has_rival
 }
 
 spec fn is_undisputed(left: Evidence, right: Evidence, rules: Rules) -> Bool {

@@ -92,7 +92,7 @@ test "unknown letters, short reads and a read that only agrees with itself are r
 // Follows the words of the README, a letter at a time.
 pub fn plain_support(letters: [u8], plain: PlainCounts, rules: Rules) -> List<Support> {
   var agreeing = List<Int>(), forks = List<Bool>(), joins = List<Bool>()
-  var blind_left = List<Bool>(), blind_right = List<Bool>()
+  var doubts_left = List<Bool>(), doubts_right = List<Bool>()
   for at, letter in letters.upper_ascii() {
     left = letters.slice(at - 21, at) else []
     right = letters.slice(at + 1, at + 22) else []
@@ -100,8 +100,8 @@ pub fn plain_support(letters: [u8], plain: PlainCounts, rules: Rules) -> List<Su
     agreeing.push(max(plain.get(left + [letter]), plain.get([letter] + right)))
     forks.push(others.any(other => plain.get(left + [other]) >= rules.min_count))
     joins.push(others.any(other => plain.get([other] + right) >= rules.min_count))
-    blind_left.push(not forks[at] and plain.get(left + [letter]) < rules.min_count)
-    blind_right.push(not joins[at] and plain.get([letter] + right) < rules.min_count)
+    doubts_left.push(forks[at] or plain.get(left + [letter]) < rules.min_count)
+    doubts_right.push(joins[at] or plain.get([letter] + right) < rules.min_count)
   }
 
   alone = List.filled_by(letters.size, at => {
@@ -120,8 +120,8 @@ pub fn plain_support(letters: [u8], plain: PlainCounts, rules: Rules) -> List<Su
     around = alone[max(at - rules.margin, 0)..min(at + rules.margin + 1, letters.size)]
     if alone[at] is :rare | :conflicting { return alone[at] }
     if around.has(:rare) or around.has(:conflicting) { return Support.nearby }
-    is_unclear = blind_left[..at + 1].find_last(true) is some(from)
-      and blind_right[at..].find(true) is some(gap)
+    is_unclear = doubts_left[..at + 1].find_last(true) is some(from)
+      and doubts_right[at..].find(true) is some(gap)
       and at + gap - from <= 42
     if is_unclear { Support.unclear } else { alone[at] }
   })

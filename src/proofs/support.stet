@@ -2,32 +2,32 @@
 
 part of support
 
-// How far it is from `at` back to a blind left side, or 43 if it's more than that.
-spec fn blind_before(left: [Evidence], rules: Rules, at: Int) -> Int {
+// How far it is from `at` back to a doubtful left side, or 43 if it's more than that.
+spec fn doubt_before(left: [Evidence], rules: Rules, at: Int) -> Int {
   decreases at + 1
   claim 0 <= result <= 43
-  claim if result < 43 { at - result >= 0 and says_nothing(left, rules, at - result) }
+  claim if result < 43 { at - result >= 0 and casts_doubt(left, rules, at - result) }
   claim every i in 0..at + 1 {
-    if says_nothing(left, rules, i) { result <= at - i }
+    if casts_doubt(left, rules, i) { result <= at - i }
   }
 
   if at < 0 { return 43 }
-  if says_nothing(left, rules, at) { 0 } else { min(blind_before(left, rules, at - 1) + 1, 43) }
+  if casts_doubt(left, rules, at) { 0 } else { min(doubt_before(left, rules, at - 1) + 1, 43) }
 }
 
-spec fn blind_after(right: [Evidence], rules: Rules, at: Int) -> Int {
+spec fn doubt_after(right: [Evidence], rules: Rules, at: Int) -> Int {
   decreases right.size - at
   claim 0 <= result <= 43
   claim if result < 43 {
-    at + result < right.size and says_nothing(right, rules, at + result)
+    at + result < right.size and casts_doubt(right, rules, at + result)
   }
 
   claim every i in at..right.size {
-    if says_nothing(right, rules, i) { result <= i - at }
+    if casts_doubt(right, rules, i) { result <= i - at }
   }
 
   if at >= right.size { return 43 }
-  if says_nothing(right, rules, at) { 0 } else { min(blind_after(right, rules, at + 1) + 1, 43) }
+  if casts_doubt(right, rules, at) { 0 } else { min(doubt_after(right, rules, at + 1) + 1, 43) }
 }
 
 // Whether the reads have forked before `at`, and not yet joined.
@@ -114,7 +114,7 @@ spec fn level_both_ways(left: [Evidence], right: [Evidence], rules: Rules, at: I
     return :nearby
   }
 
-  if blind_before(left, rules, at) + blind_after(right, rules, at) < 43 { return :unclear }
+  if doubt_before(left, rules, at) + doubt_after(right, rules, at) < 43 { return :unclear }
   by_agreeing(max(side(left, at).count, side(right, at).count))
 }
 
