@@ -1,5 +1,4 @@
 // These tests run the real main on a simulated machine.
-import gzip
 import random
 import server/scenarios { CommandResult, check_all_or_nothing, check_concurrent, run_command }
 import server/scenarios { read_file, read_file_bytes, write_file }
@@ -149,7 +148,7 @@ test "an empty file and unusual layouts come back as they were" with scenarios {
 
 test "standard input and gzipped files are packed like plain ones" with scenarios {
   text = fastq_of(gene, wavering, 3)
-  zipped = gzipped(text[..100]) + gzipped(text[100..])
+  zipped = source.gzipped(text[..100]) + source.gzipped(text[100..])
   with_tool(() => {
     expected = round_trip("in")
     write_file("in.gz", zipped)
@@ -171,12 +170,6 @@ test "standard input and gzipped files are packed like plain ones" with scenario
     expect run_command("pack flipped.gz -o out")
       == failure(1, "flipped.gz: the gzip data is damaged or cut short")
   })
-}
-
-fn gzipped(text: [u8]) -> List<u8> {
-  var zipped = List<u8>()
-  gzip.Compressor.new(:gzip).compress_to(bytes => zipped.extend(bytes), add => add(text))
-  zipped
 }
 
 const pinto: [u8] = embed "../samples/pinto.fastq"

@@ -1,7 +1,8 @@
+import gzip
 import system { FakeDisk }
 import tasks
 
-with Fs, Disk, FileInfo, FileControl = FakeDisk.new()
+with Fs, Disk, FileInfo, FileControl = FakeDisk.new(), Stdin = system.FakeStdin.new([])
 
 pub fn source_of(text: [u8], piece_size: Size, name: Str = "reads") -> Source {
   Fs.files[name] = copy text
@@ -60,6 +61,26 @@ test "a file that's rewritten at the same size is refused, even if it's no longe
   _ = pieces_of(source, 2)
   _ = tasks.sleep(1s)
   io.open_to_write("reads").write_at(3, each("G", "?"))
+  expect pieces_of(source, 2) fails io.Error { reason: :changed, .. }
+}
+
+pub fn gzipped(text: [u8]) -> List<u8> {
+  var zipped = List<u8>()
+  gzip.Compressor.new(:gzip).compress_to(bytes => zipped.extend(bytes), add => add(text))
+  zipped
+}
+
+// Opens a file as the command does.
+fn open_source(name: Str, contents: [u8]) -> Source {
+  io.make_folders(io.temp_folder())
+  Fs.files[name] = copy contents
+  Source.of(io.open("./{name}"))
+}
+
+test "a gzipped file that gains reads while it's being packed is refused" {
+  source = open_source("reads", gzipped(awkward))
+  expect pieces_of(source, 2).flatten() == awkward.bytes
+  io.open_to_write("reads").add(gzipped("\n@d\nA\n+\nI\n"))
   expect pieces_of(source, 2) fails io.Error { reason: :changed, .. }
 }
 
