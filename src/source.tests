@@ -84,6 +84,35 @@ test "a gzipped file that gains reads while it's being packed is refused" {
   expect pieces_of(source, 2) fails io.Error { reason: :changed, .. }
 }
 
+type Change = untouched | grown | shrunk | rewritten
+
+fn Change.make(self, name: Str) {
+  _ = tasks.sleep(1s)
+  file = io.open_to_write("./{name}")
+  match self {
+    :untouched => {}
+    :grown => file.add("\n")
+    :shrunk => file.resize(file.size() - 1)
+    :rewritten => file.write_at(3, "G")
+  }
+}
+
+test "however an input is stored, a pass succeeds just if the user's file is still the same" {
+  source = open_source("reads", if each(false, true) { gzipped(awkward) } else { awkward.bytes })
+  change = each(Change.all)
+  is_during_pass = each(false, true)
+  if not is_during_pass { change.make("reads") }
+
+  var is_refused = false
+  source.each_batch(2, _ => if is_during_pass {
+    change.make("reads")
+  }) catch io.Error { reason: :changed, .. } {
+    is_refused = true
+  }
+
+  expect is_refused == (change is not :untouched)
+}
+
 // Returns the line of the first mistake, and whether it's that the input ends too soon.
 fn mistake_in(text: [u8], piece_size: Size) -> (Int, Bool)? {
   _ = pieces_of(source_of(text, piece_size), 2) catch NotFastq(e) {
