@@ -13,7 +13,8 @@ pub type Source {
   pub readonly name: Text,
   pub readonly size: Size,
   file: io.File,
-  opened_as: io.Stat,
+  zipped: io.File? = none,  // The user's file, if `file` is a copy that was unzipped from it.
+  opened_as: io.Stat,       // How the user's file was at first.
   piece_size: Size = usual_piece_size,
 }
 
@@ -33,8 +34,14 @@ pub fn Piece.parse(self) -> Reads fails InvalidPiece {
 // which is a pipe or gzipped data, is first written out to a temporary file.
 pub fn Source.of(take file: io.File?) -> Source {
   some(opened) = take file else return spool(io.stdin())
-  is_plain = opened.stat().kind is :file and not is_gzipped(opened.read_exact(0, 2) else [])
-  if is_plain { Source.of_plain_file(opened.name, opened) } else { spool(opened.into_reader()) }
+  opened_as = opened.stat()
+  if opened_as.kind is not :file { return spool(opened.into_reader()) }
+  if not is_gzipped(opened.read_exact(0, 2) else []) {
+    return Source.of_plain_file(opened.name, opened)
+  }
+
+  unzipped = spool(opened.reader())
+  Source { ..unzipped, zipped: opened, opened_as }
 }
 
 fn Source.of_plain_file(take name: Text, take file: io.File) -> Source {
@@ -182,8 +189,9 @@ fn Source.lines_before(self, offset: Size) -> Int {
 }
 
 fn Source.fail_if_changed(self) {
-  now = @file.stat()
+  original = @zipped else @file
+  now = original.stat()
   if now.size != @opened_as.size or now.modified != @opened_as.modified {
-    fail @file.error(:changed)
+    fail original.error(:changed)
   }
 }
