@@ -47,3 +47,6 @@ cksum reads.fastq other.fastq reads.scs | cmp - before
 expect_exit 3 "$PROGRAM" pack . -o packed
 expect_exit 3 "$PROGRAM" pack missing -o packed
 expect_exit 0 "$PROGRAM" --help
+
+# nohup sends standard error to the same place as standard output, as this does.
+expect_exit 2 sh -c '"$PROGRAM" pack reads.fastq > mixed.scs 2>&1'
