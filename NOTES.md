@@ -36,7 +36,8 @@
 - An output that's also an input is refused, whether it's named by `--out` or by the shell's `>>`.
   The file behind a pipe can't be seen, so `cat reads | smoother pack - -o reads` isn't noticed.
 - An input that changes while it's being packed fails the run.
-- `pack` won't write to a terminal.
+- Without `--out`, `pack` won't write to a terminal.
+- `pack` won't send the packed file to the same place as its report, as `2>&1` or nohup would.
 - Without `--out`, some output may have been printed before a failure, so check the exit code.
 - The packed file is the same on any number of cores.
 - Files that were packed by an earlier version must still unpack.

@@ -53,11 +53,13 @@ table Refusal      | message: Str {
   output_is_input  | "the output would overwrite an input"
   repeated_input   | "a file is named twice, so its reads would vouch for themselves"
   binary_to_screen | "a packed file can't be shown on a terminal, so name one with --out"
+  report_in_output | "the report would be mixed into the packed file, so name that with --out"
 }
 
 fn pack(reads: Path?, options: Pack) {
   out = options.out?.path()
   if out is none and Terminal.is_terminal(:output) { fail Refusal.binary_to_screen }
+  refuse_to_mix_in_report(out)
 
   file = open_input(reads, out)
   other_files = open_others(options.others, file, out)
@@ -112,6 +114,15 @@ fn refuse_to_overwrite(input: io.File, out: Path?) {
 fn redirected_output() -> io.Stat? {
   stat = try io.stat("/dev/stdout")
   if stat.kind is :file { stat } else { none }
+}
+
+// nohup and `2>&1` send standard error wherever standard output goes. Only /dev/null can take both.
+fn refuse_to_mix_in_report(out: Path?) {
+  output = io.stat(out else "/dev/stdout") else return
+  errors = io.stat("/dev/stderr") else return
+  if output.is_same_file(errors) and output.kind is not :char_device {
+    fail Refusal.report_in_output
+  }
 }
 
 fn is_same_file(a: io.File, b: io.File) -> Bool { a.stat().is_same_file(b.stat()) }
