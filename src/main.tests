@@ -239,6 +239,14 @@ test "a harmful or mistaken command line is refused" with scenarios {
   })
 }
 
+test "reads that are piped in aren't replaced by their packed file" with scenarios {
+  text = fastq_of(gene, wavering, 3)
+  with_tool(() => {
+    expect run_command("pack - -o in", input: text).exit_code == 2
+    expect read_file("in") == text
+  })
+}
+
 test "whatever fails, the output is the old file or the whole new one" with scenarios {
   with_tool(() => {
     write_file("out", "precious")
