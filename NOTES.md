@@ -34,7 +34,8 @@
 - Levels are chosen from the packed file's scores, and not from those of `--with` files.
 - Naming one file twice is refused, since its reads would vouch for themselves. A copy isn't noticed.
 - An output that's also an input is refused, whether it's named by `--out` or by the shell's `>>`.
-  The file behind a pipe can't be seen, so `cat reads | smoother pack - -o reads` isn't noticed.
+- The file behind a pipe can't be seen. So if an input is a pipe, an output that exists has to be
+  empty, or the kind of file that the command makes. `unpack x | pack - -o x` does replace x.
 - An input that changes while it's being packed fails the run.
 - Without `--out`, `pack` won't write to a terminal.
 - `pack` won't send the packed file to the same place as its report, as `2>&1` or nohup would.

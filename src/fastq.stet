@@ -12,6 +12,9 @@ part proofs/fastq
 
 import cursor { Cursor }
 
+// How FASTQ begins, unless it's empty.
+pub const signature: [u8] = ['@']
+
 const letter_bytes = ascii_set_where(c => c is 'A'..='Z' | 'a'..='z' | '.' | '-' | '*')
 const score_bytes = ascii_set_where(c => c is '!'..='~')
 const line_breaks = ascii_set("\r\n")

@@ -5,6 +5,7 @@ import cores
 import io
 import system
 import ./counts { PassCount }
+import ./fastq
 import ./frames
 import ./packing
 import ./smoothing { Limit }
@@ -14,11 +15,15 @@ import ./support { MinCount, Rules }
 // Only the output is written, and a temporary file that has no name.
 claim never uses files except [files.read, io.save_or_print, source.spool]
 
-// The output isn't touched until each input has been found to be another file.
+// The output isn't touched until it has been checked against each input.
 claim before io.save_or_print(out, _) {
-  (every io.open(_) returned file { refuse_to_overwrite(file, out) returned _ })
+  (every io.open(_) returned file { refuse_to_overwrite(file, out, _) returned _ })
     and every io.open_stdin() returned opened {
-      if opened is some(file) { refuse_to_overwrite(file, out) returned _ }
+      if opened is some(file) {
+        refuse_to_overwrite(file, out, _) returned _
+      } else {
+        refuse_other_kinds(out, _) returned _
+      }
     }
 }
 
@@ -51,6 +56,7 @@ Unpack is cli.Cli { out as "-o --out FILE" }
 // Something that the command line asks for, but that would do harm.
 table Refusal      | message: Str {
   output_is_input  | "the output would overwrite an input"
+  may_be_input     | "the output holds another kind of data, and may be the file that's piped in"
   repeated_input   | "a file is named twice, so its reads would vouch for themselves"
   binary_to_screen | "a packed file can't be shown on a terminal, so name one with --out"
   report_in_output | "the report would be mixed into the packed file, so name that with --out"
@@ -61,7 +67,7 @@ fn pack(reads: Path?, options: Pack) {
   if out is none and Terminal.is_terminal(:output) { fail Refusal.binary_to_screen }
   refuse_to_mix_in_report(out)
 
-  file = open_input(reads, out)
+  file = open_input(reads, out, frames.signature)
   other_files = open_others(options.others, file, out)
   input = Source.of(file)
   var others = List<Source>()
@@ -75,7 +81,7 @@ fn pack(reads: Path?, options: Pack) {
 }
 
 fn unpack(packed: Path?, out: Path?) {
-  input = match take open_input(packed, out) {
+  input = match take open_input(packed, out, fastq.signature) {
     some(file) => file.into_reader()
     none => io.stdin()
   }
@@ -85,9 +91,15 @@ fn unpack(packed: Path?, out: Path?) {
 }
 
 // With no path, this opens standard input, and returns none if that isn't a file.
-fn open_input(path: Path?, out: Path?) -> io.File? {
-  file = if path is some(named) { io.open(named) } else { try io.open_stdin() }
-  refuse_to_overwrite(file, out)
+// `signature` is how the command's output begins.
+fn open_input(path: Path?, out: Path?, signature: [u8]) -> io.File? {
+  file: io.File? = if path is some(named) { io.open(named) } else { io.open_stdin() }
+  if file is some(opened) {
+    refuse_to_overwrite(opened, out, signature)
+  } else {
+    refuse_other_kinds(out, signature)
+  }
+
   file
 }
 
@@ -96,7 +108,7 @@ fn open_others(names: [cli.File], input: io.File?, out: Path?) -> List<io.File> 
   var files = List<io.File>()
   for name in names {
     file = io.open(name.path())
-    refuse_to_overwrite(file, out)
+    refuse_to_overwrite(file, out, frames.signature)
     is_input = input is some(first) and is_same_file(first, file)
     if is_input or files.any(earlier => is_same_file(earlier, file)) { fail Refusal.repeated_input }
     files.push(file)
@@ -105,9 +117,20 @@ fn open_others(names: [cli.File], input: io.File?, out: Path?) -> List<io.File> 
   files
 }
 
-fn refuse_to_overwrite(input: io.File, out: Path?) {
+fn refuse_to_overwrite(input: io.File, out: Path?, signature: [u8]) {
   output = if out is some(path) { io.stat(path) } else { redirected_output() }
   if output is some(stat) and stat.is_same_file(input.stat()) { fail Refusal.output_is_input }
+  if input.stat().kind is :pipe { refuse_other_kinds(out, signature) }
+}
+
+// The file behind a pipe can't be seen. So with a pipe for an input, the output is only written if
+// it's empty, or is the kind of file that this command makes.
+fn refuse_other_kinds(out: Path?, signature: [u8]) {
+  path = out else "/dev/stdout"
+  if io.stat(path) is not some(stat) or stat.kind is not :file or stat.size == 0 { return }
+  var existing = io.reader(path)
+  _ = existing.fill(signature.size)
+  if not existing.buffered().starts_with(signature) { fail Refusal.may_be_input }
 }
 
 // Returns the file that the shell has pointed standard output at, as in `pack reads >> reads`.
