@@ -91,6 +91,15 @@ test "a file can't be counted twice, or be both counted and overwritten" with sc
   })
 }
 
+test "a read can't vouch for itself from a gzipped copy of its file" with scenarios {
+  text = fastq_of(gene, wavering, 1)
+  with_tool(() => {
+    write_file("one", text)
+    write_file("one.gz", source.gzipped(text))
+    expect run_command("pack one --with one.gz --min-count 2 -o out").exit_code == 2
+  })
+}
+
 test "pack reports the changes on standard error" with scenarios {
   with_tool(() => {
     result = run_command("pack in -o packed --limit 4")
