@@ -100,6 +100,35 @@ test "a read can't vouch for itself from a gzipped copy of its file" with scenar
   })
 }
 
+// The files are large, and differ in just one letter if at all, so all of each has to be compared.
+test "inputs are refused just if two have the same text, however they're stored" with scenarios {
+  text = fastq_of(gene, wavering, 1) + "@{"x".repeat(150_000)}\nA\n+\nI\n"
+  changed_at = each<Int?>(none, 10, 70_000, text.size - 6)
+  var twin = copy text.bytes
+  if changed_at is some(at) { twin[at] = 'N' }
+  inputs = each("one -w twin", "one -w twin.gz", "- -w twin", "in -w twin.gz -w empty -w one")
+  with_tool(() => {
+    write_file("one", text)
+    write_file("twin", twin)
+    write_file("twin.gz", source.gzipped(twin))
+    write_file("empty", "")
+    result = run_command("pack {inputs} -o out", input: text)
+    if changed_at is none {
+      expect result
+        == failure(2, "two inputs are the same, so their reads would vouch for themselves")
+    } else {
+      expect result.exit_code == 0
+    }
+  })
+}
+
+test "empty inputs aren't taken for copies of each other" with scenarios {
+  with_tool(() => {
+    for name in ["a", "b"] { write_file(name, "") }
+    expect round_trip("in --with a --with b") == round_trip("in")
+  })
+}
+
 test "pack reports the changes on standard error" with scenarios {
   with_tool(() => {
     result = run_command("pack in -o packed --limit 4")
