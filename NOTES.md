@@ -32,7 +32,8 @@
   kept. A blank first line, and letters that are wrapped over several lines, are refused.
 - The first mistake in a FASTQ file stops the run, with its file and line.
 - Levels are chosen from the packed file's scores, and not from those of `--with` files.
-- Naming one file twice is refused, since its reads would vouch for themselves. A copy isn't noticed.
+- Naming one file twice is refused, since its reads would vouch for themselves. So is an exact copy,
+  even if it's gzipped or piped.
 - An output that's also an input is refused, whether it's named by `--out` or by the shell's `>>`.
 - The file behind a pipe can't be seen. So if an input is a pipe, an output that exists has to be
   empty, or the kind of file that the command makes. `unpack x | pack - -o x` does replace x.

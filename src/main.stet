@@ -58,6 +58,7 @@ table Refusal      | message: Str {
   output_is_input  | "the output would overwrite an input"
   may_be_input     | "the output holds another kind of data, and may be the file that's piped in"
   repeated_input   | "a file is named twice, so its reads would vouch for themselves"
+  copied_input     | "two inputs are the same, so their reads would vouch for themselves"
   binary_to_screen | "a packed file can't be shown on a terminal, so name one with --out"
   report_in_output | "the report would be mixed into the packed file, so name that with --out"
 }
@@ -71,7 +72,14 @@ fn pack(reads: Path?, options: Pack) {
   other_files = open_others(options.others, file, out)
   input = Source.of(file)
   var others = List<Source>()
-  for other in take other_files { others.push(Source.of(other)) }
+  for other_file in take other_files {
+    other = Source.of(other_file)
+    if other.is_copy_of(input) or others.any(earlier => other.is_copy_of(earlier)) {
+      fail Refusal.copied_input
+    }
+
+    others.push(other)
+  }
 
   rules = Rules { min_count: options.min_count, margin: options.margin }
   settings = packing.Settings { limit: options.limit, rules, pass_count: options.passes }

@@ -9,6 +9,8 @@ import ./fastq { Reads }
 // A piece becomes a block of the packed file. Larger ones would compress only slightly better.
 const usual_piece_size = 4 << 20
 
+const compared_at_once = 64 << 10
+
 pub type Source {
   pub readonly name: Text,
   pub readonly size: Size,
@@ -73,6 +75,21 @@ fn spool(take input: io.Reader) -> Source {
   }
 
   Source.of_plain_file(input.name, file)
+}
+
+// Whether the two have the same text, and it isn't empty.
+pub fn Source.is_copy_of(self, other: Source) -> Bool {
+  if @size != other.size or @size == 0 { return false }
+  for at in 0..@size by compared_at_once {
+    size = min(compared_at_once, @size - at)
+    if @bytes_at(at, size) != other.bytes_at(at, size) { return false }
+  }
+
+  true
+}
+
+fn Source.bytes_at(self, at: Int, size: Int) -> List<u8> {
+  @file.read_exact(at, size) else fail @file.error(:changed)
 }
 
 // Passes on all of the pieces in order, `batch_size` at a time. They don't depend on `batch_size`.
