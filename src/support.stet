@@ -4,7 +4,9 @@
 // left one is also followed by another letter, the reads *fork*, and where the right one also
 // follows another letter, they *join*. Two varieties that differ in one letter fork and join at
 // that letter. If they differ in several that are close together, or by an insertion, they fork at
-// the first and join at the last, so everything from a fork to a join is a conflict.
+// the first and join at the last, so everything from a fork to a join is a conflict. In a read that
+// lacks the inserted letters, or where they lengthen a repeat, the join can come before the fork.
+// Then both conflicts run outward.
 //
 // That can miss differences. A side is *blind* if its context says nothing, as near a misread
 // letter or the end of the read, and then it shows no fork or join. And the next join may be a

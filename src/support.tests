@@ -81,6 +81,15 @@ test "all of an insertion is a conflict" {
   expect drawn[50..58] == "c".repeat(8)
 }
 
+// NOTES.md asks the owner about this.
+test "where a run's length differs, its middle is only kept with a wide margin" {
+  shorter = concat([gene()[..100], "C", "A".repeat(14), "C", gene()[100..]])
+  longer = concat([gene()[..100], "C", "A".repeat(15), "C", gene()[100..]])
+  reads = List.filled(20, shorter) + List.filled(20, longer)
+  expect draw(reads, margin: 3) == picture([("c", 101), ("n", 3), ("h", 8), ("n", 3), ("c", 101)])
+  expect draw(reads, margin: 21) == picture([("c", 101), ("n", 14), ("c", 101)])
+}
+
 test "unknown letters, short reads and a read that only agrees with itself are rare" {
   var unknown = gene()
   unknown[100] = 'N'
