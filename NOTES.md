@@ -6,9 +6,24 @@
   21 letters on each side of it, and by how many reads have it, or another letter, next to those.
   Three reads count as support, unless the user chooses another number.
 - **How much doubt is enough to keep a score?** Differences that lie close together can hide each
-  other near a misread letter or the end of a read. The safer choice is made here: such stretches are
-  called unclear, and are kept. That costs about 3% in size for reads of 150 letters, but reads of 75
-  are only a third smoothed, and reads of 50 hardly at all. Is that acceptable, if any are so short?
+  other near a misread letter, the end of a read or a third variety's difference. Such stretches of up
+  to 43 letters are called unclear, and are kept. That costs about 13% in size for reads of 150
+  letters, but reads of 75 are only a quarter smoothed, and reads of 50 not at all. Is that
+  acceptable, if any are so short?
+- **Is 43 letters enough?** Four or more differences in a wider cluster can still be smoothed. With
+  three varieties that differ at one letter in 50, that was under 0.1% of the scores at real
+  differences, and at one in 300 it was none. A wider stretch would keep more, and smooth less.
+- **Should all of a repeat be kept, if its length differs between varieties?** With 14 As in one and
+  15 in another, the middle of the run is smoothed, as it is for ATATAT. If such markers matter,
+  `--margin 21` keeps nearly all of them, for 8% in size.
+- **Should less be kept around a deletion?** A read that lacks letters that another variety has, or
+  that has such a repeat, is conflicting as far as the next difference on each side, which is often
+  its whole length. That's safe, but costs 4% in size with one in every 2,000 letters.
+- **Should reads that two inputs share be noticed?** They count twice, and so vouch for themselves,
+  unless the files are exact copies. That happens if a `--with` file is a merger that includes the
+  packed one, or was unpacked from it. Noticing it would take a record of every read's name.
+- **Should an empty pipe be refused?** If the program that feeds `pack -` fails before its first
+  read, or between two, the run succeeds with the reads so far, and replaces an earlier packed file.
 - **What is the limit measured in?** Here it's Phred points, for each score by itself. Packing a
   file that was unpacked can lower a score by the limit again.
 - **Which format are the reads in?** Here it's FASTQ, with four lines to a read.
@@ -37,7 +52,9 @@
 - An output that's also an input is refused, whether it's named by `--out` or by the shell's `>>`.
 - The file behind a pipe can't be seen. So if an input is a pipe, an output that exists has to be
   empty, or the kind of file that the command makes. `unpack x | pack - -o x` does replace x.
-- An input that changes while it's being packed fails the run.
+- An input that changes while it's being packed fails the run. A `--with` file is only watched until
+  it has been counted.
+- A run that's killed can leave a hidden file beside `--out`. The next run that saves it removes that.
 - Without `--out`, `pack` won't write to a terminal.
 - `pack` won't send the packed file to the same place as its report, as `2>&1` or nohup would.
 - Without `--out`, some output may have been printed before a failure, so check the exit code.

@@ -36,9 +36,9 @@ counted together. Do the same for the second file of a pair.
 | `--margin N` | 3 | How many scores to keep on each side of a rare or conflicting letter |
 | `--passes N` | 1 | Count in up to 1024 passes, to save memory. The result is the same |
 
-An input of `-` is standard input, and FASTQ may be gzipped. `pack` reads its input twice, so it
-first writes a pipe or a gzipped file out in full to `$TMPDIR`. The exit code is 1 for input that's
-invalid or damaged, 2 for a wrong command line, and 3 if a file can't be read or written.
+To pack or unpack standard input, name it as `-`. FASTQ may be gzipped. `pack` reads its input twice,
+so it first writes a pipe or a gzipped file out in full to `$TMPDIR`. The exit code is 1 for input
+that's invalid or damaged, 2 for a wrong command line, and 3 if a file can't be read or written.
 
 ## How a letter is judged
 
@@ -55,22 +55,26 @@ A read counts once, and its own letter is in the count. The first of these that 
   Differences could hide each other there.
 - Otherwise it's **supported**, and only then is its score smoothed.
 
+These rules can miss a cluster of differences that's wider than 43 letters, and the middle of a
+repeat whose length differs. NOTES.md says how often, and what helps.
+
 Up to eight levels are chosen from the scores that occur. Each run is as long as one level can cover
 within the limit, and a score that has no level within the limit stays as it is.
 
 ## Size and speed
 
-These are for simulated reads of 150 letters, covering two varieties 25 times, on four cores. No real
-sequencer's data was at hand, and a real genome's repeats will cause more conflicts.
+These are for simulated reads of 150 letters, covering two varieties 25 times, on four cores. The
+varieties differ at one letter in 300. No real sequencer's data was at hand, and a real genome's
+repeats will cause more conflicts.
 
 | Genome | FASTQ | Packed | `pack` | Its memory | `unpack` |
 |-|-|-|-|-|-|
-| 2 million letters | 119 MB | 17.9 MB (`--limit 0`: 31.4, xz: 33.4, gzip: 44.0) | 0.7 s | 0.2 GB | 0.2 s |
-| 150 million letters | 9.0 GB | 1.37 GB | about a minute | 3.4 GB | 5 s |
+| 2 million letters | 112 MB | 17.9 MB (`--limit 0`: 31.5, xz: 32.6, gzip: 43.6) | 0.7 s | 0.2 GB | 0.1 s |
+| 150 million letters | 8.4 GB | 1.34 GB | about a minute | 4.1 GB | 5 s |
 
 In the first, the letters take 12 MB, and the scores go from about 18 MB to 5. Memory grows with the
-number of different sequences, so expect 14 GB or more for a whole bean genome. With `--passes 8`, the
-second took 2.2 GB and four minutes.
+number of different sequences, so expect 16 GB or more for a whole bean genome. With `--passes 8`, the
+second took 2.3 GB and two minutes.
 
 ## What's proved, and what isn't
 
@@ -101,8 +105,8 @@ The proofs are about runs that finish, and each stops where its line says.
 - Those two need every batch of every file to be counted once in each pass, which is only tested.
 
 **Proved about files**
-- A run writes only its output and a temporary file that has no name, and doesn't touch the output
-  until each file that it opened has been compared with it. The comparison is only tested.
+- A run writes only its output, and temporary copies that have no name. It doesn't touch the output
+  until that has been checked against each input. What the checks refuse is only tested.
 - `unpack` only succeeds once its reader has reported the file's end and has refused nothing. That
   the reader notices damage is only tested.
 
@@ -112,7 +116,8 @@ order. `pack` checks that its inputs' sizes and times haven't changed.
 
 **Only tested,** besides what's named above:
 - That the options reach the rules, and that blocks are written and read back in their pieces' order.
-- Copying a pipe or a gzipped file, and which bytes count as A, C, G and T.
+- Copying a pipe or a gzipped file, noticing that two inputs are the same, and which bytes count as
+  A, C, G and T.
 - That the rules keep the real differences between two made-up varieties.
 - The choice of levels, that they're used in the fewest runs, and the report.
 - That a failure leaves `--out` as it was.
