@@ -403,12 +403,6 @@ inline fn Sightings.add_read(edit self, letters: [u8], pass: Pass, edit seen: [u
     unseen = mark_seen(edit seen, context.key, neighbor_bits(context.before, context.after))
     if unseen != 0 { @push(context.key, unseen) }
   }
-
-  prove every key: Key {
-    every n in 0..8 {
-      contexts.shows_before(letters, key, n, scan.position()) == contexts.shows(letters, key, n)
-    }
-  }
 }
 
 inline fn neighbor_bits(before: Neighbor, after: Neighbor) -> u8 {

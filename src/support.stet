@@ -166,8 +166,6 @@ pub proof fn clusters_of_differences_are_kept(
   parting_is_noticed(reads, counted, rules, letters, variant, first, last)
   meeting_is_noticed(reads, counted, rules, letters, variant, first, last)
   (left, right) = (left_sides(letters, counted, rules), right_sides(letters, counted, rules))
-  prove left[first] == about_next(contexts.at(letters, first - 21), counted, rules)
-  prove right[last] == about_previous(contexts.at(letters, last + 1), counted, rules)
   doubts_enclose(left, right, rules, first, last, at)
 }
 
@@ -213,7 +211,6 @@ simd fn gather_evidence(
     }
 
     start += length
-    prove is_gathered(left, right, letters, lengths, counted, rules, found, start)
     if found.size < lookups_at_once and number + 1 < lengths.size { continue }
     for i, context in found {
       // The contexts before this one have been looked up.
@@ -291,9 +288,9 @@ fn judge_read(left: [Evidence], right: [Evidence], rules: Rules, edit support: [
     invariant distance == doubt_after(right, rules, at)
     invariant is_apart == is_apart_after(left, right, at - 1)
     invariant kept_from == margin_start(left, right, rules, at)
-    invariant every i in 0..at { support[i] == level_from_left(left, right, rules, i) }
 
-    // The letters that both loops have passed are settled.
+    // The letters that both loops have passed are settled, and the rest are as the first left them.
+    invariant every i in 0..at { support[i] == level_from_left(left, right, rules, i) }
     invariant every i in at..support.size { support[i] == level_of(left, right, rules, i) }
 
     proof both_ways(left, right, rules, at)

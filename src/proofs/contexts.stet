@@ -123,8 +123,6 @@ proof fn count_is_shared(a: [u8], x: Context, b: [u8], y: Context) {
   strands_differ(a, s)
   scramble_can_be_undone(min(packed_forward(a, s, size), packed_backward(a, s, size)))
   scramble_can_be_undone(min(packed_forward(b, t, size), packed_backward(b, t, size)))
-  prove are_same(a, s, b, t, size + 1)
-    == (are_same(a, s, b, t, size) and code_at(a, s + size) == code_at(b, t + size))
 }
 
 proof fn copies_are_known(a: [u8], s: Int, b: [u8], t: Int) {
