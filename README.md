@@ -100,8 +100,8 @@ The proofs are about runs that finish, and each stops where its line says.
   is only forgotten if fewer than `--min-count` reads have it.
 - If the counts are exact, a letter is only supported when `--min-count` reads have it next to the
   same 21 letters, and on neither side do that many have another letter there.
-- Nor is it supported if it's in a cluster of changed letters that spans at most 43, when that many
-  reads have the other version. That holds however many varieties there are.
+- Nor is it supported where that many reads have several letters changed, within a stretch of 43,
+  however many varieties there are. Insertions and deletions are only tested.
 - Those two need every batch of every file to be counted once in each pass, which is only tested.
 
 **Proved about files**

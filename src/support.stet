@@ -143,8 +143,8 @@ pub proof fn supported_letters_are_agreed_on(
 }
 
 // Nor is a letter smoothed where another variety differs in several letters that are close
-// together, whatever other varieties the reads are from. `variant` is what that variety has in
-// place of the read's letters.
+// together, whatever other varieties the reads are from. `variant` is the read with that
+// variety's letters from `first` to `last`.
 pub proof fn clusters_of_differences_are_kept(
   reads: [List<u8>],
   counted: Counts,
@@ -157,8 +157,7 @@ pub proof fn clusters_of_differences_are_kept(
 ) {
   require counted.are_exact(reads, rules.min_count)
   require contexts.differs_between(variant, letters, first, last), last - first <= 42
-  require contexts.are_known(variant, 0, variant.size),
-    every start in 0..variant.size - 21 { reads_with(reads, variant, start) >= rules.min_count }
+  require is_real_cluster(reads, rules, variant, first, last)
   require first <= at <= last
 
   claim support_in(letters, counted, rules)[at] is not :low | :medium | :high
@@ -167,6 +166,21 @@ pub proof fn clusters_of_differences_are_kept(
   meeting_is_noticed(reads, counted, rules, letters, variant, first, last)
   (left, right) = (left_sides(letters, counted, rules), right_sides(letters, counted, rules))
   doubts_enclose(left, right, rules, first, last, at)
+}
+
+// Whether enough reads have each 22 letters of `variant` that overlap these.
+spec fn is_real_cluster(
+  reads: [List<u8>],
+  rules: Rules,
+  variant: [u8],
+  first: Int,
+  last: Int,
+) -> Bool {
+  contexts.are_known(variant, first, last + 1 - first) and every start in first - 21..last + 1 {
+    if contexts.are_known(variant, start, 22) {
+      reads_with(reads, variant, start) >= rules.min_count
+    }
+  }
 }
 
 // How many reads have the 22 letters that begin at `start`, on either strand.

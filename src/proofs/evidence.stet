@@ -209,8 +209,7 @@ proof fn parting_is_noticed(
   require counted.are_exact(reads, rules.min_count),
     every other in reads { other.size <= Size.largest() }
   require contexts.differs_between(variant, letters, first, last)
-  require contexts.are_known(variant, 0, variant.size),
-    first < 21 or reads_with(reads, variant, first - 21) >= rules.min_count
+  require is_real_cluster(reads, rules, variant, first, last)
 
   spec said = about_next(contexts.at(letters, first - 21), counted, rules)
   claim said.has_rival or said.count < rules.min_count
@@ -231,8 +230,7 @@ proof fn meeting_is_noticed(
   require counted.are_exact(reads, rules.min_count),
     every other in reads { other.size <= Size.largest() }
   require contexts.differs_between(variant, letters, first, last)
-  require contexts.are_known(variant, 0, variant.size),
-    last + 21 >= variant.size or reads_with(reads, variant, last) >= rules.min_count
+  require is_real_cluster(reads, rules, variant, first, last)
 
   spec said = about_previous(contexts.at(letters, last + 1), counted, rules)
   claim said.has_rival or said.count < rules.min_count
