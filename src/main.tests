@@ -285,6 +285,21 @@ test "reads that are piped in aren't replaced by their packed file" with scenari
   })
 }
 
+const pinto_1 = "@pinto.1\nGGTTGTACTGTACAGGAACTTATAGAATAA\n+\nIIIIIIIIIIIIIIIIIIIIIIIIIIIIII\n"
+const pinto_2 = "@pinto.2\nTTCTGGATGTTCCAAACGAGCCTCCCGATA\n+\nIIIIIIIIIIIIIIIIIIIIIIIIIIIIII\n"
+
+const output_exists =
+  failure(2, "the output exists, and with a pipe for an input the old file has to be removed first")
+
+test "a pipe that stops early doesn't replace a packed file" with scenarios {
+  with_tool(() => {
+    write_file("pinto.fq", pinto_1 + pinto_2)
+    expect run_command("pack pinto.fq -o pinto.scs").exit_code == 0
+    expect run_command("pack - -o pinto.scs", input: each(pinto_1, "")) == output_exists
+    expect run_command("unpack pinto.scs") == CommandResult { stdout: pinto_1 + pinto_2 }
+  })
+}
+
 test "whatever fails, the output is the old file or the whole new one" with scenarios {
   with_tool(() => {
     write_file("out", "precious")
