@@ -1,7 +1,8 @@
 // These tests run the real main on a simulated machine.
 import random
+import tasks
 import server/scenarios { CommandResult, check_all_or_nothing, check_concurrent, run_command }
-import server/scenarios { read_file, read_file_bytes, write_file }
+import server/scenarios { read_file, read_file_bytes, start_command, write_file }
 import ./samples { PlainCounts }
 
 const gene =
@@ -297,6 +298,21 @@ test "a pipe that stops early doesn't replace a packed file" with scenarios {
     expect run_command("pack pinto.fq -o pinto.scs").exit_code == 0
     expect run_command("pack - -o pinto.scs", input: each(pinto_1, "")) == output_exists
     expect run_command("unpack pinto.scs") == CommandResult { stdout: pinto_1 + pinto_2 }
+  })
+}
+
+test "a file that's packed while a pipe is being read isn't replaced either" with scenarios {
+  was_empty = each(false, true)
+  with_tool(() => {
+    if was_empty { write_file("packed", "") }
+    piped = start_command("pack - -o packed")
+    piped.type_text(pinto_1)
+    _ = tasks.sleep(1s)
+    expected = round_trip("in")
+
+    piped.close_input()
+    expect piped.wait_for_exit(10s) == 2 and piped.stderr() == output_exists.stderr
+    expect run_command("unpack packed").stdout == expected
   })
 }
 

@@ -4,7 +4,10 @@ is, a run either does its job or is refused."""
 import base64
 import gzip
 import itertools
+import os
 import pathlib
+import random
+import socket
 import subprocess
 
 READS = b"@a\nACGT\n+\nIIII\n"
@@ -34,7 +37,8 @@ for output, errors in itertools.product(
 
 assert shell('"$PROGRAM" pack reads > /dev/null 2>&1').returncode == 0
 
-# No input is ever written to, however it arrives. Any output of the right kind can be replaced.
+# No input is ever written to, however it arrives. An output of the right kind can be replaced,
+# unless pack reads a pipe.
 PACKED = shell('"$PROGRAM" pack reads').stdout
 ROUTES = [
     "{} in {}", "{} - {} < in", "{} - {} 0<> in", "{} /dev/stdin {} < in", "cat in | {} - {}",
@@ -58,9 +62,50 @@ for program, contents, routes, made in [
         for output, earlier in itertools.product(["-o out", "> out"], [b"", made + b"\n"]):
             pathlib.Path("out").write_bytes(earlier)
             command = route.format(f'"$PROGRAM" {program}', output)
-            assert shell(command).returncode == 0, command
-            assert pathlib.Path("out").read_bytes() == made, command
+            is_piped = "|" in route or "<(" in route
+            is_kept = program != "unpack" and is_piped and earlier and output == "-o out"
+            assert shell(command).returncode == (REFUSED if is_kept else 0), command
+            assert pathlib.Path("out").read_bytes() == (earlier if is_kept else made), command
 
 pathlib.Path("in").write_bytes(PACKED)
 assert shell('cat in | "$PROGRAM" unpack - >> reads').returncode == 0
 assert pathlib.Path("reads").read_bytes() == READS + READS
+
+# Whatever a pipe gives pack, it's refused a file that has anything in it, and can fill an empty one.
+PIPES = [
+    "cat in | {} - {}", "cat in | {} /dev/stdin {}", "{} <(cat in) {}", "{} - {} < <(cat in)",
+    "{} reads -w <(cat in) {}", "cat in | {} reads -w /dev/null -w /dev/stdin {}",
+    "{} - -w <(cat in) {} < reads",
+]
+OUTPUTS = ["-o out", "-o link", ">> out", "1<> out", "-o /dev/stdout >> out", "-o /dev/fd/3 3>> out"]
+OTHER = READS.replace(b"@a", b"@b")
+LETTERS = bytes(random.Random(1).choices(b"ACGT", k=400_000))  # These overflow an output's buffer.
+LONG = b"@long\n%s\n+\n%s\n" % (LETTERS, b"I" * len(LETTERS))
+pathlib.Path("reads").write_bytes(READS)
+os.symlink("out", "link")
+for route, output in itertools.product(PIPES, OUTPUTS):
+    command = route.format('"$PROGRAM" pack', output)
+    for piped, earlier in itertools.product([b"", OTHER, gzip.compress(OTHER)], [PACKED, b"x"]):
+        pathlib.Path("in").write_bytes(piped)
+        pathlib.Path("out").write_bytes(earlier)
+        result = shell(command)
+        assert result.returncode == REFUSED and b"removed first" in result.stderr, command
+        assert pathlib.Path("out").read_bytes() == earlier, command
+
+    pathlib.Path("in").write_bytes(LONG)
+    pathlib.Path("out").write_bytes(b"")
+    assert shell(command).returncode == 0, command
+    assert shell('"$PROGRAM" unpack out').stdout == (READS if "-w" in route else LONG), command
+
+# Nothing writes to these, so the refusal can't have waited for them. Some shells' pipes are sockets.
+os.mkfifo("fifo")
+near_end, far_end = socket.socketpair()
+for inputs in ["fifo"], ["reads", "-w", "fifo"], ["-"]:
+    command = [os.environ["PROGRAM"], "pack", *inputs, "-o", "out"]
+    result = subprocess.run(command, stdin=near_end, capture_output=True, timeout=60)
+    assert result.returncode == REFUSED, command
+
+# A file isn't a pipe, even if the start of it has been read.
+pathlib.Path("in").write_bytes(b"heading\n" + READS)
+assert shell('{ read heading; "$PROGRAM" pack - -o out; } < in').returncode == 0
+assert pathlib.Path("out").read_bytes() == PACKED
