@@ -23,7 +23,7 @@
   unless the files are exact copies. That happens if a `--with` file is a merger that includes the
   packed one, or was unpacked from it. Noticing it would take a record of every read's name.
 - **Should an empty pipe be refused?** If the program that feeds `pack -` fails before its first
-  read, or between two, the run succeeds with the reads so far, and replaces an earlier packed file.
+  read, or between two, the run succeeds with the reads so far.
 - **What is the limit measured in?** Here it's Phred points, for each score by itself. Packing a
   file that was unpacked can lower a score by the limit again.
 - **Which format are the reads in?** Here it's FASTQ, with four lines to a read.
@@ -37,6 +37,7 @@
 5. A letter is only smoothed when other reads agree with it. A read can't vouch for itself.
 6. A packed file that's damaged or cut short is refused, and never passes for my reads.
 7. A run that fails leaves my files as they were, and no run overwrites its own input.
+8. Nothing that comes through a pipe ever replaces a packed file that I have.
 
 ## Other rules that a user would notice
 
@@ -50,8 +51,10 @@
 - Naming one file twice is refused, since its reads would vouch for themselves. So is an exact copy,
   even if it's gzipped or piped.
 - An output that's also an input is refused, whether it's named by `--out` or by the shell's `>>`.
-- The file behind a pipe can't be seen. So if an input is a pipe, an output that exists has to be
-  empty, or the kind of file that the command makes. `unpack x | pack - -o x` does replace x.
+- A socket on standard input counts as a pipe.
+- The file behind a pipe can't be seen. So if `unpack` reads one, an output that exists has to be
+  empty or FASTQ. If `pack -` reads a terminal, or a file that's partly read or opened by `<>`, it has
+  to be empty or packed.
 - An input that changes while it's being packed fails the run. A `--with` file is only watched until
   it has been counted.
 - A run that's killed can leave a hidden file beside `--out`. The next run that saves it removes that.

@@ -40,6 +40,14 @@ To pack or unpack standard input, name it as `-`. FASTQ may be gzipped. `pack` r
 so it first writes a pipe or a gzipped file out in full to `$TMPDIR`. The exit code is 1 for input
 that's invalid or damaged, 2 for a wrong command line, and 3 if a file can't be read or written.
 
+### Pipes
+
+If the reads or a `--with` file come through a pipe, `pack` won't replace or add to an output that
+has anything in it. It exits with 2 before it reads the pipe, so remove the old file first. It looks
+at `--out` again as it finishes, and only misses a file that appears during the final save. A file
+that's named, gzipped or redirected by `<` isn't a pipe. Use `-o` and not `>`, with which the shell
+empties the old file before `pack` starts.
+
 ## How a letter is judged
 
 Each letter is looked up by the 21 letters on its left, and by the 21 on its right, on both strands.
@@ -120,7 +128,7 @@ order. `pack` checks that its inputs' sizes and times haven't changed.
   A, C, G and T.
 - That the rules keep the real differences between two made-up varieties.
 - The choice of levels, that they're used in the fewest runs, and the report.
-- That a failure leaves `--out` as it was.
+- That a failure leaves `--out` as it was, and that a pipe never replaces a file.
 - That files from the first version still unpack. Those in samples/format-1 have every kind of name,
   letter, score and line ending, and one has six blocks.
 

@@ -57,6 +57,7 @@ Unpack is cli.Cli { out as "-o --out FILE" }
 table Refusal      | message: Str {
   output_is_input  | "the output would overwrite an input"
   may_be_input     | "the output holds another kind of data, and may be the file that's piped in"
+  output_exists    | "the output exists, and with a pipe the old file has to be removed first"
   repeated_input   | "a file is named twice, so its reads would vouch for themselves"
   copied_input     | "two inputs are the same, so their reads would vouch for themselves"
   binary_to_screen | "a packed file can't be shown on a terminal, so name one with --out"
@@ -67,6 +68,9 @@ fn pack(reads: Path?, options: Pack) {
   out = options.out?.path()
   if out is none and Terminal.is_terminal(:output) { fail Refusal.binary_to_screen }
   refuse_to_mix_in_report(out)
+
+  has_pipe = is_pipe(reads) or options.others.any(other => is_pipe(other.path()))
+  if has_pipe { refuse_to_replace(out) }
 
   file = open_input(reads, out, frames.signature)
   other_files = open_others(options.others, file, out)
@@ -84,7 +88,13 @@ fn pack(reads: Path?, options: Pack) {
   rules = Rules { min_count: options.min_count, margin: options.margin }
   settings = packing.Settings { limit: options.limit, rules, pass_count: options.passes }
   var report = ""
-  io.save_or_print(out, add => { report = packing.pack(input, others, settings, add).text() })
+  io.save_or_print(out, add => {
+    report = packing.pack(input, others, settings, add).text()
+
+    // A run can take hours, in which another may have saved the same file.
+    if has_pipe and not is_written_directly(out) { refuse_to_replace(out) }
+  })
+
   io.print_error(report)
 }
 
@@ -131,11 +141,33 @@ fn refuse_to_overwrite(input: io.File, out: Path?, signature: [u8]) {
   if input.stat().kind is :pipe { refuse_other_kinds(out, signature) }
 }
 
-// The file behind a pipe can't be seen. So with a pipe for an input, the output is only written if
+// Some shells make their pipes from sockets. A standard input that can't be seen may be either.
+fn is_pipe(input: Path?) -> Bool {
+  stat = io.stat(input else "/dev/stdin") else return input is none
+  stat.kind is :pipe | :socket
+}
+
+// A pipe ends in the same way whether its writer finished or failed, so what came through it can't
+// be trusted to take the place of anything.
+fn refuse_to_replace(out: Path?) {
+  if has_contents(out else "/dev/stdout") { fail Refusal.output_exists }
+}
+
+fn has_contents(path: Path) -> Bool {
+  io.stat(path) is some(stat) and stat.kind is :file and stat.size > 0
+}
+
+// Whether the output is a stream that the shell opened, which fills up as the run goes on.
+fn is_written_directly(out: Path?) -> Bool {
+  name = out?.display() else return true
+  name == "/dev/stdout" or name.starts_with("/dev/fd/")
+}
+
+// The file behind a stream can't be seen. So with one for an input, the output is only written if
 // it's empty, or is the kind of file that this command makes.
 fn refuse_other_kinds(out: Path?, signature: [u8]) {
   path = out else "/dev/stdout"
-  if io.stat(path) is not some(stat) or stat.kind is not :file or stat.size == 0 { return }
+  if not has_contents(path) { return }
   var existing = io.reader(path)
   _ = existing.fill(signature.size)
   if not existing.buffered().starts_with(signature) { fail Refusal.may_be_input }

@@ -193,9 +193,9 @@ test "standard input and gzipped files are packed like plain ones" with scenario
     write_file("in.gz", zipped)
     expect round_trip("in.gz") == expected
 
-    for input in [text.bytes, zipped[..]] {
-      expect run_command("pack - -o piped", input: input).exit_code == 0
-      piped = read_file_bytes("piped") else panic("it was just packed")
+    for i, input in [text.bytes, zipped[..]] {
+      expect run_command("pack - -o piped{i}", input: input).exit_code == 0
+      piped = read_file_bytes("piped{i}") else panic("it was just packed")
       expect run_command("unpack -", input: piped) == CommandResult { stdout: expected }
     }
 
@@ -290,7 +290,7 @@ const pinto_1 = "@pinto.1\nGGTTGTACTGTACAGGAACTTATAGAATAA\n+\nIIIIIIIIIIIIIIIIII
 const pinto_2 = "@pinto.2\nTTCTGGATGTTCCAAACGAGCCTCCCGATA\n+\nIIIIIIIIIIIIIIIIIIIIIIIIIIIIII\n"
 
 const output_exists =
-  failure(2, "the output exists, and with a pipe for an input the old file has to be removed first")
+  failure(2, "the output exists, and with a pipe the old file has to be removed first")
 
 test "a pipe that stops early doesn't replace a packed file" with scenarios {
   with_tool(() => {
