@@ -316,6 +316,13 @@ test "a file that's packed while a pipe is being read isn't replaced either" wit
   })
 }
 
+test "an empty pipe doesn't pass for reads" with scenarios {
+  with_tool(() => {
+    expect run_command("pack - -o new.scs") == failure(1, "standard input: no reads")
+    expect read_file("new.scs") is none
+  })
+}
+
 test "whatever fails, the output is the old file or the whole new one" with scenarios {
   with_tool(() => {
     write_file("out", "precious")

@@ -50,3 +50,8 @@ expect_exit 0 "$PROGRAM" --help
 
 # nohup sends standard error to the same place as standard output, as this does.
 expect_exit 2 sh -c '"$PROGRAM" pack reads.fastq > mixed.scs 2>&1'
+
+# An empty pipe doesn't pass for another variety.
+expect_exit 1 sh -c ': | "$PROGRAM" pack reads.fastq --with /dev/stdin -o new.scs'
+grep -q '/dev/stdin: no reads' err
+test ! -e new.scs
