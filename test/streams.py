@@ -72,11 +72,15 @@ assert shell('cat in | "$PROGRAM" unpack - >> reads').returncode == 0
 assert pathlib.Path("reads").read_bytes() == READS + READS
 
 # Whatever a pipe gives pack, it's refused a file that has anything in it, and can fill an empty one.
-PIPES = [
-    "cat in | {} - {}", "cat in | {} /dev/stdin {}", "{} <(cat in) {}", "{} - {} < <(cat in)",
-    "{} reads -w <(cat in) {}", "cat in | {} reads -w /dev/null -w /dev/stdin {}",
-    "{} - -w <(cat in) {} < reads",
-]
+PIPES = {
+    "cat in | {} - {}": "standard input",
+    "cat in | {} /dev/stdin {}": "/dev/stdin",
+    "{} <(cat in) {}": "/dev/fd/63",
+    "{} - {} < <(cat in)": "standard input",
+    "{} reads -w <(cat in) {}": "/dev/fd/63",
+    "cat in | {} reads -w /dev/null -w /dev/stdin {}": "/dev/stdin",
+    "{} - -w <(cat in) {} < reads": "/dev/fd/63",
+}
 OUTPUTS = ["-o out", "-o link", ">> out", "1<> out", "-o /dev/stdout >> out", "-o /dev/fd/3 3>> out"]
 OTHER = READS.replace(b"@a", b"@b")
 LETTERS = bytes(random.Random(1).choices(b"ACGT", k=400_000))  # These overflow an output's buffer.
@@ -109,3 +113,22 @@ for inputs in ["fifo"], ["reads", "-w", "fifo"], ["-"]:
 pathlib.Path("in").write_bytes(b"heading\n" + READS)
 assert shell('{ read heading; "$PROGRAM" pack - -o out; } < in').returncode == 0
 assert pathlib.Path("out").read_bytes() == PACKED
+
+# A pipe or `-` has to give pack a read, however short. A file that's named needn't have any.
+NO_READS = 1
+REDIRECTED = ["{} - {} < in", "{} - {} 0<> in", "{} - {} < /dev/null"]
+for contents, output in itertools.product([b"", gzip.compress(b"")], ["-o new", ""]):
+    pathlib.Path("in").write_bytes(contents)
+    for route, name in (PIPES | dict.fromkeys(REDIRECTED, "standard input")).items():
+        command = route.format('"$PROGRAM" pack', output)
+        result = shell(command)
+        assert result.returncode == NO_READS and result.stdout == b"", command
+        assert result.stderr.decode() == f"smoother: {name}: no reads\n", command
+        assert not os.path.exists("new"), command
+
+    for inputs in "in", "/dev/null", "reads -w in -w /dev/null":
+        assert shell(f'"$PROGRAM" pack {inputs} {output} && rm -f new').returncode == 0, inputs
+
+for contents, route in itertools.product([b"@\n\n+\n", gzip.compress(b"@\n\n+\n")], PIPES):
+    pathlib.Path("in").write_bytes(contents)
+    assert shell(route.format('"$PROGRAM" pack', "")).returncode == 0, route
