@@ -22,8 +22,6 @@
 - **Should reads that two inputs share be noticed?** They count twice, and so vouch for themselves,
   unless the files are exact copies. That happens if a `--with` file is a merger that includes the
   packed one, or was unpacked from it. Noticing it would take a record of every read's name.
-- **Should an empty pipe be refused?** If the program that feeds `pack -` fails before its first
-  read, or between two, the run succeeds with the reads so far.
 - **What is the limit measured in?** Here it's Phred points, for each score by itself. Packing a
   file that was unpacked can lower a score by the limit again.
 - **Which format are the reads in?** Here it's FASTQ, with four lines to a read.

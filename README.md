@@ -48,6 +48,12 @@ at `--out` again as it finishes, and only misses a file that appears during the 
 that's named, gzipped or redirected by `<` isn't a pipe. Use `-o` and not `>`, with which the shell
 empties the old file before `pack` starts.
 
+If `-` or a pipe gives no reads, `pack` exits with 1. An empty file that's named is accepted. **A pipe
+that stops between two reads can't be noticed,** and `pack` exits with 0 on the reads that arrived. So
+name the file where you can, even if it's gzipped. Otherwise, before you delete anything, check that
+the pipe's writer succeeded, as `set -o pipefail` does for `|` but not for `<(…)`, or that the report
+has as many reads as you expect. It doesn't count those of a `--with` file.
+
 ## How a letter is judged
 
 Each letter is looked up by the 21 letters on its left, and by the 21 on its right, on both strands.
@@ -128,7 +134,8 @@ order. `pack` checks that its inputs' sizes and times haven't changed.
   A, C, G and T.
 - That the rules keep the real differences between two made-up varieties.
 - The choice of levels, that they're used in the fewest runs, and the report.
-- That a failure leaves `--out` as it was, and that a pipe never replaces a file.
+- That a failure leaves `--out` as it was, that a pipe never replaces a file, and that an empty one
+  is refused.
 - That files from the first version still unpack. Those in samples/format-1 have every kind of name,
   letter, score and line ending, and one has six blocks.
 

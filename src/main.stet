@@ -64,6 +64,8 @@ table Refusal      | message: Str {
   report_in_output | "the report would be mixed into the packed file, so name that with --out"
 }
 
+data NoReads { name: Text }
+
 fn pack(reads: Path?, options: Pack) {
   out = options.out?.path()
   if out is none and Terminal.is_terminal(:output) { fail Refusal.binary_to_screen }
@@ -74,10 +76,10 @@ fn pack(reads: Path?, options: Pack) {
 
   file = open_input(reads, out, frames.signature)
   other_files = open_others(options.others, file, out)
-  input = Source.of(file)
+  input = source_of(file, is_dash: reads is none)
   var others = List<Source>()
   for other_file in take other_files {
-    other = Source.of(other_file)
+    other = source_of(other_file)
     if other.is_copy_of(input) or others.any(earlier => other.is_copy_of(earlier)) {
       fail Refusal.copied_input
     }
@@ -119,6 +121,14 @@ fn open_input(path: Path?, out: Path?, signature: [u8]) -> io.File? {
   }
 
   file
+}
+
+// A file that's named may be meant to be empty, but an empty pipe is what a failed writer leaves.
+fn source_of(take file: io.File?, is_dash: Bool = false) -> Source {
+  needs_reads = is_dash or (file is some(opened) and opened.stat().kind is :pipe)
+  input = Source.of(file)
+  if needs_reads and input.size == 0 { fail NoReads { name: input.name } }
+  input
 }
 
 // Every file is opened before any is read, so that a mistake in a name is reported at once.
@@ -214,6 +224,7 @@ fn main() -> u8 {
       source.NotFastq(e) => report_error(bad_input, "{e.name}:{e.line}: {e.problem.message}")
       source.BadGzip(e) =>
         report_error(bad_input, "{e.name}: the gzip data is damaged or cut short")
+      NoReads(e) => report_error(bad_input, "{e.name}: no reads")
       frames.Damage(damage) => report_error(bad_input, damage.message)
       Refusal(refusal) => report_error(bad_usage, refusal.message)
       io.Error(e) => report_error(file_failed, e.unquoted())
