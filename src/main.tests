@@ -323,6 +323,51 @@ test "an empty pipe doesn't pass for reads" with scenarios {
   })
 }
 
+const navy_1 = fastq_read("navy.1", "GTATCGAAATATTTCCGTAGTTATACGTCT")
+const navy_2 = fastq_read("navy.2", "GCCAAAGTAATGCAGTCCATACTAGTGTAC")
+
+fn fastq_read(name: Str, letters: Str, score: Str = "I") -> Text {
+  "@{name}\n{letters}\n+\n{score.repeat(letters.size)}\n"
+}
+
+fn shared_reads(first: Str, second: Str) -> CommandResult {
+  failure(2, "{first} and {second}: two inputs share reads, which would vouch for themselves")
+}
+
+test "reads can't vouch for themselves through a merger" with scenarios {
+  with_tool(() => {
+    write_file("pinto.fq", pinto_1 + pinto_2)
+    write_file("all.fq", navy_1 + navy_2 + pinto_1 + pinto_2)
+    expect run_command("pack pinto.fq --with all.fq --min-count 2 -o pinto.scs")
+      == shared_reads("pinto.fq", "all.fq")
+
+    expect read_file("pinto.scs") is none
+  })
+}
+
+test "two --with files can't share a read, whatever its scores and line endings" with scenarios {
+  too_short = fastq_read("kidney.1", "ATCCTTTCCGCCCACTTGCCA")
+  with_tool(() => {
+    write_file("pinto.fq", pinto_1 + pinto_2)
+    write_file("navy.fq", navy_1 + navy_2)
+    write_file("part.fq", too_short + navy_2.replace("I", "A").replace("\n", "\r\n"))
+    expect run_command("pack pinto.fq --with part.fq --with navy.fq -o pinto.scs")
+      == shared_reads("part.fq", "navy.fq")
+
+    expect read_file("pinto.scs") is none
+  })
+}
+
+test "the two files of a pair don't share reads" with scenarios {
+  unread = fastq_read("run.1", "N".repeat(30), "#")
+  (left, right) = ("GGTTGTACTGTACAGGAACTTATAGAATAA", "TTCTGGATGTTCCAAACGAGCCTCCCGATA")
+  with_tool(() => {
+    write_file("one.fq", unread + fastq_read("run.2", left) + fastq_read("run.3", right))
+    write_file("two.fq", unread + fastq_read("run.2", right) + fastq_read("run.3", left))
+    expect run_command("pack one.fq --with two.fq -o one.scs").exit_code == 0
+  })
+}
+
 test "whatever fails, the output is the old file or the whole new one" with scenarios {
   with_tool(() => {
     write_file("out", "precious")
