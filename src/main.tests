@@ -368,6 +368,110 @@ test "the two files of a pair don't share reads" with scenarios {
   })
 }
 
+data Sample { name: Text, letters: Text }
+
+// There are so few names and letters that inputs often have one or both in common.
+fn random_samples(edit rng: random.Rng) -> List<Sample> {
+  names = ["", "r", "R", "r 1", "r 2"]
+  stretches = [
+    "",
+    gene[..21],
+    gene[..22],
+    gene[..23],
+    gene[..22].lower_ascii(),
+    "N" + gene[..22] + "N",
+    gene[..21] + "N" + gene[..21],
+    gene[..22] + "N",
+    gene[..89] + "T",
+    gene,
+  ].map(letters => "{letters}")
+
+  List.filled_by(rng.below(6), _ => Sample {
+    name: names[rng.below(names.size)],
+    letters: stretches[rng.below(stretches.size)],
+  })
+}
+
+// Each read gets its own scores, line endings and text after the +.
+fn random_fastq(edit rng: random.Rng, reads: [Sample]) -> Text {
+  var text = ""
+  for sample in reads {
+    end = ["\n", "\r\n"][rng.below(2)]
+    comment = ["", sample.name[..], "note"][rng.below(3)]
+    scores = wavering[rng.below(wavering.size - sample.letters.size + 1)..][..sample.letters.size]
+    text.add("@{sample.name}{end}{sample.letters}{end}+{comment}{end}{scores}{end}")
+    if rng.chance(0.2) { text.add(end) }
+  }
+
+  text
+}
+
+// Whether `other` has the first counted read of `reads`.
+fn has_first_counted(other: [Sample], reads: [Sample]) -> Bool {
+  first = reads.first_where(sample => {
+    sample.letters.bytes.upper_ascii()
+      .split_where(c => not "ACGT".has(c))
+      .any(run => run.size >= 22)
+  }) else return false
+
+  other.any(each => each.name == first.name and each.letters.equals_no_case_ascii(first.letters))
+}
+
+test "inputs are refused just if one has another's first counted read, or is a copy" (seed: Int)
+    with scenarios {
+  var rng = random.new(seed)
+  inputs = List.filled_by(rng.between(2, 4), _ => random_samples(edit rng))
+  texts = inputs.map(reads => random_fastq(edit rng, reads))
+  stored = texts.map(text => if rng.chance(0.3) { source.gzipped(text) } else { copy text.bytes })
+  is_piped = rng.chance(0.3) and not inputs[0].is_empty()
+  names =
+    List.filled_by(inputs.size, i => if i == 0 and is_piped { "standard input" } else { "f{i}" })
+
+  var pairs = List<Text>(), arguments = if is_piped { "-" } else { "f0" }
+  for j in 1..inputs.size {
+    arguments.add(" -w f{j}")
+    for i in 0..j {
+      is_copy = texts[i] == texts[j] and not texts[i].is_empty()
+      if is_copy
+          or has_first_counted(inputs[i], inputs[j])
+          or has_first_counted(inputs[j], inputs[i]) {
+        pairs.push("smoother: {names[i]} and {names[j]}: ")
+      }
+    }
+  }
+
+  with_tool(() => {
+    for i, contents in stored { write_file("f{i}", contents) }
+    result = run_command("pack {arguments} -o out", input: stored[0])
+    expect result.exit_code == if pairs.is_empty() { 0 } else { 2 }
+    expect pairs.is_empty() or pairs.any(pair => result.stderr.starts_with(pair))
+    expect (read_file_bytes("out") is none) == (not pairs.is_empty())
+  })
+}
+
+test "if one input has all the reads of another, they're never counted twice" (seed: Int)
+    with scenarios {
+  var rng = random.new(seed)
+  (part, rest) = (random_samples(edit rng), random_samples(edit rng))
+  var whole = part + rest
+  rng.shuffle(edit whole)
+  texts = [part, rest, whole].map(reads => random_fastq(edit rng, reads))
+  (doubled, once) = each(
+    ("part -w whole", "part -w rest"),
+    ("whole -w part", "whole"),
+    ("in -w whole -w part", "in -w whole"),
+  )
+
+  with_tool(() => {
+    for i, name in ["part", "rest", "whole"] { write_file(name, texts[i]) }
+    result = run_command("pack {doubled} --min-count 2 -o doubled")
+    if result.exit_code != 2 {
+      expect result == run_command("pack {once} --min-count 2 -o once")
+      expect read_file_bytes("doubled") == read_file_bytes("once")
+    }
+  })
+}
+
 test "whatever fails, the output is the old file or the whole new one" with scenarios {
   with_tool(() => {
     write_file("out", "precious")

@@ -12,10 +12,12 @@ rng = random.Random(1)
 complement = bytes.maketrans(b"ACGT", b"TGCA")
 
 
-def run(*args, cores="4", piped=None):
+def run(*args, cores="4", piped=None, exit_code=0):
     env = dict(os.environ, STET_CORES=cores)
     command = [os.environ["PROGRAM"], *args]
-    return subprocess.run(command, input=piped, env=env, capture_output=True, check=True)
+    result = subprocess.run(command, input=piped, env=env, capture_output=True)
+    assert result.returncode == exit_code, (args, result.stderr)
+    return result
 
 
 def another(letter):
@@ -63,6 +65,21 @@ text = open("first", "rb").read()
 open("second.gz", "wb").write(gzip.compress(open("second", "rb").read(), 1))
 for piped in text, gzip.compress(text, 1):
     assert run("pack", "-", "--with", "second.gz", piped=piped).stdout == packed.stdout
+
+# A shared read is found however far into a file it is, and however many uncounted reads come first.
+uncounted = b"@n\n%s\n+\n%s\n" % (b"N" * READ, b"#" * READ) * READS
+open("merged", "wb").write(open("second", "rb").read() + text)
+open("late", "wb").write(uncounted + text[text.rindex(b"@first:"):])
+open("unpacked", "wb").write(run("unpack", "packed").stdout)
+for other in "merged", "late", "unpacked":
+    zipped = gzip.compress(open(other, "rb").read(), 1)
+    for inputs, names in [
+        (["first", "-w", other], f"first and {other}"),
+        (["-", "-w", "first", "--passes", "3"], "standard input and first"),
+        (["/dev/null", "-w", "first", "-w", "/dev/stdin"], "first and /dev/stdin"),
+    ]:
+        refused = run("pack", *inputs, piped=zipped, exit_code=2)
+        assert refused.stdout == b"" and f" {names}: " in refused.stderr.decode(), inputs
 
 before = text.split(b"\n")
 after = run("unpack", "packed").stdout.split(b"\n")
