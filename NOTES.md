@@ -19,9 +19,9 @@
 - **Should less be kept around a deletion?** A read that lacks letters that another variety has, or
   that has such a repeat, is conflicting as far as the next difference on each side, which is often
   its whole length. That's safe, but costs 4% in size with one in every 2,000 letters.
-- **Should reads that two inputs share be noticed?** They count twice, and so vouch for themselves,
-  unless the files are exact copies. That happens if a `--with` file is a merger that includes the
-  packed one, or was unpacked from it. Noticing it would take a record of every read's name.
+- **Are `acgt` and `ACGT` the same letters, when inputs are checked for shared reads?** Here they are,
+  since they're counted alike, and a copy in lower case would vouch for its reads. Names must match
+  exactly.
 - **What is the limit measured in?** Here it's Phred points, for each score by itself. Packing a
   file that was unpacked can lower a score by the limit again.
 - **Which format are the reads in?** Here it's FASTQ, with four lines to a read.
@@ -36,6 +36,7 @@
 6. A packed file that's damaged or cut short is refused, and never passes for my reads.
 7. A run that fails leaves my files as they were, and no run overwrites its own input.
 8. Nothing that comes through a pipe ever replaces a packed file that I have.
+9. If one input has all the reads of another, those reads are never counted twice.
 
 ## Other rules that a user would notice
 
@@ -46,8 +47,9 @@
   kept. A blank first line, and letters that are wrapped over several lines, are refused.
 - The first mistake in a FASTQ file stops the run, with its file and line.
 - Levels are chosen from the packed file's scores, and not from those of `--with` files.
-- Naming one file twice is refused, since its reads would vouch for themselves. So is an exact copy,
-  even if it's gzipped or piped.
+- Naming one file twice is refused, even if none of its reads is counted. So is an exact copy that
+  isn't empty, even if it's gzipped or piped. The message names both.
+- Shared reads are found while they're counted, so that refusal can come well into a run.
 - An output that's also an input is refused, whether it's named by `--out` or by the shell's `>>`.
 - A socket on standard input counts as a pipe.
 - The file behind a pipe can't be seen. So if `unpack` reads one, an output that exists has to be

@@ -54,6 +54,17 @@ name the file where you can, even if it's gzipped. Otherwise, before you delete 
 the pipe's writer succeeded, as `set -o pipefail` does for `|` but not for `<(…)`, or that the report
 has as many reads as you expect. It doesn't count those of a `--with` file.
 
+### Inputs that share reads
+
+A read that's in two inputs would vouch for itself. An input's *first counted read* is its first that
+has 22 letters in a row of A, C, G or T. If any other input has a read with the same name line and the
+same letters, in either case, `pack` names the two and exits with 2. Scores, line endings and text
+after the `+` don't matter. That catches a copy, a merger, a subset and a file that was unpacked from
+another input. The two files of a pair are fine.
+
+It misses reads that were trimmed, renamed or turned to the other strand, two inputs that overlap but
+lack each other's first counted read, and reads that are repeated within one input. Those count twice.
+
 ## How a letter is judged
 
 Each letter is looked up by the 21 letters on its left, and by the 21 on its right, on both strands.
@@ -130,8 +141,8 @@ order. `pack` checks that its inputs' sizes and times haven't changed.
 
 **Only tested,** besides what's named above:
 - That the options reach the rules, and that blocks are written and read back in their pieces' order.
-- Copying a pipe or a gzipped file, noticing that two inputs are the same, and which bytes count as
-  A, C, G and T.
+- Copying a pipe or a gzipped file, noticing that two inputs are the same or share reads, and which
+  bytes count as A, C, G and T.
 - That the rules keep the real differences between two made-up varieties.
 - The choice of levels, that they're used in the fewest runs, and the report.
 - That a failure leaves `--out` as it was, that a pipe never replaces a file, and that an empty one

@@ -143,6 +143,15 @@ pub Scan is Iterator {
   }
 }
 
+// Whether a read adds to any count.
+pub fn is_counted(letters: [u8]) -> Bool {
+  for context in of(letters) {
+    if context.after != no_neighbor { return true }
+  }
+
+  false
+}
+
 inline fn roll_forward(packed: u64, code: u8) -> Key {
   require code < unknown
   claim digit(result, 0) == code

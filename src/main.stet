@@ -7,6 +7,7 @@ import system
 import ./counts { PassCount }
 import ./fastq
 import ./frames
+import ./overlaps { Overlap }
 import ./packing
 import ./smoothing { Limit }
 import ./source { Source }
@@ -58,8 +59,6 @@ table Refusal      | message: Str {
   output_is_input  | "the output would overwrite an input"
   may_be_input     | "the output holds another kind of data, and may be the file that's piped in"
   output_exists    | "the output exists, and with a pipe the old file has to be removed first"
-  repeated_input   | "a file is named twice, so its reads would vouch for themselves"
-  copied_input     | "two inputs are the same, so their reads would vouch for themselves"
   binary_to_screen | "a packed file can't be shown on a terminal, so name one with --out"
   report_in_output | "the report would be mixed into the packed file, so name that with --out"
 }
@@ -80,10 +79,8 @@ fn pack(reads: Path?, options: Pack) {
   var others = List<Source>()
   for other_file in take other_files {
     other = source_of(other_file)
-    if other.is_copy_of(input) or others.any(earlier => other.is_copy_of(earlier)) {
-      fail Refusal.copied_input
-    }
-
+    refuse_copy(input, other)
+    for earlier in others { refuse_copy(earlier, other) }
     others.push(other)
   }
 
@@ -137,8 +134,8 @@ fn open_others(names: [cli.File], input: io.File?, out: Path?) -> List<io.File> 
   for name in names {
     file = io.open(name.path())
     refuse_to_overwrite(file, out, frames.signature)
-    is_input = input is some(first) and is_same_file(first, file)
-    if is_input or files.any(earlier => is_same_file(earlier, file)) { fail Refusal.repeated_input }
+    if input is some(first) { refuse_same_file(first, file) }
+    for earlier in files { refuse_same_file(earlier, file) }
     files.push(file)
   }
 
@@ -198,7 +195,17 @@ fn refuse_to_mix_in_report(out: Path?) {
   }
 }
 
-fn is_same_file(a: io.File, b: io.File) -> Bool { a.stat().is_same_file(b.stat()) }
+fn refuse_same_file(first: io.File, second: io.File) {
+  if first.stat().is_same_file(second.stat()) {
+    fail Overlap { first: first.name, second: second.name, kind: :same_file }
+  }
+}
+
+fn refuse_copy(first: Source, second: Source) {
+  if second.is_copy_of(first) {
+    fail Overlap { first: first.name, second: second.name, kind: :same_text }
+  }
+}
 
 fn run(command: Command) {
   match command {
@@ -227,6 +234,7 @@ fn main() -> u8 {
       NoReads(e) => report_error(bad_input, "{e.name}: no reads")
       frames.Damage(damage) => report_error(bad_input, damage.message)
       Refusal(refusal) => report_error(bad_usage, refusal.message)
+      Overlap(e) => report_error(bad_usage, "{e.first} and {e.second}: {e.kind.message}")
       io.Error(e) => report_error(file_failed, e.unquoted())
     }
   }

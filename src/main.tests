@@ -62,7 +62,7 @@ test "scores are kept around a letter where varieties differ" with scenarios {
 test "reads in other files support and dispute letters, and aren't packed" with scenarios {
   with_tool(() => {
     write_file("one", fastq_of(long_gene, long_wavering, 1))
-    write_file("same", fastq_of(long_gene, long_wavering, 3))
+    write_file("same", fastq_of(long_gene, long_wavering, 3).replace("@bean", "@pea"))
     expect round_trip("one") == fastq_of(long_gene, long_wavering, 1)
     expect round_trip("one --with same") == fastq_of(long_gene, "A".repeat(131), 1)
 
@@ -82,11 +82,11 @@ test "the number of passes doesn't change the packed file" with scenarios {
 }
 
 test "a file can't be counted twice, or be both counted and overwritten" with scenarios {
-  twice = failure(2, "a file is named twice, so its reads would vouch for themselves")
+  twice = "a file is named twice, so its reads would vouch for themselves"
   with_tool(() => {
     write_file("one", fastq_of(gene, wavering, 1))
-    expect run_command("pack one --with ./one -o out") == twice
-    expect run_command("pack one --with in --with in -o out") == twice
+    expect run_command("pack one --with ./one -o out") == failure(2, "one and ./one: {twice}")
+    expect run_command("pack one --with in --with in -o out") == failure(2, "in and in: {twice}")
     expect run_command("pack one --with in -o in")
       == failure(2, "the output would overwrite an input")
   })
@@ -102,12 +102,19 @@ test "a read can't vouch for itself from a gzipped copy of its file" with scenar
 }
 
 // The files are large, and differ in just one letter if at all, so all of each has to be compared.
+// None of their reads is counted, so they aren't refused for sharing one.
 test "inputs are refused just if two have the same text, however they're stored" with scenarios {
-  text = fastq_of(gene, wavering, 1) + "@{"x".repeat(150_000)}\nA\n+\nI\n"
+  text = fastq_of(gene[..21], wavering[..21], 1) + "@{"x".repeat(150_000)}\nA\n+\nI\n"
   changed_at = each<Int?>(none, 10, 70_000, text.size - 6)
   var twin = copy text.bytes
   if changed_at is some(at) { twin[at] = 'N' }
-  inputs = each("one -w twin", "one -w twin.gz", "- -w twin", "in -w twin.gz -w empty -w one")
+  (inputs, names) = each(
+    ("one -w twin", "one and twin"),
+    ("one -w twin.gz", "one and twin.gz"),
+    ("- -w twin", "standard input and twin"),
+    ("in -w twin.gz -w empty -w one", "twin.gz and one"),
+  )
+
   with_tool(() => {
     write_file("one", text)
     write_file("twin", twin)
@@ -116,7 +123,7 @@ test "inputs are refused just if two have the same text, however they're stored"
     result = run_command("pack {inputs} -o out", input: text)
     if changed_at is none {
       expect result
-        == failure(2, "two inputs are the same, so their reads would vouch for themselves")
+        == failure(2, "{names}: two inputs are the same, so their reads would vouch for themselves")
     } else {
       expect result.exit_code == 0
     }

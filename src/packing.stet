@@ -9,6 +9,7 @@ import ./contexts { Key }
 import ./counts { Counts, Pass, PassCount, Sightings }
 import ./fastq { Form, Reads }
 import ./frames
+import ./overlaps { FirstReads }
 import ./report { Changes, Report }
 import ./smoothing { Histogram, Levels, Limit }
 import ./source { Piece, Source }
@@ -45,22 +46,39 @@ pub fn pack(
 
 // Returns the counts of all the reads, and how often each score occurs in those of `input`.
 fn survey(input: Source, others: [Source], settings: Settings) -> (Counts, Histogram) {
+  var firsts = FirstReads.new()
+  if not others.is_empty() { firsts.add(input) }
+  for other in others { firsts.add(other) }
+
   var counted = Counts.new(), histogram = [0; 256]
   for pass in counts.passes(settings.pass_count) {
-    histogram = count(input, pass, edit counted)
-    for other in others { _ = count(other, pass, edit counted) }
+    histogram = count(input, 0, firsts, pass, edit counted)
+    for i, other in others { _ = count(other, i + 1, firsts, pass, edit counted) }
     counted.finish(pass, settings.rules.min_count)
   }
 
   (counted, histogram)
 }
 
-// Adds the reads to the counts, and returns how often each score occurs in them.
-fn count(input: Source, pass: Pass, edit counted: Counts) -> Histogram {
+// Adds the reads to the counts, and returns how often each score occurs in them. Shared reads are
+// looked for on the way, which saves reading every input once more. `number` is its place in
+// `firsts`.
+fn count(
+  input: Source,
+  number: Size,
+  firsts: FirstReads,
+  pass: Pass,
+  edit counted: Counts,
+) -> Histogram {
   var sightings = List.filled(cores.count(), Sightings.new())
   var histograms = List.filled(sightings.size, [0; 256])
   input.each_batch(sightings.size, batch => {
-    parsed = parallel.map(batch, piece => piece.parse())
+    parsed = parallel.map(batch, piece => {
+      reads = piece.parse()
+      firsts.refuse_shared(number, reads)
+      reads
+    })
+
     count_batch(parsed, pass, edit sightings, edit histograms, edit counted)
   })
 

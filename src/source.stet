@@ -94,10 +94,10 @@ fn Source.bytes_at(self, at: Int, size: Int) -> List<u8> {
 
 // Passes on all of the pieces in order, `batch_size` at a time. They don't depend on `batch_size`.
 // Fails if the file has changed since it was opened, as counts from before would no longer be true.
-pub fn Source.each_batch(
+pub fn Source.each_batch<E>(
   self,
   batch_size: Size,
-  handle: fn([Piece]) fails InvalidPiece | io.Error,
+  handle: fn([Piece]) fails InvalidPiece | io.Error | E,
 ) {
   require batch_size > 0
 
@@ -151,7 +151,9 @@ pub fn Source.each_batch(
 }
 
 // Claims can't name the calls of a parameter, so they name this.
-fn pass_on(batch: [Piece], handle: fn([Piece]) fails InvalidPiece | io.Error) { handle(batch) }
+fn pass_on<E>(batch: [Piece], handle: fn([Piece]) fails InvalidPiece | io.Error | E) {
+  handle(batch)
+}
 
 // Whether the pieces follow each other from `start`, with no gap or overlap.
 spec fn spans(batch: [Piece], start: Int) -> Bool {
