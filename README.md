@@ -128,6 +128,8 @@ The proofs are about runs that finish, and each stops where its line says.
 - Nor is it supported where that many reads have several letters changed, within a stretch of 43,
   however many varieties there are. Insertions and deletions are only tested.
 - Those two need every batch of every file to be counted once in each pass, which is only tested.
+- A read is taken for a counted one just if it has 22 letters in a row of A, C, G or T, and any other
+  read adds to no count. Finding an input's first, and looking for it in the others, is only tested.
 
 **Proved about files**
 - A run writes only its output, and temporary copies that have no name. It doesn't touch the output

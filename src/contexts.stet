@@ -145,6 +145,20 @@ pub Scan is Iterator {
 
 // Whether a read adds to any count.
 pub fn is_counted(letters: [u8]) -> Bool {
+  claim result == any start in 0..letters.size { are_known(letters, start, 22) }
+
+  // So any other read can be given twice, and no count changes.
+  claim every key: Key {
+    every neighbor in 0..8 { result or not shows(letters, key, neighbor) }
+  } by {
+    prove every start in 0..letters.size {
+      if at(letters, start) is some(context) {
+        (context.after == no_neighbor or are_known(letters, start, 22))
+          and (context.before == no_neighbor or are_known(letters, start - 1, 22))
+      }
+    }
+  }
+
   for context in of(letters) {
     if context.after != no_neighbor { return true }
   }
