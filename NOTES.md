@@ -2,29 +2,9 @@
 
 ## Open questions about the spec
 
-- **What makes a letter rare or conflicting?** The spec doesn't say. Here a letter is judged by the
-  21 letters on each side of it, and by how many reads have it, or another letter, next to those.
-  Three reads count as support, unless the user chooses another number.
-- **How much doubt is enough to keep a score?** Differences that lie close together can hide each
-  other near a misread letter, the end of a read or a third variety's difference. Such stretches of up
-  to 43 letters are called unclear, and are kept. That costs about 13% in size for reads of 150
-  letters, but reads of 75 are only a quarter smoothed, and reads of 50 not at all. Is that
-  acceptable, if any are so short?
-- **Is 43 letters enough?** Four or more differences in a wider cluster can still be smoothed. With
-  three varieties that differ at one letter in 50, that was under 0.1% of the scores at real
-  differences, and at one in 300 it was none. A wider stretch would keep more, and smooth less.
-- **Should all of a repeat be kept, if its length differs between varieties?** With 14 As in one and
-  15 in another, the middle of the run is smoothed, as it is for ATATAT. If such markers matter,
-  `--margin 21` keeps nearly all of them, for 8% in size.
-- **Should less be kept around a deletion?** A read that lacks letters that another variety has, or
-  that has such a repeat, is conflicting as far as the next difference on each side, which is often
-  its whole length. That's safe, but costs 4% in size with one in every 2,000 letters.
 - **Are `acgt` and `ACGT` the same letters, when inputs are checked for shared reads?** Here they are,
   since they're counted alike, and a copy in lower case would vouch for its reads. Names must match
   exactly.
-- **What is the limit measured in?** Here it's Phred points, for each score by itself. Packing a
-  file that was unpacked can lower a score by the limit again.
-- **Which format are the reads in?** Here it's FASTQ, with four lines to a read.
 
 ## Rules that must always hold
 

@@ -36,9 +36,10 @@ counted together. Do the same for the second file of a pair.
 | `--margin N` | 3 | How many scores to keep on each side of a rare or conflicting letter |
 | `--passes N` | 1 | Count in up to 1024 passes, to save memory. The result is the same |
 
-To pack or unpack standard input, name it as `-`. FASTQ may be gzipped. `pack` reads its input twice,
-so it first writes a pipe or a gzipped file out in full to `$TMPDIR`. The exit code is 1 for input
-that's invalid or damaged, 2 for a wrong command line, and 3 if a file can't be read or written.
+To pack or unpack standard input, name it as `-`. FASTQ has four lines to a read, and may be gzipped.
+`pack` reads its input twice, so it first writes a pipe or a gzipped file out in full to `$TMPDIR`.
+The exit code is 1 for input that's invalid or damaged, 2 for a wrong command line, and 3 if a file
+can't be read or written.
 
 ### Pipes
 
@@ -80,11 +81,17 @@ A read counts once, and its own letter is in the count. The first of these that 
   Differences could hide each other there.
 - Otherwise it's **supported**, and only then is its score smoothed.
 
-These rules can miss a cluster of differences that's wider than 43 letters, and the middle of a
-repeat whose length differs. NOTES.md says how often, and what helps.
+**Short reads are hardly smoothed,** since most of their letters are unclear. About a quarter of the
+scores are smoothed in reads of 75 letters, and none in reads of 50.
+
+These rules can miss four or more differences in a cluster that's wider than 43 letters. They also
+smooth the middle of a repeat whose length differs between varieties, such as 14 As against 15. **If
+such repeats are markers for you, `--margin 21` is worth it.** It keeps nearly all of them, for about
+8% in size.
 
 Up to eight levels are chosen from the scores that occur. Each run is as long as one level can cover
-within the limit, and a score that has no level within the limit stays as it is.
+within the limit, and a score that has no level within the limit stays as it is. The limit is in Phred
+points, for each score in each run of `pack`. So **packing an unpacked file can lower scores again.**
 
 ## Size and speed
 
