@@ -25,25 +25,31 @@ pub type FirstReads {
 
 data FirstRead { input: Size, letters: List<u8> }
 
-// This ends the search of an input.
+// The search of an input fails with this, so that the rest of it isn't read.
 data Found { name: List<u8>, letters: List<u8> }
 
 pub fn FirstReads.new() -> FirstReads { FirstReads {} }
 
 pub fn FirstReads.add(edit self, input: Source) {
-  input.each_batch(
-    1,
-    batch => for piece in batch {
-      each_read(piece.parse(), (name, letters) => {
-        if contexts.is_counted(letters) { fail Found { name, letters } }
-      })
-    },
-  ) catch Found(found) {
+  if first_counted_read(input) is some(found) {
     first = FirstRead { input: @input_names.size, letters: found.letters }
     @by_name.get_or_insert(found.name, []).push(first)
   }
 
   @input_names.push(input.name)
+}
+
+// It's nearly always in the first piece, so only one is read at a time.
+fn first_counted_read(input: Source) -> Found? {
+  input.each_batch(1, batch => {
+    each_read(batch[0].parse(), (name, letters) => {
+      if contexts.is_counted(letters) { fail Found { name, letters } }
+    })
+  }) catch Found(found) {
+    return found
+  }
+
+  none
 }
 
 // Fails if these reads, which are from the input with this number, have another's first read.

@@ -46,6 +46,7 @@ pub fn pack(
 
 // Returns the counts of all the reads, and how often each score occurs in those of `input`.
 fn survey(input: Source, others: [Source], settings: Settings) -> (Counts, Histogram) {
+  // An input that's alone can't share reads, so it isn't searched.
   var firsts = FirstReads.new()
   if not others.is_empty() { firsts.add(input) }
   for other in others { firsts.add(other) }
