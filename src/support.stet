@@ -235,6 +235,8 @@ simd fn gather_evidence(
       tally = counted.get(context.key)
       right[context.start] = evidence(tally, context.before, rules)
       left[context.start + contexts.size + 1] = evidence(tally, context.after, rules)
+
+      // Those two writes are all that this context adds to the evidence.
       proof one_more_written(
         was.0,
         was.1,
