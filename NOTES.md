@@ -2,9 +2,7 @@
 
 ## Open questions about the spec
 
-- **Are `acgt` and `ACGT` the same letters, when inputs are checked for shared reads?** Here they are,
-  since they're counted alike, and a copy in lower case would vouch for its reads. Names must match
-  exactly.
+None.
 
 ## Rules that must always hold
 
@@ -17,6 +15,9 @@
 7. A run that fails leaves my files as they were, and no run overwrites its own input.
 8. Nothing that comes through a pipe ever replaces a packed file that I have.
 9. If one input has all the reads of another, those reads are never counted twice.
+10. Packing from saved counts gives just what counting those members afresh would give.
+11. A damaged counts file, or one that didn't count these reads, never decides my scores.
+12. A run that an earlier version accepted makes the same packed file, and about as fast.
 
 ## Other rules that a user would notice
 
@@ -27,19 +28,30 @@
   kept. A blank first line, and letters that are wrapped over several lines, are refused.
 - The first mistake in a FASTQ file stops the run, with its file and line.
 - Levels are chosen from the packed file's scores, and not from those of `--with` files.
-- Naming one file twice is refused, even if none of its reads is counted. So is an exact copy that
-  isn't empty, even if it's gzipped or piped. The message names both.
+- Naming one file twice is refused, even if none of its reads is counted. So is an exact copy of
+  FASTQ that isn't empty, even if it's gzipped or piped. The message names both. A packed file is only
+  refused as a copy if it shares reads.
+- A packed file that has been gzipped can be counted too, and takes its packed size in `$TMPDIR`.
 - Shared reads are found while they're counted, so that refusal can come well into a run.
 - An output that's also an input is refused, whether it's named by `--out` or by the shell's `>>`.
 - A socket on standard input counts as a pipe.
 - The file behind a pipe can't be seen. So if `unpack` reads one, an output that exists has to be
-  empty or FASTQ. If `pack -` reads a terminal, or a file that's partly read or opened by `<>`, it has
-  to be empty or packed.
-- An input that changes while it's being packed fails the run. A `--with` file is only watched until
-  it has been counted.
+  empty or FASTQ, and if `members` does, empty or a list of members. If `pack -` reads a terminal, or a
+  file that's partly read or opened by `<>`, it has to be empty or packed.
+- An input that changes while it's being packed fails the run. A `--with` file or an input of `count`
+  is only watched until it has been counted.
 - A run that's killed can leave a hidden file beside `--out`. The next run that saves it removes that.
 - Without `--out`, `pack` won't write to a terminal.
 - `pack` won't send the packed file to the same place as its report, as `2>&1` or nohup would.
+  `count` has no report, but refuses the same.
+- `count` knows a counts file by its first bytes, so it replaces a damaged one. It won't add to one, as
+  `-o /dev/stdout >> COUNTS` would. It looks at its output again as it finishes.
+- An empty file that's named becomes a member with no reads.
+- `members` prints a name byte for byte, even one that has a tab or a line break in it.
+- `members` accepts `-`. Like `--with`, `--counts` takes a pipe only by a name, such as /dev/stdin.
+- A gzipped counts file is another kind of file, and is refused.
+- All of COUNTS is checked first, so damage is reported ahead of a low `--min-count` or "not a member".
+  A `--min-count` that isn't from 2 to 15 is refused for that, before COUNTS is read.
 - Without `--out`, some output may have been printed before a failure, so check the exit code.
 - The packed file is the same on any number of cores.
 - Files that were packed by an earlier version must still unpack.
