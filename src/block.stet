@@ -10,6 +10,7 @@
 import cursor
 import leb128
 import ./fastq { Reads }
+import ./frames
 import ./letters
 import ./names
 import ./rans { Invalid }
@@ -40,6 +41,11 @@ pub fn decode(block: [u8]) -> Reads fails Invalid {
   reads.letters = letters.get(edit input, reads.scores.size)
   if not input.is_at_end() { fail Invalid {} }
   reads
+}
+
+// Returns the block's reads as FASTQ.
+pub fn unpack(block: List<u8>) -> List<u8> {
+  decode(block).text() catch _ { fail frames.Damage.corrupt }
 }
 
 fn parse_lengths(varints: [u8]) -> List<Size> {

@@ -51,11 +51,14 @@ fn Writer.put_checked<E>(edit self, bytes: [u8], add: fn([u8]) fails E) fails E 
 
 pub type Reader { input: io.Reader, checksum: u32 = 0, has_ended: Bool = false }
 
+// Whether a file that begins with these bytes is a packed file, of any version.
+pub fn is_packed(start: [u8]) -> Bool { start.starts_with(signature[..signature.size - 1]) }
+
 pub fn Reader.start(take input: io.Reader) -> Reader {
   var reader = Reader { input }
   _ = reader.input.fill(signature.size)
   found = reader.input.buffered().first_items(signature.size)
-  if not found.starts_with(signature[..signature.size - 1]) { fail Damage.not_packed }
+  if not is_packed(found) { fail Damage.not_packed }
   if found.size < signature.size { fail Damage.cut_short }
   if found != signature { fail Damage.other_version }
   reader.input.skip(signature.size)
@@ -72,6 +75,15 @@ pub fn Reader.next_block(edit self) -> List<u8>? {
   if @input.fill(1) > 0 { fail Damage.trailing_bytes }
   @has_ended = true
   none
+}
+
+// Returns up to `count` blocks. It's only empty once the whole file has been read and found intact.
+pub fn Reader.next_batch(edit self, count: Size) -> List<List<u8>> {
+  require count > 0
+
+  var batch = List<List<u8>>()
+  while batch.size < count and @next_block() is some(block) { batch.push(block) }
+  batch
 }
 
 fn Reader.get_checked(edit self, size: Size) -> List<u8> {

@@ -35,7 +35,7 @@ type Command =
 
 data Pack {
   out: cli.File?,           // where to save the packed file, instead of printing it
-  others: List<cli.File>,   // more reads to count but not pack, such as another variety's
+  others: List<cli.File>,   // more reads to count but not pack, as FASTQ or a packed file
   limit: Limit = 8,         // the most that a score may be lowered by
   min_count: MinCount = 3,  // how many reads it takes to support a letter, or to dispute it
   margin: Size = 3,         // how many scores to keep on each side of a rare or conflicting letter
@@ -75,10 +75,10 @@ fn pack(reads: Path?, options: Pack) {
 
   file = open_input(reads, out, frames.signature)
   other_files = open_others(options.others, file, out)
-  input = source_of(file, is_dash: reads is none)
+  input = source_of(file, is_dash: reads is none, may_be_packed: false)
   var others = List<Source>()
   for other_file in take other_files {
-    other = source_of(other_file)
+    other = source_of(other_file, is_dash: false, may_be_packed: true)
     refuse_copy(input, other)
     for earlier in others { refuse_copy(earlier, other) }
     others.push(other)
@@ -121,10 +121,10 @@ fn open_input(path: Path?, out: Path?, signature: [u8]) -> io.File? {
 }
 
 // A file that's named may be meant to be empty, but an empty pipe is what a failed writer leaves.
-fn source_of(take file: io.File?, is_dash: Bool = false) -> Source {
+fn source_of(take file: io.File?, is_dash: Bool, may_be_packed: Bool) -> Source {
   needs_reads = is_dash or (file is some(opened) and opened.stat().kind is :pipe)
-  input = Source.of(file)
-  if needs_reads and input.size == 0 { fail NoReads { name: input.name } }
+  input = if may_be_packed { Source.of_fastq_or_packed(file) } else { Source.of(file) }
+  if needs_reads and input.is_empty() { fail NoReads { name: input.name } }
   input
 }
 
@@ -231,6 +231,7 @@ fn main() -> u8 {
       source.NotFastq(e) => report_error(bad_input, "{e.name}:{e.line}: {e.problem.message}")
       source.BadGzip(e) =>
         report_error(bad_input, "{e.name}: the gzip data is damaged or cut short")
+      source.BadPacked(e) => report_error(bad_input, "{e.name}: {e.damage.message}")
       NoReads(e) => report_error(bad_input, "{e.name}: no reads")
       frames.Damage(damage) => report_error(bad_input, damage.message)
       Refusal(refusal) => report_error(bad_usage, refusal.message)

@@ -434,11 +434,13 @@ test "inputs are refused just if one has another's first counted read, or is a c
   names =
     List.filled_by(inputs.size, i => if i == 0 and is_piped { "standard input" } else { "f{i}" })
 
+  is_packed = List.filled_by(inputs.size, i => i > 0 and rng.chance(0.3))
+
   var pairs = List<Text>(), arguments = if is_piped { "-" } else { "f0" }
   for j in 1..inputs.size {
     arguments.add(" -w f{j}")
     for i in 0..j {
-      is_copy = texts[i] == texts[j] and not texts[i].is_empty()
+      is_copy = texts[i] == texts[j] and not (texts[i].is_empty() or is_packed[i] or is_packed[j])
       if is_copy
           or has_first_counted(inputs[i], inputs[j])
           or has_first_counted(inputs[j], inputs[i]) {
@@ -448,7 +450,11 @@ test "inputs are refused just if one has another's first counted read, or is a c
   }
 
   with_tool(() => {
-    for i, contents in stored { write_file("f{i}", contents) }
+    for i, contents in stored {
+      write_file("f{i}", contents)
+      if is_packed[i] { write_file("f{i}", packed_copy("f{i}")) }
+    }
+
     result = run_command("pack {arguments} -o out", input: stored[0])
     expect result.exit_code == if pairs.is_empty() { 0 } else { 2 }
     expect pairs.is_empty() or pairs.any(pair => result.stderr.starts_with(pair))
@@ -476,6 +482,65 @@ test "if one input has all the reads of another, they're never counted twice" (s
       expect result == run_command("pack {once} --min-count 2 -o once")
       expect read_file_bytes("doubled") == read_file_bytes("once")
     }
+  })
+}
+
+// Packs a file in a way that changes its scores, and returns what's saved as NAME.scs.
+fn packed_copy(name: Str) -> List<u8> {
+  expect run_command("pack {name} --min-count 2 -o {name}.scs").exit_code == 0
+  read_file_bytes("{name}.scs") else panic("it was just packed")
+}
+
+test "a packed file counts as the FASTQ that it unpacks to" with scenarios {
+  with_tool(() => {
+    write_file("pinto", pinto)
+    write_file("navy", navy)
+    packed = packed_copy("navy")
+    write_file("navy.fq", if each(false, true) { source.gzipped(packed) } else { packed })
+    expected = run_command("pack pinto --with navy -o expected")
+    expect run_command("pack pinto --with navy.fq --passes 2 -o out") == expected
+    expect read_file_bytes("out") == read_file_bytes("expected")
+    expect expected != run_command("pack pinto -o alone")
+  })
+}
+
+test "a packed file is only refused as a copy if it shares reads" with scenarios {
+  is_counted = each(false, true)
+  (inputs, first, second) =
+    each(("a -w a.scs", "a", "a.scs"), ("in -w a.scs -w b.scs", "a.scs", "b.scs"))
+
+  with_tool(() => {
+    write_file("a", fastq_read("r", gene[..if is_counted { 22 } else { 21 }]))
+    write_file("b.scs", packed_copy("a"))
+    result = run_command("pack {inputs} -o out")
+    expect if is_counted { result == shared_reads(first, second) } else { result.exit_code == 0 }
+  })
+}
+
+test "a packed file that's damaged isn't counted, and is named" with scenarios {
+  with_tool(() => {
+    write_file("navy", navy_1 + navy_2)
+    packed = packed_copy("navy")
+    var flipped = copy packed, newer = copy packed
+    flipped[packed.size / 2] ^= 1
+    newer[7] += 1
+    for (damaged, message) in [
+      (flipped, "the packed file is damaged"),
+      (newer, "this was packed by another version of the program"),
+      (copy packed[..packed.size - 16], "the packed file is cut short"),
+      (packed + packed, "there's more data after the end of the packed reads"),
+    ] {
+      write_file("bad", damaged)
+      expect run_command("pack in --with bad") == failure(1, "bad: {message}")
+    }
+  })
+}
+
+test "the reads to be packed can't be packed already" with scenarios {
+  with_tool(() => {
+    _ = packed_copy("in")
+    expect run_command("pack in.scs")
+      == failure(1, "in.scs:1: expected a read's name, beginning with @")
   })
 }
 

@@ -41,7 +41,7 @@ pub fn FirstReads.add(edit self, input: Source) {
 
 // It's nearly always in the first piece, so only one is read at a time.
 fn first_counted_read(input: Source) -> Found? {
-  input.each_batch(1, batch => {
+  input.each_batch_to_count(1, batch => {
     each_read(batch[0].parse(), (name, letters) => {
       if contexts.is_counted(letters) { fail Found { name, letters } }
     })

@@ -73,7 +73,7 @@ fn count(
 ) -> Histogram {
   var sightings = List.filled(cores.count(), Sightings.new())
   var histograms = List.filled(sightings.size, [0; 256])
-  input.each_batch(sightings.size, batch => {
+  input.each_batch_to_count(sightings.size, batch => {
     parsed = parallel.map(batch, piece => {
       reads = piece.parse()
       firsts.refuse_shared(number, reads)
@@ -141,7 +141,7 @@ fn pack_block(piece: Piece, counted: Counts, rules: Rules, levels: Levels) -> Pa
     is_rescored(
       piece.text,
       piece.parse(),
-      unpack_block(result.bytes),
+      block.unpack(result.bytes),
       block.decode(result.bytes).scores,
     )
   }
@@ -193,13 +193,8 @@ pub fn unpack(edit reader: frames.Reader, add: fn([u8]) fails io.Error) {
 
   batch_size = cores.count()
   loop {
-    var batch = List<List<u8>>()
-    while batch.size < batch_size and reader.next_block() is some(packed) { batch.push(packed) }
+    batch = reader.next_batch(batch_size)
     if batch.is_empty() { return }
-    for text in parallel.map(batch, unpack_block) { add(text) }
+    for text in parallel.map(batch, block.unpack) { add(text) }
   }
-}
-
-fn unpack_block(packed: List<u8>) -> List<u8> {
-  block.decode(packed).text() catch _ { fail frames.Damage.corrupt }
 }

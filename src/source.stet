@@ -1,10 +1,14 @@
-// Reads a FASTQ file in pieces of whole reads, as many times as is needed.
+// Reads a FASTQ file in pieces of whole reads, as many times as is needed. Reads that are only
+// to be counted may be in a packed file, whose blocks are unpacked as they're read.
 
 import file_changes
 import gzip
 import io
+import parallel
 import system
+import ./block
 import ./fastq { Reads }
+import ./frames
 
 // A piece becomes a block of the packed file. Larger ones would compress only slightly better.
 const usual_piece_size = 4 << 20
@@ -18,10 +22,12 @@ pub type Source {
   zipped: io.File? = none,  // The user's file, if `file` is a copy that was unzipped from it.
   opened_as: io.Stat,       // How the user's file was at first.
   piece_size: Size = usual_piece_size,
+  is_packed: Bool = false,
 }
 
 pub data NotFastq { name: Text, line: Int, problem: fastq.Problem }
 pub data BadGzip { name: Text }
+pub data BadPacked { name: Text, damage: frames.Damage }
 
 pub type Piece { offset: Size = 0, pub readonly text: List<u8> = [] }
 
@@ -44,6 +50,13 @@ pub fn Source.of(take file: io.File?) -> Source {
 
   unzipped = spool(opened.reader())
   Source { ..unzipped, zipped: opened, opened_as }
+}
+
+// The same for reads that are only to be counted, and so may be packed.
+pub fn Source.of_fastq_or_packed(take file: io.File?) -> Source {
+  var source = Source.of(file)
+  source.is_packed = frames.is_packed(source.bytes_at(0, min(frames.signature.size, source.size)))
+  source
 }
 
 fn Source.of_plain_file(take name: Text, take file: io.File) -> Source {
@@ -77,8 +90,16 @@ fn spool(take input: io.Reader) -> Source {
   Source.of_plain_file(input.name, file)
 }
 
-// Whether the two have the same text, and it isn't empty.
+pub fn Source.is_empty(self) -> Bool {
+  if not @is_packed { return @size == 0 }
+  (frames.Reader.start(@file.reader()).next_block() is none) catch frames.Damage(damage) {
+    fail BadPacked { name: @name, damage }
+  }
+}
+
+// Whether the two are FASTQ with the same text, and it isn't empty.
 pub fn Source.is_copy_of(self, other: Source) -> Bool {
+  if @is_packed or other.is_packed { return false }
   if @size != other.size or @size == 0 { return false }
   for at in 0..@size by compared_at_once {
     size = min(compared_at_once, @size - at)
@@ -90,6 +111,41 @@ pub fn Source.is_copy_of(self, other: Source) -> Bool {
 
 fn Source.bytes_at(self, at: Int, size: Int) -> List<u8> {
   @file.read_exact(at, size) else fail @file.error(:changed)
+}
+
+// Like `each_batch`, but a packed file gives the pieces that it unpacks to.
+pub fn Source.each_batch_to_count<E>(
+  self,
+  batch_size: Size,
+  handle: fn([Piece]) fails InvalidPiece | io.Error | E,
+) {
+  require batch_size > 0
+
+  if not @is_packed { return @each_batch(batch_size, handle) }
+  damage = @unpack_batches(batch_size, handle)
+  @fail_if_changed()
+  if damage is some(found) { fail BadPacked { name: @name, damage: found } }
+}
+
+// Returns the damage that stopped it, if any.
+fn Source.unpack_batches<E>(
+  self,
+  batch_size: Size,
+  handle: fn([Piece]) fails InvalidPiece | io.Error | E,
+) -> frames.Damage? {
+  {
+    var reader = frames.Reader.start(@file.reader())
+    loop {
+      blocks = reader.next_batch(batch_size)
+      if blocks.is_empty() { return none }
+      batch = parallel.map(blocks, packed => Piece { text: block.unpack(packed) })
+
+      // Only valid FASTQ is ever packed.
+      handle(batch) catch InvalidPiece(_) { return :corrupt }
+    }
+  } catch frames.Damage(damage) {
+    return damage
+  }
 }
 
 // Passes on all of the pieces in order, `batch_size` at a time. They don't depend on `batch_size`.

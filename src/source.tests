@@ -130,3 +130,49 @@ test "a line that's missing is the same mistake wherever the pieces end" {
     expect mistake_in(text, piece_size) == mistake_in(text, text.size)
   }
 }
+
+fn packed_source(blocks: [List<u8>]) -> Source {
+  var packed = List<u8>()
+  var writer = frames.Writer.start(bytes => packed.extend(bytes))
+  for each_block in blocks { writer.put(each_block, bytes => packed.extend(bytes)) }
+  writer.finish(bytes => packed.extend(bytes))
+  Fs.files["packed"] = packed
+  Source.of_fastq_or_packed(io.open("packed"))
+}
+
+fn text_to_count(source: Source, batch_size: Size) -> List<u8> {
+  var text = List<u8>()
+  source.each_batch_to_count(batch_size, batch => {
+    for piece in batch { text.append(piece.parse().text()) }
+  })
+
+  text
+}
+
+test "a packed file gives all of its blocks in order, each time that it's read" {
+  text = "{awkward}\n".repeat(3)
+  pieces = pieces_of(source_of(text, 8), 1)
+  source = packed_source(pieces.map(piece => block.encode(fastq.parse(piece))))
+  expect pieces.size > 2
+  for batch_size in 1..=5 { expect text_to_count(source, batch_size) == text.bytes }
+}
+
+test "a block that isn't FASTQ is damage, even if its checksums are right" {
+  reads = fastq.parse("@a\nAC\n+\nII\n")
+  invalid = each(
+    [u8(1), 2, 3].list(),
+    block.encode(Reads { ..reads, lengths: [1] }),
+    block.encode(Reads { ..reads, letters: ['A', '?'] }),
+  )
+
+  expect text_to_count(packed_source([block.encode(reads), invalid]), 1) fails BadPacked {
+    name: "packed",
+    damage: :corrupt,
+  }
+}
+
+test "a packed file that changes between passes is refused" {
+  source = packed_source([block.encode(fastq.parse(awkward))])
+  each(Change.grown, Change.shrunk, Change.rewritten).make("packed")
+  expect text_to_count(source, 2) fails io.Error { reason: :changed, .. }
+}

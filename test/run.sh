@@ -55,3 +55,10 @@ expect_exit 2 sh -c '"$PROGRAM" pack reads.fastq > mixed.scs 2>&1'
 expect_exit 1 sh -c ': | "$PROGRAM" pack reads.fastq --with /dev/stdin -o new.scs'
 grep -q '/dev/stdin: no reads' err
 test ! -e new.scs
+
+# Nor does a packed file with no reads, if it's piped.
+"$PROGRAM" pack /dev/null -o none.scs
+expect_exit 0 "$PROGRAM" pack reads.fastq --with none.scs
+expect_exit 1 sh -c 'cat none.scs | "$PROGRAM" pack reads.fastq --with /dev/stdin -o new.scs'
+grep -q '/dev/stdin: no reads' err
+test ! -e new.scs

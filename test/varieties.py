@@ -12,8 +12,8 @@ rng = random.Random(1)
 complement = bytes.maketrans(b"ACGT", b"TGCA")
 
 
-def run(*args, cores="4", piped=None, exit_code=0):
-    env = dict(os.environ, STET_CORES=cores)
+def run(*args, cores="4", piped=None, temp=".", exit_code=0):
+    env = dict(os.environ, STET_CORES=cores, TMPDIR=os.path.abspath(temp))
     command = [os.environ["PROGRAM"], *args]
     result = subprocess.run(command, input=piped, env=env, capture_output=True)
     assert result.returncode == exit_code, (args, result.stderr)
@@ -65,6 +65,15 @@ text = open("first", "rb").read()
 open("second.gz", "wb").write(gzip.compress(open("second", "rb").read(), 1))
 for piped in text, gzip.compress(text, 1):
     assert run("pack", "-", "--with", "second.gz", piped=piped).stdout == packed.stdout
+
+# A packed file counts as its FASTQ does, and needs no temporary folder unless it's piped.
+run("pack", "second", "-o", "second.scs")
+assert run("pack", "first", "--with", "second.scs", temp="missing").stdout == packed.stdout
+piped = open("second.scs", "rb").read()
+assert run("pack", "first", "-w", "/dev/stdin", "--passes", "2", piped=piped).stdout == packed.stdout
+run("pack", "first", "--with", "/dev/stdin", piped=piped, temp="missing", exit_code=3)
+refused = run("pack", "first", "--with", "/dev/stdin", piped=piped[:-16], exit_code=1)
+assert refused.stdout == b"" and b" /dev/stdin: " in refused.stderr
 
 # A shared read is found however far into a file it is, and however many uncounted reads come first.
 uncounted = b"@n\n%s\n+\n%s\n" % (b"N" * READ, b"#" * READ) * READS
