@@ -70,25 +70,18 @@ fn pack(reads: Path?, options: Pack) {
   if out is none and Terminal.is_terminal(:output) { fail Refusal.binary_to_screen }
   refuse_to_mix_in_report(out)
 
-  has_pipe = is_pipe(reads) or options.others.any(other => is_pipe(other.path()))
+  var paths: List<Path?> = [reads]
+  for other in options.others { paths.push(other.path()) }
+  has_pipe = paths.any(is_pipe)
   if has_pipe { refuse_to_replace(out) }
 
-  file = open_input(reads, out, frames.signature)
-  other_files = open_others(options.others, file, out)
-  input = source_of(file, is_dash: reads is none, may_be_packed: false)
-  var others = List<Source>()
-  for other_file in take other_files {
-    other = source_of(other_file, is_dash: false, may_be_packed: true)
-    refuse_copy(input, other)
-    for earlier in others { refuse_copy(earlier, other) }
-    others.push(other)
-  }
-
+  files = open_inputs(paths, out, frames.signature)
+  inputs = sources_of(paths, files, first_may_be_packed: false)
   rules = Rules { min_count: options.min_count, margin: options.margin }
   settings = packing.Settings { limit: options.limit, rules, pass_count: options.passes }
   var report = ""
   io.save_or_print(out, add => {
-    report = packing.pack(input, others, settings, add).text()
+    report = packing.pack(inputs, settings, add).text()
 
     // A run can take hours, in which another may have saved the same file.
     if has_pipe and not is_written_directly(out) { refuse_to_replace(out) }
@@ -105,6 +98,21 @@ fn unpack(packed: Path?, out: Path?) {
 
   var reader = frames.Reader.start(input)
   io.save_or_print(out, add => packing.unpack(edit reader, add))
+}
+
+// Every file is opened before any is read, so that a mistake in a name is reported at once.
+fn open_inputs(paths: [Path?], out: Path?, signature: [u8]) -> List<io.File?> {
+  var files = List<io.File?>()
+  for path in paths {
+    file = open_input(path, out, signature)
+    for earlier in files {
+      if earlier is some(first) and file is some(second) { refuse_same_file(first, second) }
+    }
+
+    files.push(file)
+  }
+
+  files
 }
 
 // With no path, this opens standard input, and returns none if that isn't a file.
@@ -128,18 +136,19 @@ fn source_of(take file: io.File?, is_dash: Bool, may_be_packed: Bool) -> Source 
   input
 }
 
-// Every file is opened before any is read, so that a mistake in a name is reported at once.
-fn open_others(names: [cli.File], input: io.File?, out: Path?) -> List<io.File> {
-  var files = List<io.File>()
-  for name in names {
-    file = io.open(name.path())
-    refuse_to_overwrite(file, out, frames.signature)
-    if input is some(first) { refuse_same_file(first, file) }
-    for earlier in files { refuse_same_file(earlier, file) }
-    files.push(file)
+fn sources_of(
+  paths: [Path?],
+  take files: List<io.File?>,
+  first_may_be_packed: Bool,
+) -> List<Source> {
+  var inputs = List<Source>()
+  for i, file in take files {
+    input = source_of(file, is_dash: paths[i] is none, may_be_packed: i > 0 or first_may_be_packed)
+    for earlier in inputs { refuse_copy(earlier, input) }
+    inputs.push(input)
   }
 
-  files
+  inputs
 }
 
 fn refuse_to_overwrite(input: io.File, out: Path?, signature: [u8]) {

@@ -13,20 +13,18 @@ import ./overlaps { FirstReads }
 import ./report { Changes, Report }
 import ./smoothing { Histogram, Levels, Limit }
 import ./source { Piece, Source }
-import ./support { Rules, Support }
+import ./support { MinCount, Rules, Support }
 
 pub data Settings { limit: Limit, rules: Rules, pass_count: PassCount }
 
-// The reads of `others` are counted, but not packed.
-pub fn pack(
-  input: Source,
-  others: [Source],
-  settings: Settings,
-  add: fn([u8]) fails io.Error,
-) -> Report {
+// The first input is packed, and the others are only counted.
+pub fn pack(inputs: [Source], settings: Settings, add: fn([u8]) fails io.Error) -> Report {
+  require not inputs.is_empty()
+
   claim if succeeds { result.levels.limit == settings.limit }
 
-  (counted, histogram) = survey(input, others, settings)
+  input = inputs[0]
+  (counted, histogram) = survey(inputs, settings.rules.min_count, settings.pass_count)
   levels = Levels.choose(histogram, settings.limit)
 
   var report = Report { levels, min_count: settings.rules.min_count, fastq_size: input.size }
@@ -44,18 +42,22 @@ pub fn pack(
   Report { ..report, packed_size: writer.size }
 }
 
-// Returns the counts of all the reads, and how often each score occurs in those of `input`.
-fn survey(input: Source, others: [Source], settings: Settings) -> (Counts, Histogram) {
+// Returns the counts of all the reads, and how often each score occurs in those of the first input.
+fn survey(inputs: [Source], min_count: MinCount, pass_count: PassCount) -> (Counts, Histogram) {
   // An input that's alone can't share reads, so it isn't searched.
   var firsts = FirstReads.new()
-  if not others.is_empty() { firsts.add(input) }
-  for other in others { firsts.add(other) }
+  if inputs.size > 1 {
+    for input in inputs { firsts.add(input) }
+  }
 
   var counted = Counts.new(), histogram = [0; 256]
-  for pass in counts.passes(settings.pass_count) {
-    histogram = count(input, 0, firsts, pass, edit counted)
-    for i, other in others { _ = count(other, i + 1, firsts, pass, edit counted) }
-    counted.finish(pass, settings.rules.min_count)
+  for pass in counts.passes(pass_count) {
+    for number, input in inputs {
+      scores = count(input, number, firsts, pass, edit counted)
+      if number == 0 { histogram = scores }
+    }
+
+    counted.finish(pass, min_count)
   }
 
   (counted, histogram)

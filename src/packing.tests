@@ -37,12 +37,8 @@ test "reads in many blocks come back in order, smoothed just where all the reads
   input = source.source_of(fastq_of(own, before), rng.between(100, 900), "own")
   other_text = fastq_of(others, others.map(letters => letters.map(_ => u8('~'))))
   var packed = List<u8>()
-  report = pack(
-    input,
-    [source.source_of(other_text, 300, "other")],
-    settings,
-    bytes => packed.extend(bytes),
-  )
+  inputs = [input, source.source_of(other_text, 300, "other")]
+  report = pack(inputs, settings, bytes => packed.extend(bytes))
 
   plain = PlainCounts.of(reads)
   after = own.map(letters => {
@@ -58,8 +54,7 @@ test "reads in many blocks come back in order, smoothed just where all the reads
 
 test "levels are chosen from the scores of every piece, each counted once" {
   text = "ABCDEFGHI".bytes.map(score => "@r\nAC\n+\n{Char(score)}#\n").join("")
-  settings = Settings { limit: 8, rules: Rules { min_count: 3, margin: 3 }, pass_count: each(1, 3) }
-  (_, histogram) = survey(source.source_of(text, 16), [], settings)
+  (_, histogram) = survey([source.source_of(text, 16)], 3, each(1, 3))
   expect histogram[..] == List.filled_by(256, i => if i == '#' { 9 } else { Int('A' <= i <= 'I') })
 }
 
@@ -78,7 +73,7 @@ test "a damaged file of many blocks is refused, and no wrong read comes out firs
   text = List.filled_by(9, i => "@r{i}\nACGT\n+\nII#5\n").join("")
   settings = Settings { limit: 8, rules: Rules { min_count: 3, margin: 3 }, pass_count: 1 }
   var packed = List<u8>()
-  _ = pack(source.source_of(text, 20), [], settings, bytes => packed.extend(bytes))
+  _ = pack([source.source_of(text, 20)], settings, bytes => packed.extend(bytes))
   expect unpacked(packed) == text.bytes
 
   for at in 0..packed.size {
