@@ -9,7 +9,7 @@ part proofs/counts, proofs/seen
 import ./contexts { Key, Neighbor }
 import ./fastq { letters_of_read }
 
-const shard_count = 1 << (contexts.key_bits - 32)
+pub const shard_count = 1 << (contexts.key_bits - 32)
 const bucket_size = 8
 const prefetch_distance = 16
 
@@ -49,6 +49,11 @@ fn Tally.enough(self, min_count: Count) -> u32 {
   even | odd
 }
 
+// Zeroes the counts that are below `min_count`, which can neither support a letter nor dispute one.
+fn Tally.trimmed(self, min_count: Count) -> Tally {
+  Tally { bits: @bits & (@enough(min_count) *% max_count) }
+}
+
 // For each neighbor, the counts of the other three letters on its side.
 const rivals: [u32; 9] = [
   0x0000_fff0, 0x0000_ff0f, 0x0000_f0ff, 0x0000_0fff,
@@ -76,7 +81,7 @@ data Bucket {
   tallies: [u32; bucket_size] = [0; bucket_size],
 }
 
-type Shard { buckets: List<Bucket> = [Bucket {}], used: Size = 0 }
+pub type Shard { buckets: List<Bucket> = [Bucket {}], used: Size = 0 }
   claim is_searchable(@buckets)
 
 // The low 32 bits of a key, and a one in the place of each count that a read adds to.
@@ -315,6 +320,42 @@ simd fn Shard.rebuild(edit self, slots: Size, min_count: Count) {
   }
 
   @buckets = buckets
+}
+
+// The low 32 bits of a key, and its tally, as they're saved.
+pub data Entry { key: u32, tally: Tally } where tally.bits != 0
+
+// Returns a shard's counts that are at least `min_count`. They're in the order of their keys, since
+// their order in the table depends on how they were counted.
+pub fn Counts.entries(self, number: Size, min_count: Count) -> List<Entry> {
+  require number < shard_count
+
+  var entries = List<Entry>()
+  for bucket in @shards[number].buckets {
+    for k, bits in bucket.tallies {
+      tally = Tally { bits }.trimmed(min_count)
+      if tally.bits != 0 { entries.push(Entry { key: bucket.keys[k], tally }) }
+    }
+  }
+
+  entries.sort_by_int(entry => entry.key)
+  entries
+}
+
+pub fn Shard.of(entries: [Entry]) -> Shard {
+  var buckets = List.filled(3 * entries.size / 2 / bucket_size + 1, Bucket {})
+  for entry in entries {
+    (at, slot) = position(buckets, entry.key)
+    put(edit buckets, at, slot, entry.key, entry.tally.bits)
+  }
+
+  Shard { buckets, used: entries.size }
+}
+
+pub fn Counts.of(take shards: List<Shard>) -> Counts {
+  require shards.size == shard_count
+
+  Counts { shards }
 }
 
 // What some reads add to the counts, sorted by shard.

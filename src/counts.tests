@@ -112,3 +112,29 @@ test "a count stops at 15" {
   expect count_of_poly_a(List.filled(14, copy "T".repeat(30).bytes)) == 14
   expect count_of_poly_a(List.filled(40, copy "T".repeat(30).bytes)) == 15
 }
+
+fn all_entries(counts: Counts, min_count: Count) -> List<List<Entry>> {
+  List.filled_by(shard_count, number => counts.entries(number, min_count))
+}
+
+test "a table that's made from the entries has just the counts that were enough" (seed: Int) {
+  reads = samples.mixed_reads(seed, 40)
+  min_count = u8(random.new(seed).between(2, 15))
+  counts = count_reads(reads)
+  restored = Counts.of(all_entries(counts, min_count).map(entries => Shard.of(entries)))
+  for letters in reads {
+    for context in contexts.of(letters) {
+      for n in 0..8 {
+        count = counts.get(context.key).count(u8(n))
+        expect restored.get(context.key).count(u8(n)) == if count >= min_count { count } else { 0 }
+      }
+    }
+  }
+}
+
+test "the entries don't depend on the order of the reads, or on the passes" {
+  var rng = random.new(1)
+  reads = List.filled_by(40, _ => samples.random_letters(edit rng, 150))
+  expect all_entries(count_reads(reads + reads, 2), 2)
+    == all_entries(count_reads(reads.reversed() + reads, 2, 3), 2)
+}
