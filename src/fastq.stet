@@ -27,6 +27,17 @@ pub data Reads {
   layouts: List<u8> = [],  // Each read has a Layout, and after `other` comes its Spacing.
 }
 
+// Passes on each read's name, without its line ending, and its letters.
+pub fn Reads.each_read<E>(self, handle: fn([u8], [u8]) fails E) fails E {
+  var names = @names[..], letters = @letters[..]
+  for length in @lengths {
+    name = names[..names.find_or_end('\n')]
+    handle(name.strip_suffix("\r") else name, letters[..length])
+    names = names[name.size + 1..]
+    letters = letters[length..]
+  }
+}
+
 // The letters of one read, given two of the columns.
 pub spec fn letters_of_read(letters: [u8], lengths: [Size], number: Int) -> [u8] {
   if not 0 <= number < lengths.size { return [] }

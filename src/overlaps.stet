@@ -42,7 +42,7 @@ pub fn FirstReads.add(edit self, input: Source) {
 // It's nearly always in the first piece, so only one is read at a time.
 fn first_counted_read(input: Source) -> Found? {
   input.each_batch_to_count(1, batch => {
-    each_read(batch[0].parse(), (name, letters) => {
+    batch[0].parse().each_read((name, letters) => {
       if contexts.is_counted(letters) { fail Found { name, letters } }
     })
   }) catch Found(found) {
@@ -55,7 +55,7 @@ fn first_counted_read(input: Source) -> Found? {
 // Fails if these reads, which are from the input with this number, have another's first read.
 pub fn FirstReads.refuse_shared(self, input: Size, reads: Reads) fails Overlap {
   if @by_name.is_empty() { return }
-  each_read(reads, (name, letters) => {
+  reads.each_read((name, letters) => {
     firsts = @by_name.get(name) else return
     for first in firsts {
       // The counts ignore case, so a copy in lower case would vouch for the read too.
@@ -68,15 +68,4 @@ pub fn FirstReads.refuse_shared(self, input: Size, reads: Reads) fails Overlap {
       }
     }
   })
-}
-
-// Passes on each read's name, without its line ending, and its letters.
-fn each_read<E>(reads: Reads, handle: fn([u8], [u8]) fails E) fails E {
-  var names = reads.names[..], letters = reads.letters[..]
-  for length in reads.lengths {
-    name = names[..names.find_or_end('\n')]
-    handle(name.strip_suffix("\r") else name, letters[..length])
-    names = names[name.size + 1..]
-    letters = letters[length..]
-  }
 }
