@@ -183,7 +183,8 @@ inline fn roll_backward(packed: Key, code: u8) -> Key {
 }
 
 // Mixes the letters into a key's high bits, which choose its place in a table. Multiplying by an
-// odd number can be undone, so different contexts never share a key.
+// odd number can be undone, so different contexts never share a key. Counts files hold keys and
+// neighbors, so changing either takes a new version of their format.
 fn scramble(packed: u64) -> Key { (packed *% 0x278_dde6_e5fd) & key_mask }
 
 // Whether a read has this neighbor beside this key. This is what's counted.

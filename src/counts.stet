@@ -327,11 +327,11 @@ pub data Entry { key: u32, tally: Tally } where tally.bits != 0
 
 // Returns a shard's counts that are at least `min_count`. They're in the order of their keys, since
 // their order in the table depends on how they were counted.
-pub fn Counts.entries(self, number: Size, min_count: Count) -> List<Entry> {
-  require number < shard_count
+pub fn Counts.entries(self, shard: Size, min_count: Count) -> List<Entry> {
+  require shard < shard_count
 
   var entries = List<Entry>()
-  for bucket in @shards[number].buckets {
+  for bucket in @shards[shard].buckets {
     for k, bits in bucket.tallies {
       tally = Tally { bits }.trimmed(min_count)
       if tally.bits != 0 { entries.push(Entry { key: bucket.keys[k], tally }) }
@@ -341,6 +341,8 @@ pub fn Counts.entries(self, number: Size, min_count: Count) -> List<Entry> {
   entries.sort_by_int(entry => entry.key)
   entries
 }
+
+pub fn Counts.key_count(self, shard: Size) -> Size { @shards[shard].used }
 
 pub fn Shard.of(entries: [Entry]) -> Shard {
   var buckets = List.filled(3 * entries.size / 2 / bucket_size + 1, Bucket {})

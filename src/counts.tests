@@ -113,7 +113,7 @@ test "a count stops at 15" {
   expect count_of_poly_a(List.filled(40, copy "T".repeat(30).bytes)) == 15
 }
 
-fn all_entries(counts: Counts, min_count: Count) -> List<List<Entry>> {
+pub fn all_entries(counts: Counts, min_count: Count) -> List<List<Entry>> {
   List.filled_by(shard_count, number => counts.entries(number, min_count))
 }
 

@@ -1,4 +1,5 @@
-// A packed file is a signature, a frame for each block, and an empty frame that marks the end.
+// A packed file or a counts file is a signature, a frame for each block, and an empty frame that
+// marks the end.
 //
 //   le64   the block's size
 //   le32   a checksum, so that a damaged size is never acted on
@@ -11,21 +12,38 @@
 import crc
 import io
 
-// The last byte is the version of the format.
-pub const signature: [u8] = [0x89, 'S', 'C', 'S', '\r', '\n', 0x1a, 1]
-
-pub table Damage | message: Str {
-  not_packed     | "this isn't a packed file"
-  other_version  | "this was packed by another version of the program"
-  cut_short      | "the packed file is cut short"
-  corrupt        | "the packed file is damaged"
-  trailing_bytes | "there's more data after the end of the packed reads"
+// A signature's last byte is the version of the format.
+pub table Kind | signature: [u8] {
+  packed       | [0x89, 'S', 'C', 'S', '\r', '\n', 0x1a, 1]
+  counts       | [0x89, 'C', 'N', 'T', '\r', '\n', 0x1a, 1]
 }
 
-pub type Writer { checksum: u32 = 0, pub readonly size: Int = signature.size }
+pub const signature_size = 8
 
-pub fn Writer.start<E>(add: fn([u8]) fails E) -> Writer fails E {
-  add(signature)
+// Whether a file that begins with these bytes is of this kind, in any version.
+pub fn Kind.matches(self, start: [u8]) -> Bool {
+  start.starts_with(@signature[..signature_size - 1])
+}
+
+pub type Damage = other_kind | other_version | cut_short | corrupt | trailing_bytes
+
+pub table message(kind: Kind, damage: Damage) -> Str {
+  :packed | :other_kind     => "this isn't a packed file"
+  :packed | :other_version  => "this was packed by another version of the program"
+  :packed | :cut_short      => "the packed file is cut short"
+  :packed | :corrupt        => "the packed file is damaged"
+  :packed | :trailing_bytes => "there's more data after the end of the packed reads"
+  :counts | :other_kind     => "this isn't a counts file"
+  :counts | :other_version  => "this was counted by another version of the program"
+  :counts | :cut_short      => "the counts file is cut short"
+  :counts | :corrupt        => "the counts file is damaged"
+  :counts | :trailing_bytes => "there's more data after the end of the counts"
+}
+
+pub type Writer { checksum: u32 = 0, pub readonly size: Int = signature_size }
+
+pub fn Writer.start<E>(kind: Kind, add: fn([u8]) fails E) -> Writer fails E {
+  add(kind.signature)
   Writer {}
 }
 
@@ -51,17 +69,14 @@ fn Writer.put_checked<E>(edit self, bytes: [u8], add: fn([u8]) fails E) fails E 
 
 pub type Reader { input: io.Reader, checksum: u32 = 0, has_ended: Bool = false }
 
-// Whether a file that begins with these bytes is a packed file, of any version.
-pub fn is_packed(start: [u8]) -> Bool { start.starts_with(signature[..signature.size - 1]) }
-
-pub fn Reader.start(take input: io.Reader) -> Reader {
+pub fn Reader.start(kind: Kind, take input: io.Reader) -> Reader {
   var reader = Reader { input }
-  _ = reader.input.fill(signature.size)
-  found = reader.input.buffered().first_items(signature.size)
-  if not is_packed(found) { fail Damage.not_packed }
-  if found.size < signature.size { fail Damage.cut_short }
-  if found != signature { fail Damage.other_version }
-  reader.input.skip(signature.size)
+  _ = reader.input.fill(signature_size)
+  found = reader.input.buffered().first_items(signature_size)
+  if not kind.matches(found) { fail Damage.other_kind }
+  if found.size < signature_size { fail Damage.cut_short }
+  if found != kind.signature { fail Damage.other_version }
+  reader.input.skip(signature_size)
   reader
 }
 

@@ -4,7 +4,7 @@ with Fs, Disk, FileInfo, FileControl = FakeDisk.new(), Stdin = system.FakeStdin.
 
 fn framed(blocks: [Str]) -> List<u8> {
   var file = List<u8>()
-  var writer = Writer.start(bytes => file.extend(bytes))
+  var writer = Writer.start(:packed, bytes => file.extend(bytes))
   for block in blocks { writer.put(block, bytes => file.extend(bytes)) }
   writer.finish(bytes => file.extend(bytes))
   expect writer.size == file.size
@@ -13,7 +13,7 @@ fn framed(blocks: [Str]) -> List<u8> {
 
 fn blocks_of(file: [u8]) -> List<Text> {
   Fs.files["packed"] = copy file
-  var reader = Reader.start(io.reader("packed")), blocks = List<Text>()
+  var reader = Reader.start(:packed, io.reader("packed")), blocks = List<Text>()
   while reader.next_block() is some(block) { blocks.push(block.utf8_lossy()) }
   blocks
 }
@@ -29,7 +29,7 @@ test "a change to any byte is refused" {
     var damaged = copy file
     damaged[at] ^= 0x10
     expected: Damage = if at < 7 {
-      :not_packed
+      :other_kind
     } else if at == 7 {
       :other_version
     } else {
@@ -44,13 +44,13 @@ test "a large block that's damaged is refused before it's returned" {
   var file = framed(["x".repeat(100_000)])
   file[each(20, 70_000, 100_019)] ^= 1
   Fs.files["packed"] = file
-  var reader = Reader.start(io.reader("packed"))
+  var reader = Reader.start(:packed, io.reader("packed"))
   expect reader.next_block() fails Damage.corrupt
 }
 
 test "a file that's cut short anywhere, or has more after it, is refused" {
   file = framed(["one", "two"])
-  for size in 0..7 { expect damage_of(file[..size]) == :not_packed }
+  for size in 0..7 { expect damage_of(file[..size]) == :other_kind }
   for size in 7..file.size { expect damage_of(file[..size]) == :cut_short }
   expect damage_of(file + file) == :trailing_bytes
 }

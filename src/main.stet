@@ -75,7 +75,7 @@ fn pack(reads: Path?, options: Pack) {
   has_pipe = paths.any(is_pipe)
   if has_pipe { refuse_to_replace(out) }
 
-  files = open_inputs(paths, out, frames.signature)
+  files = open_inputs(paths, out, frames.Kind.packed.signature)
   inputs = sources_of(paths, files, first_may_be_packed: false)
   rules = Rules { min_count: options.min_count, margin: options.margin }
   settings = packing.Settings { limit: options.limit, rules, pass_count: options.passes }
@@ -96,7 +96,7 @@ fn unpack(packed: Path?, out: Path?) {
     none => io.stdin()
   }
 
-  var reader = frames.Reader.start(input)
+  var reader = frames.Reader.start(:packed, input)
   io.save_or_print(out, add => packing.unpack(edit reader, add))
 }
 
@@ -240,9 +240,10 @@ fn main() -> u8 {
       source.NotFastq(e) => report_error(bad_input, "{e.name}:{e.line}: {e.problem.message}")
       source.BadGzip(e) =>
         report_error(bad_input, "{e.name}: the gzip data is damaged or cut short")
-      source.BadPacked(e) => report_error(bad_input, "{e.name}: {e.damage.message}")
+      source.BadPacked(e) =>
+        report_error(bad_input, "{e.name}: {frames.message(:packed, e.damage)}")
       NoReads(e) => report_error(bad_input, "{e.name}: no reads")
-      frames.Damage(damage) => report_error(bad_input, damage.message)
+      frames.Damage(damage) => report_error(bad_input, frames.message(:packed, damage))
       Refusal(refusal) => report_error(bad_usage, refusal.message)
       Overlap(e) => report_error(bad_usage, "{e.first} and {e.second}: {e.kind.message}")
       io.Error(e) => report_error(file_failed, e.unquoted())

@@ -28,7 +28,7 @@ pub fn pack(inputs: [Source], settings: Settings, add: fn([u8]) fails io.Error) 
   levels = Levels.choose(histogram, settings.limit)
 
   var report = Report { levels, min_count: settings.rules.min_count, fastq_size: input.size }
-  var writer = frames.Writer.start(add)
+  var writer = frames.Writer.start(:packed, add)
   input.each_batch(cores.count(), batch => {
     blocks = parallel.map(batch, piece => pack_block(piece, counted, settings.rules, levels))
     for packed in blocks {

@@ -7,7 +7,7 @@ with Fs, Disk, FileInfo, FileControl = FakeDisk.new(), Stdin = system.FakeStdin.
 
 fn unpack_to(edit text: List<u8>, packed: [u8]) {
   Fs.files["packed"] = copy packed
-  var reader = frames.Reader.start(io.reader("packed"))
+  var reader = frames.Reader.start(:packed, io.reader("packed"))
   unpack(edit reader, bytes => text.extend(bytes))
 }
 
@@ -62,7 +62,7 @@ test "a block that's invalid is refused, even if its checksums are right" {
   reads = fastq.parse("@a\nAC\n+\nII\n")
   invalid = each([u8(1), 2, 3].list(), block.encode(Reads { ..reads, lengths: [1] }))
   var packed = List<u8>()
-  var writer = frames.Writer.start(bytes => packed.extend(bytes))
+  var writer = frames.Writer.start(:packed, bytes => packed.extend(bytes))
   writer.put(block.encode(reads), bytes => packed.extend(bytes))
   writer.put(invalid, bytes => packed.extend(bytes))
   writer.finish(bytes => packed.extend(bytes))

@@ -55,7 +55,8 @@ pub fn Source.of(take file: io.File?) -> Source {
 // The same for reads that are only to be counted, and so may be packed.
 pub fn Source.of_fastq_or_packed(take file: io.File?) -> Source {
   var source = Source.of(file)
-  source.is_packed = frames.is_packed(source.bytes_at(0, min(frames.signature.size, source.size)))
+  source.is_packed =
+    frames.Kind.packed.matches(source.bytes_at(0, min(frames.signature_size, source.size)))
   source
 }
 
@@ -92,7 +93,7 @@ fn spool(take input: io.Reader) -> Source {
 
 pub fn Source.is_empty(self) -> Bool {
   if not @is_packed { return @size == 0 }
-  (frames.Reader.start(@file.reader()).next_block() is none) catch frames.Damage(damage) {
+  (frames.Reader.start(:packed, @file.reader()).next_block() is none) catch frames.Damage(damage) {
     fail BadPacked { name: @name, damage }
   }
 }
@@ -134,7 +135,7 @@ fn Source.unpack_batches<E>(
   handle: fn([Piece]) fails InvalidPiece | io.Error | E,
 ) -> frames.Damage? {
   {
-    var reader = frames.Reader.start(@file.reader())
+    var reader = frames.Reader.start(:packed, @file.reader())
     loop {
       blocks = reader.next_batch(batch_size)
       if blocks.is_empty() { return none }

@@ -133,7 +133,7 @@ test "a line that's missing is the same mistake wherever the pieces end" {
 
 fn packed_source(blocks: [List<u8>]) -> Source {
   var packed = List<u8>()
-  var writer = frames.Writer.start(bytes => packed.extend(bytes))
+  var writer = frames.Writer.start(:packed, bytes => packed.extend(bytes))
   for each_block in blocks { writer.put(each_block, bytes => packed.extend(bytes)) }
   writer.finish(bytes => packed.extend(bytes))
   Fs.files["packed"] = packed
