@@ -105,6 +105,15 @@ fn decode_shards(block: List<u8>) -> List<Shard> {
   shards.map(entries => Shard.of(entries))
 }
 
+// How the text of a header begins.
+pub const listing_start = "min-count "
+
+// What `members` prints. The names are as they were given, so this needn't be UTF-8.
+pub fn Header.listing(self) -> List<u8> {
+  concat(["{listing_start}{@min_count}\n"])
+    + @members.flat_map(member => concat(["{member.reads.read_count}\t", member.name, "\n"]))
+}
+
 fn Header.encode(self) -> List<u8> {
   var out: List<u8> = [@min_count]
   for member in @members {

@@ -1,10 +1,13 @@
 // smoother pack READS -o PACKED
 // smoother unpack PACKED -o READS
+// smoother count INPUT... -o COUNTS
+// smoother members COUNTS
 import cli
 import cores
 import io
 import system
 import ./counts { PassCount }
+import ./counts_file
 import ./fastq
 import ./frames
 import ./overlaps { Overlap }
@@ -30,8 +33,10 @@ claim before io.save_or_print(out, _) {
 
 // Shrinks the confidence scores of DNA reads, by flattening them where other reads agree.
 type Command =
-  | pack(reads: cli.FileOrDash, Pack)       // smooth and compress FASTQ, which may be gzipped
+  | pack(reads: cli.FileOrDash, Pack)  // smooth and compress FASTQ, which may be gzipped
   | unpack(packed: cli.FileOrDash, Unpack)  // turn a packed file back into FASTQ
+  | count(inputs: Inputs, Counting)  // count FASTQ and packed files together, and save the counts
+  | members(counts: cli.FileOrDash)  // list the inputs that a counts file was made from
 
 data Pack {
   out: cli.File?,           // where to save the packed file, instead of printing it
@@ -46,6 +51,14 @@ data Unpack {
   out: cli.File?,  // where to save the reads, instead of printing them
 }
 
+type Inputs = List<cli.FileOrDash> where it.size > 0
+
+data Counting {
+  out: cli.File,            // where to save the counts
+  min_count: MinCount = 3,  // the lowest --min-count that they can be packed with
+  passes: PassCount = 1,    // count in N passes, which is slower but takes less memory
+}
+
 Command is cli.Cli
 
 Pack is cli.Cli {
@@ -53,6 +66,7 @@ Pack is cli.Cli {
 }
 
 Unpack is cli.Cli { out as "-o --out FILE" }
+Counting is cli.Cli { out as "-o --out FILE" }
 
 // Something that the command line asks for, but that would do harm.
 table Refusal      | message: Str {
@@ -61,14 +75,17 @@ table Refusal      | message: Str {
   output_exists    | "the output exists, and with a pipe the old file has to be removed first"
   binary_to_screen | "a packed file can't be shown on a terminal, so name one with --out"
   report_in_output | "the report would be mixed into the packed file, so name that with --out"
+  errors_in_output | "the counts can't be saved in the same place as error messages"
+  dash_twice       | "- is named twice, so its reads would vouch for themselves"
 }
 
 data NoReads { name: Text }
+data NotReplaceable { name: Text }
 
 fn pack(reads: Path?, options: Pack) {
   out = options.out?.path()
   if out is none and Terminal.is_terminal(:output) { fail Refusal.binary_to_screen }
-  refuse_to_mix_in_report(out)
+  if is_also_stderr(out) { fail Refusal.report_in_output }
 
   var paths: List<Path?> = [reads]
   for other in options.others { paths.push(other.path()) }
@@ -91,13 +108,41 @@ fn pack(reads: Path?, options: Pack) {
 }
 
 fn unpack(packed: Path?, out: Path?) {
-  input = match take open_input(packed, out, fastq.signature) {
-    some(file) => file.into_reader()
-    none => io.stdin()
-  }
-
+  input = reader_of(open_input(packed, out, fastq.signature))
   var reader = frames.Reader.start(:packed, input)
   io.save_or_print(out, add => packing.unpack(edit reader, add))
+}
+
+fn count(paths: [Path?], options: Counting) {
+  out = options.out.path()
+  refuse_all_but_counts(out)
+  if is_also_stderr(out) { fail Refusal.errors_in_output }
+  if paths.count(path => path is none) > 1 { fail Refusal.dash_twice }
+
+  has_pipe = paths.any(is_pipe)
+  if has_pipe { refuse_to_replace(out) }
+
+  files = open_inputs(paths, out, frames.Kind.counts.signature)
+  inputs = sources_of(paths, files, first_may_be_packed: true)
+  io.save_or_print(out, add => {
+    counts_file.save(packing.count_library(inputs, options.min_count, options.passes), add)
+
+    // As in `pack`, another run may have saved the same file by now.
+    if not is_written_directly(out) {
+      refuse_all_but_counts(out)
+      if has_pipe { refuse_to_replace(out) }
+    }
+  })
+}
+
+fn list_members(counts: Path?) {
+  header = counts_file.load_header(reader_of(open_input(counts, none, counts_file.listing_start)))
+  io.save_or_print(none, add => add(header.listing()))
+}
+
+fn reader_of(take file: io.File?) -> io.Reader {
+  some(opened) = take file else return io.stdin()
+  opened.into_reader()
 }
 
 // Every file is opened before any is read, so that a mistake in a name is reported at once.
@@ -183,10 +228,25 @@ fn is_written_directly(out: Path?) -> Bool {
 // it's empty, or is the kind of file that this command makes.
 fn refuse_other_kinds(out: Path?, signature: [u8]) {
   path = out else "/dev/stdout"
-  if not has_contents(path) { return }
+  if has_contents(path) and start_of(path, signature.size) != signature {
+    fail Refusal.may_be_input
+  }
+}
+
+// `count -o *.scs` would make a packed file the output. One that the shell opened isn't replaced
+// but added to, which would ruin even a counts file.
+fn refuse_all_but_counts(out: Path) {
+  if not has_contents(out) { return }
+  if is_written_directly(out)
+      or not frames.Kind.counts.matches(start_of(out, frames.signature_size)) {
+    fail NotReplaceable { name: out.display() }
+  }
+}
+
+fn start_of(path: Path, size: Size) -> List<u8> {
   var existing = io.reader(path)
-  _ = existing.fill(signature.size)
-  if not existing.buffered().starts_with(signature) { fail Refusal.may_be_input }
+  _ = existing.fill(size)
+  existing.buffered().first_items(size)
 }
 
 // Returns the file that the shell has pointed standard output at, as in `pack reads >> reads`.
@@ -196,12 +256,10 @@ fn redirected_output() -> io.Stat? {
 }
 
 // nohup and `2>&1` send standard error wherever standard output goes. Only /dev/null can take both.
-fn refuse_to_mix_in_report(out: Path?) {
-  output = io.stat(out else "/dev/stdout") else return
-  errors = io.stat("/dev/stderr") else return
-  if output.is_same_file(errors) and output.kind is not :char_device {
-    fail Refusal.report_in_output
-  }
+fn is_also_stderr(out: Path?) -> Bool {
+  output = io.stat(out else "/dev/stdout") else return false
+  errors = io.stat("/dev/stderr") else return false
+  output.is_same_file(errors) and output.kind is not :char_device
 }
 
 fn refuse_same_file(first: io.File, second: io.File) {
@@ -220,6 +278,8 @@ fn run(command: Command) {
   match command {
     :pack(reads, options) => pack(reads.path(), options)
     :unpack(packed, options) => unpack(packed.path(), options.out?.path())
+    :count(inputs, options) => count(inputs.map(input => input.path()), options)
+    :members(counts) => list_members(counts.path())
   }
 }
 
@@ -242,9 +302,13 @@ fn main() -> u8 {
         report_error(bad_input, "{e.name}: the gzip data is damaged or cut short")
       source.BadPacked(e) =>
         report_error(bad_input, "{e.name}: {frames.message(:packed, e.damage)}")
+      counts_file.BadCounts(e) =>
+        report_error(bad_input, "{e.name}: {frames.message(:counts, e.damage)}")
       NoReads(e) => report_error(bad_input, "{e.name}: no reads")
       frames.Damage(damage) => report_error(bad_input, frames.message(:packed, damage))
       Refusal(refusal) => report_error(bad_usage, refusal.message)
+      NotReplaceable(e) =>
+        report_error(bad_usage, "{e.name}: count only replaces an empty file or a counts file")
       Overlap(e) => report_error(bad_usage, "{e.first} and {e.second}: {e.kind.message}")
       io.Error(e) => report_error(file_failed, e.unquoted())
     }

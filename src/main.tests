@@ -544,6 +544,130 @@ test "the reads to be packed can't be packed already" with scenarios {
   })
 }
 
+test "count saves its members in order, with their numbers of reads" with scenarios {
+  with_tool(() => {
+    write_file("navy", navy_1 + navy_2)
+    _ = packed_copy("navy")
+    write_file("empty", "")
+    write_file("many.gz", source.gzipped("@\nA\n+\nI\n".repeat(1000)))
+    expect run_command("count navy.scs ./in - empty many.gz --min-count 4 -o beans", input: pinto_1)
+      == CommandResult {}
+    listing = "min-count 4\n2\tnavy.scs\n3\t./in\n1\tstandard input\n0\tempty\n1000\tmany.gz\n"
+    expect run_command("members beans") == CommandResult { stdout: listing }
+  })
+}
+
+fn saved_counts(arguments: Str) -> List<u8> {
+  expect run_command("count {arguments} -o beans") == CommandResult {}
+  read_file_bytes("beans") else panic("it was just saved")
+}
+
+test "the counts file is the same in any number of passes, and from a packed file" with scenarios {
+  with_tool(() => {
+    write_file("pinto", pinto)
+    write_file("navy", navy)
+    expected = saved_counts("pinto navy")
+    expect saved_counts("pinto navy --passes 7") == expected
+    write_file("navy", packed_copy("navy"))
+    expect saved_counts("pinto navy") == expected
+    expect saved_counts("pinto navy --min-count 15").size < expected.size
+  })
+}
+
+test "count refuses the inputs that pack does" with scenarios {
+  (first, second, exit_code) = each(
+    ("in", "./in", 2),
+    ("in", "copy", 2),
+    ("in", "merged", 2),
+    ("merged", "in.scs", 2),
+    ("in", "bad", 1),
+    ("in", "short.gz", 1),
+    ("in", "short.scs", 1),
+    ("in", "beans", 1),
+    ("beans", "in", 1),
+    ("-", "in", 1),
+    ("in", "missing", 3),
+  )
+
+  text = fastq_of(gene, wavering, 3)
+  with_tool(() => {
+    write_file("copy", text)
+    write_file("merged", navy_1 + text)
+    write_file("bad", "@a\nACGT\n+\nIII\n")
+    write_file("short.gz", source.gzipped(navy_1)[..20])
+    write_file("short.scs", packed_copy("in")[..30])
+    _ = saved_counts("in")
+    refused = run_command("count {first} {second} -o out")
+    expect refused == run_command("pack {first} --with {second} -o out")
+    expect refused.exit_code == exit_code and read_file_bytes("out") is none
+  })
+}
+
+test "a mistaken command line for count is refused" with scenarios {
+  with_tool(() => {
+    for arguments in [
+      "in",
+      "-o out",
+      "- - -o out",
+      "in -o out --min-count 1",
+      "in -o out --passes 0",
+    ] {
+      expect run_command("count {arguments}", input: pinto_1).exit_code == 2
+    }
+
+    expect read_file_bytes("out") is none
+  })
+}
+
+fn not_replaceable(name: Str) -> CommandResult {
+  failure(2, "{name}: count only replaces an empty file or a counts file")
+}
+
+test "count only replaces an empty file or a counts file" with scenarios {
+  with_tool(() => {
+    counted = saved_counts("in")
+    for earlier in [counted[..0], counted[..], counted[..20]] {
+      write_file("beans", earlier)
+      expect saved_counts("in") == counted
+    }
+
+    // The input is missing, so the refusal can't have waited for it to be counted.
+    for earlier in [pinto_packed, navy_1.bytes, "x".bytes] {
+      write_file("out", earlier)
+      expect run_command("count missing -o out") == not_replaceable("out")
+      expect read_file_bytes("out") == earlier
+    }
+
+    expect run_command("count in -o in") == not_replaceable("in")
+    expect run_command("count in beans -o beans")
+      == failure(2, "the output would overwrite an input")
+    expect run_command("count - -o beans", input: pinto_1) == output_exists
+    expect read_file_bytes("beans") == counted
+  })
+}
+
+test "a file that's saved while count reads a pipe isn't replaced" with scenarios {
+  (command, refusal) = each(("pack", not_replaceable("out")), ("count", output_exists))
+  with_tool(() => {
+    piped = start_command("count - -o out")
+    piped.type_text(pinto_1)
+    _ = tasks.sleep(1s)
+    expect run_command("{command} in -o out").exit_code == 0
+    expected = read_file_bytes("out")
+
+    piped.close_input()
+    expect piped.wait_for_exit(10s) == 2 and piped.stderr() == refusal.stderr
+    expect read_file_bytes("out") == expected
+  })
+}
+
+test "whatever fails, the counts file is the old one or the whole new one" with scenarios {
+  with_tool(() => {
+    _ = saved_counts("in --min-count 4")
+    check_all_or_nothing("count in -o beans")
+  })
+}
+
 test "whatever fails, the output is the old file or the whole new one" with scenarios {
   with_tool(() => {
     write_file("out", "precious")

@@ -4,11 +4,14 @@
 import cores
 import io
 import parallel
+import system
 import ./block
 import ./contexts { Key }
 import ./counts { Counts, Pass, PassCount, Sightings }
+import ./counts_file { Header, Library }
 import ./fastq { Form, Reads }
 import ./frames
+import ./members { Fingerprint, Member }
 import ./overlaps { FirstReads }
 import ./report { Changes, Report }
 import ./smoothing { Histogram, Levels, Limit }
@@ -24,7 +27,7 @@ pub fn pack(inputs: [Source], settings: Settings, add: fn([u8]) fails io.Error) 
   claim if succeeds { result.levels.limit == settings.limit }
 
   input = inputs[0]
-  (counted, histogram) = survey(inputs, settings.rules.min_count, settings.pass_count)
+  (counted, histogram) = survey(inputs, settings.rules.min_count, settings.pass_count, (_, _) => {})
   levels = Levels.choose(histogram, settings.limit)
 
   var report = Report { levels, min_count: settings.rules.min_count, fastq_size: input.size }
@@ -42,8 +45,22 @@ pub fn pack(inputs: [Source], settings: Settings, add: fn([u8]) fails io.Error) 
   Report { ..report, packed_size: writer.size }
 }
 
+pub fn count_library(inputs: [Source], min_count: MinCount, pass_count: PassCount) -> Library {
+  var found =
+    inputs.map(input => Member { name: system.raw_name_bytes(input.name), reads: Fingerprint {} })
+  (counted, _) =
+    survey(inputs, min_count, pass_count, (number, batch) => found[number].reads.add(batch))
+  Library { header: Header { min_count, members: found }, counted }
+}
+
 // Returns the counts of all the reads, and how often each score occurs in those of the first input.
-fn survey(inputs: [Source], min_count: MinCount, pass_count: PassCount) -> (Counts, Histogram) {
+// `see` is shown each input's reads once and in order, with the input's number.
+fn survey(
+  inputs: [Source],
+  min_count: MinCount,
+  pass_count: PassCount,
+  see: fn(Size, [Reads]),
+) -> (Counts, Histogram) {
   // An input that's alone can't share reads, so it isn't searched.
   var firsts = FirstReads.new()
   if inputs.size > 1 {
@@ -51,9 +68,10 @@ fn survey(inputs: [Source], min_count: MinCount, pass_count: PassCount) -> (Coun
   }
 
   var counted = Counts.new(), histogram = [0; 256]
-  for pass in counts.passes(pass_count) {
+  for i, pass in counts.passes(pass_count) {
     for number, input in inputs {
-      scores = count(input, number, firsts, pass, edit counted)
+      scores =
+        count(input, number, firsts, pass, edit counted, batch => if i == 0 { see(number, batch) })
       if number == 0 { histogram = scores }
     }
 
@@ -72,6 +90,7 @@ fn count(
   firsts: FirstReads,
   pass: Pass,
   edit counted: Counts,
+  see: fn([Reads]),
 ) -> Histogram {
   var sightings = List.filled(cores.count(), Sightings.new())
   var histograms = List.filled(sightings.size, [0; 256])
@@ -82,6 +101,7 @@ fn count(
       reads
     })
 
+    see(parsed)
     count_batch(parsed, pass, edit sightings, edit histograms, edit counted)
   })
 

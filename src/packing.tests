@@ -54,7 +54,7 @@ test "reads in many blocks come back in order, smoothed just where all the reads
 
 test "levels are chosen from the scores of every piece, each counted once" {
   text = "ABCDEFGHI".bytes.map(score => "@r\nAC\n+\n{Char(score)}#\n").join("")
-  (_, histogram) = survey([source.source_of(text, 16)], 3, each(1, 3))
+  (_, histogram) = survey([source.source_of(text, 16)], 3, each(1, 3), (_, _) => {})
   expect histogram[..] == List.filled_by(256, i => if i == '#' { 9 } else { Int('A' <= i <= 'I') })
 }
 
@@ -84,5 +84,15 @@ test "a damaged file of many blocks is refused, and no wrong read comes out firs
       expect unpack_to(edit printed, damaged) fails frames.Damage
       expect text.bytes.starts_with(printed)
     }
+  }
+}
+
+test "each member's fingerprint has all of its pieces once, in any number of passes" {
+  texts = ["a", "b"].map(name => List.filled_by(9, i => "@{name}{i}\nAC\n+\nII\n").join(""))
+  inputs = [source.source_of(texts[0], 20, "a"), source.source_of(texts[1], 50, "b")]
+  for i, member in count_library(inputs, 3, each(1, 3)).header.members {
+    var whole = Fingerprint {}
+    whole.add([fastq.parse(texts[i])])
+    expect member == Member { name: copy inputs[i].name.bytes, reads: whole }
   }
 }
