@@ -7,7 +7,7 @@ import cores
 import io
 import system
 import ./counts { PassCount }
-import ./counts_file
+import ./counts_file { Library }
 import ./fastq
 import ./frames
 import ./overlaps { Overlap }
@@ -35,16 +35,20 @@ claim before io.save_or_print(out, _) {
 type Command =
   | pack(reads: cli.FileOrDash, Pack)  // smooth and compress FASTQ, which may be gzipped
   | unpack(packed: cli.FileOrDash, Unpack)  // turn a packed file back into FASTQ
-  | count(inputs: Inputs, Counting)  // count FASTQ and packed files together, and save the counts
+  | count(input: Inputs, Counting)  // count FASTQ and packed files together, and save the counts
   | members(counts: cli.FileOrDash)  // list the inputs that a counts file was made from
 
+const default_min_count = 3
+
 data Pack {
-  out: cli.File?,           // where to save the packed file, instead of printing it
-  others: List<cli.File>,   // more reads to count but not pack, as FASTQ or a packed file
-  limit: Limit = 8,         // the most that a score may be lowered by
-  min_count: MinCount = 3,  // how many reads it takes to support a letter, or to dispute it
-  margin: Size = 3,         // how many scores to keep on each side of a rare or conflicting letter
-  passes: PassCount = 1,    // count in N passes, which is slower but takes less memory
+  out: cli.File?,          // where to save the packed file, instead of printing it
+  others: List<cli.File>,  // more reads to count but not pack, as FASTQ or a packed file
+  counts: cli.File?,       // judge by the counts that `count` saved, of which READS is a member
+  limit: Limit = 8,        // the most that a score may be lowered by
+  // the reads that it takes to support or dispute a letter (3, or as counted)
+  min_count: MinCount?,
+  margin: Size = 3,       // how many scores to keep on each side of a rare or conflicting letter
+  passes: PassCount = 1,  // count in N passes, which is slower but takes less memory
 }
 
 data Unpack {
@@ -54,15 +58,18 @@ data Unpack {
 type Inputs = List<cli.FileOrDash> where it.size > 0
 
 data Counting {
-  out: cli.File,            // where to save the counts
-  min_count: MinCount = 3,  // the lowest --min-count that they can be packed with
-  passes: PassCount = 1,    // count in N passes, which is slower but takes less memory
+  out: cli.File,  // where to save the counts
+  min_count: MinCount = default_min_count,  // the lowest --min-count that they can be packed with
+  passes: PassCount = 1,  // count in N passes, which is slower but takes less memory
 }
 
 Command is cli.Cli
 
 Pack is cli.Cli {
-  out as "-o --out FILE", others as "-w --with FILE", limit as "-l --limit POINTS"
+  out as "-o --out FILE",
+  others as "-w --with FILE",
+  limit as "-l --limit POINTS",
+  counts as "--counts FILE"
 }
 
 Unpack is cli.Cli { out as "-o --out FILE" }
@@ -76,6 +83,7 @@ table Refusal      | message: Str {
   binary_to_screen | "a packed file can't be shown on a terminal, so name one with --out"
   report_in_output | "the report would be mixed into the packed file, so name that with --out"
   errors_in_output | "the counts can't be saved in the same place as error messages"
+  with_and_counts  | "--with can't be used beside --counts, so count those reads as a member"
   dash_twice       | "- is named twice, so its reads would vouch for themselves"
 }
 
@@ -83,22 +91,35 @@ data NoReads { name: Text }
 data NotReplaceable { name: Text }
 
 fn pack(reads: Path?, options: Pack) {
+  if options.counts is not none and not options.others.is_empty() { fail Refusal.with_and_counts }
+
   out = options.out?.path()
   if out is none and Terminal.is_terminal(:output) { fail Refusal.binary_to_screen }
   if is_also_stderr(out) { fail Refusal.report_in_output }
 
   var paths: List<Path?> = [reads]
   for other in options.others { paths.push(other.path()) }
-  has_pipe = paths.any(is_pipe)
+  counts_path = options.counts?.path()
+  has_pipe = paths.any(is_pipe) or (counts_path is not none and is_pipe(counts_path))
   if has_pipe { refuse_to_replace(out) }
 
   files = open_inputs(paths, out, frames.Kind.packed.signature)
+  var library: Library? = none
+  if counts_path is not none {
+    file = open_input(counts_path, out, frames.Kind.packed.signature)
+    library = counts_file.load(reader_of(file))
+  }
+
   inputs = sources_of(paths, files, first_may_be_packed: false)
-  rules = Rules { min_count: options.min_count, margin: options.margin }
+  min_count = options.min_count else library?.header.min_count else default_min_count
+  rules = Rules { min_count, margin: options.margin }
   settings = packing.Settings { limit: options.limit, rules, pass_count: options.passes }
   var report = ""
   io.save_or_print(out, add => {
-    report = packing.pack(inputs, settings, add).text()
+    report = match library {
+      some(saved) => packing.pack_member(inputs[0], saved, settings, add).text()
+      none => packing.pack(inputs, settings, add).text()
+    }
 
     // A run can take hours, in which another may have saved the same file.
     if has_pipe and not is_written_directly(out) { refuse_to_replace(out) }
@@ -309,6 +330,9 @@ fn main() -> u8 {
       Refusal(refusal) => report_error(bad_usage, refusal.message)
       NotReplaceable(e) =>
         report_error(bad_usage, "{e.name}: count only replaces an empty file or a counts file")
+      packing.NotMember(e) => report_error(bad_usage, "{e.name}: not a member of these counts")
+      packing.MinCountTooLow(e) =>
+        report_error(bad_usage, "--min-count must be at least {e.lowest} with these counts")
       Overlap(e) => report_error(bad_usage, "{e.first} and {e.second}: {e.kind.message}")
       io.Error(e) => report_error(file_failed, e.unquoted())
     }

@@ -661,6 +661,174 @@ test "a file that's saved while count reads a pipe isn't replaced" with scenario
   })
 }
 
+fn not_member(name: Str) -> CommandResult { failure(2, "{name}: not a member of these counts") }
+
+fn wavering_read(name: Str, letters: Str) -> Text {
+  "@{name}\n{letters}\n+\n{"IE".repeat(letters.size / 2)}\n"
+}
+
+test "a library is counted once, and a variety is packed from its counts" with scenarios {
+  left = "CGGAACCTGGGGACATATAGCCTAATGATTACACGAGAATCCGCCAGTTG"
+    + "CCGGAACGTGATCGACCTAGAGACCGACACCTCTATCAGTACTCAAAGTT"
+  right = "ACTTGAGCGCTTACTCTGGGACCGGATCACTGGTTTCGTTGCCGGAGTTT"
+    + "TGTCACCTGGGAGGCACCGAACGTGTCACCAGCACTACCACATGGACGT"
+  own = "ACTTAGTCGGTGGCGCCCCAAGCATCTGCTTCAGTGTCGCCCCCTAACTG"
+    + "ATTTCGCATTATACAAAGCAACTGAGGCGGTGGCGCCGGCTCTGTGCCGT"
+  (pinto_gene, navy_gene) = (left + "G" + right, left + "T" + right)
+  part = wavering_read("pinto.1", pinto_gene) + wavering_read("pinto.2", own)
+  with_tool(() => {
+    write_file("pinto.fq", part + wavering_read("pinto.3", own))
+    write_file("part.fq", part)
+    write_file(
+      "navy.fq",
+      wavering_read("navy.1", navy_gene)
+        + wavering_read("navy.2", samples.other_strand(navy_gene).utf8_lossy()),
+    )
+
+    expect run_command("pack navy.fq -o navy.scs").exit_code == 0
+    expect run_command("count pinto.fq navy.scs -o beans.counts") == CommandResult {}
+    expect run_command("members beans.counts").stdout == "min-count 3\n3\tpinto.fq\n2\tnavy.scs\n"
+    expect run_command("pack pinto.fq --counts beans.counts -o pinto.scs").exit_code == 0
+    expect run_command("unpack pinto.scs").stdout
+      == "@pinto.1\n{pinto_gene}\n+\n{"E".repeat(98)}IEIEI{"E".repeat(97)}\n"
+        + wavering_read("pinto.2", own)
+        + wavering_read("pinto.3", own)
+
+    navy_packed = read_file_bytes("navy.scs")
+    expect run_command("pack part.fq --counts beans.counts -o part.scs") == not_member("part.fq")
+    expect run_command("count -o navy.scs pinto.scs") == not_replaceable("navy.scs")
+    expect run_command("pack navy.fq --with pinto.scs --with navy.scs -o again.scs")
+      == shared_reads("navy.fq", "navy.scs")
+    expect read_file_bytes("navy.scs") == navy_packed
+    expect read_file_bytes("part.scs") is none and read_file_bytes("again.scs") is none
+  })
+}
+
+fn scored_fastq(edit rng: random.Rng, name: Str, reads: [List<u8>]) -> Text {
+  var text = ""
+  for i, letters in reads {
+    scores = letters.map(_ => u8(rng.between(35, 74)))
+    text.add("@{name}.{i}\n{letters.utf8_lossy()}\n+\n{scores.utf8_lossy()}\n")
+  }
+
+  text
+}
+
+test "packing from saved counts gives just what naming the other members does" (seed: Int)
+    with scenarios {
+  var rng = random.new(seed)
+  varieties = samples.mixed_reads(seed, 60).chunks(20).list()
+  counted_at = rng.between(2, 6)
+  min_count = if rng.chance(0.5) { counted_at } else { rng.between(counted_at, 15) }
+  options = "--limit {rng.below(20)} --margin {rng.below(5)} --passes {rng.between(1, 3)}"
+  chosen = if min_count == counted_at and rng.chance(0.5) { "" } else { " --min-count {min_count}" }
+  own = rng.below(3)
+  with_tool(() => {
+    for i, reads in varieties { write_file("f{i}", scored_fastq(edit rng, "f{i}", reads)) }
+    _ = saved_counts("f0 f1 f2 --min-count {counted_at}")
+
+    // The reads that are packed have other scores than those that were counted.
+    write_file("own", scored_fastq(edit rng, "f{own}", varieties[own]))
+    others = "-w f{(own + 1) % 3} -w f{(own + 2) % 3}"
+    expected = run_command("pack own {others} {options} --min-count {min_count} -o expected")
+    for i in 0..3 { write_file("f{i}", "gone") }
+    expect run_command("pack own --counts beans {options}{chosen} -o out") == expected
+    expect expected.exit_code == 0 and read_file_bytes("out") == read_file_bytes("expected")
+  })
+}
+
+test "reads are packed from counts just if they're one member's" (seed: Int) with scenarios {
+  var rng = random.new(seed)
+  first = random_samples(edit rng)
+  second = random_samples(edit rng).map(sample => Sample { ..sample, name: "{sample.name}/2" })
+  var shuffled = copy first
+  rng.shuffle(edit shuffled)
+  with_tool(() => {
+    write_file("first", random_fastq(edit rng, first))
+    write_file("second", random_fastq(edit rng, second))
+    _ = saved_counts("first second")
+    for reads in [
+      in_upper_case(first),
+      second,
+      shuffled,
+      first + second,
+      copy first.first_items(2),
+      copy second.last_items(2),
+      random_samples(edit rng),
+    ] {
+      write_file("reads", random_fastq(edit rng, reads))
+      write_file("out", "precious")
+      result = run_command("pack reads --counts beans -o out")
+      if [first, second].any(member => in_upper_case(member) == in_upper_case(reads)) {
+        expect result.exit_code == 0
+      } else {
+        expect result == not_member("reads") and read_file("out") == "precious"
+      }
+    }
+  })
+}
+
+fn in_upper_case(reads: [Sample]) -> List<Sample> {
+  reads.map(sample => Sample { ..sample, letters: sample.letters.upper_ascii() })
+}
+
+test "a harmful or mistaken command line with --counts is refused" with scenarios {
+  with_tool(() => {
+    counted = saved_counts("in --min-count 5")
+    write_file("navy", navy_1)
+    expect run_command("pack in --counts beans --min-count 4")
+      == failure(2, "--min-count must be at least 5 with these counts")
+    expect run_command("pack navy --counts beans") == not_member("navy")
+    expect run_command("pack in --counts beans --with navy -o out").exit_code == 2
+    expect run_command("pack in --counts beans -o ./beans")
+      == failure(2, "the output would overwrite an input")
+    expect read_file_bytes("beans") == counted and read_file_bytes("out") is none
+  })
+}
+
+test "a damaged counts file, or any other kind, is named, and nothing is written" with scenarios {
+  with_tool(() => {
+    counted = saved_counts("in")
+    var flipped = copy counted, newer = copy counted
+    flipped[counted.size - 30] ^= 1
+    newer[7] += 1
+    for (damaged, message) in [
+      (flipped, "the counts file is damaged"),
+      (newer, "this was counted by another version of the program"),
+      (copy counted[..counted.size - 16], "the counts file is cut short"),
+      (counted + [0], "there's more data after the end of the counts"),
+      (source.gzipped(counted), "this isn't a counts file"),
+      (copy pinto_packed, "this isn't a counts file"),
+      ([], "this isn't a counts file"),
+    ] {
+      write_file("bad", damaged)
+      for command in ["members bad", "pack in --counts bad", "pack in --counts bad -o out"] {
+        expect run_command(command) == failure(1, "bad: {message}")
+      }
+    }
+
+    expect run_command("pack in --counts in") == failure(1, "in: this isn't a counts file")
+    expect run_command("pack beans --counts beans")
+      == failure(1, "beans:1: expected a read's name, beginning with @")
+    expect read_file_bytes("out") is none
+  })
+}
+
+test "packing while the counts are saved again uses the old ones or the new" with scenarios {
+  with_tool(() => {
+    _ = saved_counts("in")
+    check_concurrent("pack in --counts beans -o out", "count in --min-count 4 -o beans")
+  })
+}
+
+test "whatever fails, reads are packed from counts whole or not at all" with scenarios {
+  with_tool(() => {
+    _ = saved_counts("in")
+    write_file("out", "precious")
+    check_all_or_nothing("pack in --counts beans -o out")
+  })
+}
+
 test "whatever fails, the counts file is the old one or the whole new one" with scenarios {
   with_tool(() => {
     _ = saved_counts("in --min-count 4")

@@ -26,8 +26,52 @@ pub fn pack(inputs: [Source], settings: Settings, add: fn([u8]) fails io.Error) 
 
   claim if succeeds { result.levels.limit == settings.limit }
 
-  input = inputs[0]
   (counted, histogram) = survey(inputs, settings.rules.min_count, settings.pass_count, (_, _) => {})
+  write_packed(inputs[0], counted, histogram, settings, add)
+}
+
+pub data NotMember { name: Text }
+pub data MinCountTooLow { lowest: MinCount }
+
+// Packs by saved counts. The input is still read twice, first for its fingerprint and its scores.
+pub fn pack_member(
+  input: Source,
+  library: Library,
+  settings: Settings,
+  add: fn([u8]) fails io.Error,
+) -> Report {
+  lowest = library.header.min_count
+  if settings.rules.min_count < lowest { fail MinCountTooLow { lowest } }
+
+  (reads, histogram) = identify(input)
+  if not library.header.members.any(member => member.reads == reads) {
+    fail NotMember { name: input.name }
+  }
+
+  write_packed(input, library.counted, histogram, settings, add)
+}
+
+// Returns the reads' fingerprint, and how often each score occurs in them.
+fn identify(input: Source) -> (Fingerprint, Histogram) {
+  var fingerprint = Fingerprint {}, histograms = List.filled(cores.count(), [0; 256])
+  input.each_batch(histograms.size, batch => {
+    parsed = parallel.map(batch, piece => piece.parse())
+    parallel.each_index(parsed.size, k => add_scores(edit histograms[k], parsed[k].scores))
+    fingerprint.add(parsed)
+  })
+
+  (fingerprint, total_of(histograms))
+}
+
+fn write_packed(
+  input: Source,
+  counted: Counts,
+  histogram: Histogram,
+  settings: Settings,
+  add: fn([u8]) fails io.Error,
+) -> Report {
+  claim if succeeds { result.levels.limit == settings.limit }
+
   levels = Levels.choose(histogram, settings.limit)
 
   var report = Report { levels, min_count: settings.rules.min_count, fastq_size: input.size }
@@ -105,6 +149,10 @@ fn count(
     count_batch(parsed, pass, edit sightings, edit histograms, edit counted)
   })
 
+  total_of(histograms)
+}
+
+fn total_of(histograms: [Histogram]) -> Histogram {
   var total = [0; 256]
   for score in 0..256 { total[score] = histograms.sum(histogram => histogram[score]) }
   total
