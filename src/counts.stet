@@ -51,6 +51,12 @@ fn Tally.enough(self, min_count: Count) -> u32 {
 
 // Zeroes the counts that are below `min_count`, which can neither support a letter nor dispute one.
 fn Tally.trimmed(self, min_count: Count) -> Tally {
+  claim every n in 0..8 {
+    result.count(u8(n)) == if @count(u8(n)) >= min_count { @count(u8(n)) } else { 0 }
+  } by bits
+
+  claim if @bits == 0 { result.bits == 0 } by bits
+
   Tally { bits: @bits & (@enough(min_count) *% max_count) }
 }
 
@@ -96,14 +102,14 @@ pub spec fn Counts.tally(self, key: Key) -> Tally {
   Tally { bits: stored(@shards[shard_of(key)].buckets, u32.wrap(key)) }
 }
 
-// Whether each count is how many of these reads show it, up to 15. A context may have been
-// forgotten if none of its counts comes to `min_count`.
+// Whether each count is how many of these reads show it, up to 15. One that doesn't come to
+// `min_count` may have been forgotten.
 pub spec fn Counts.are_exact(self, reads: [List<u8>], min_count: Count) -> Bool {
   every key: Key {
     every n in 0..8 {
       showing = reads.count(letters => contexts.shows(letters, key, n))
       @tally(key).count(u8(n)) == min(showing, max_count)
-        or (@tally(key).bits == 0 and showing < min_count)
+        or (@tally(key).count(u8(n)) == 0 and showing < min_count)
     }
   }
 }
@@ -330,9 +336,15 @@ pub data Entry { key: u32, tally: Tally } where tally.bits != 0
 pub fn Counts.entries(self, shard: Size, min_count: Count) -> List<Entry> {
   require shard < shard_count
 
+  claim @has_entries(shard, min_count, result)
+
   var entries = List<Entry>()
-  for bucket in @shards[shard].buckets {
+  buckets = @shards[shard].buckets[..]
+  for number, bucket in buckets {
     for k, bits in bucket.tallies {
+      invariant are_listed(buckets, bucket_size * number + k, min_count, entries)
+
+      proof one_more_slot(buckets, number, k)
       tally = Tally { bits }.trimmed(min_count)
       if tally.bits != 0 { entries.push(Entry { key: bucket.keys[k], tally }) }
     }
@@ -344,9 +356,35 @@ pub fn Counts.entries(self, shard: Size, min_count: Count) -> List<Entry> {
 
 pub fn Counts.key_count(self, shard: Size) -> Size { @shards[shard].used }
 
+// Whether these are all of a shard's counts that are at least `min_count`, and nothing else.
+pub spec fn Counts.has_entries(self, shard: Int, min_count: Count, entries: [Entry]) -> Bool {
+  found = @shards.get(shard) else return false
+  are_listed(found.buckets, bucket_size * found.buckets.size, min_count, entries)
+}
+
+// Whether this has the counts of that shard that are at least `min_count`, and no others.
+pub spec fn Shard.restores(self, counted: Counts, shard: Int, min_count: Count) -> Bool {
+  original = counted.shards.get(shard) else return false
+  every key: u32 {
+    stored(@buckets, key) == Tally { bits: stored(original.buckets, key) }.trimmed(min_count).bits
+  }
+}
+
 pub fn Shard.of(entries: [Entry]) -> Shard {
+  claim every counted: Counts {
+    every shard in 0..shard_count {
+      every min_count: Count {
+        if counted.has_entries(shard, min_count, entries) {
+          result.restores(counted, shard, min_count)
+        }
+      }
+    }
+  }
+
   var buckets = List.filled(3 * entries.size / 2 / bucket_size + 1, Bucket {})
-  for entry in entries {
+  for i, entry in entries {
+    invariant is_searchable(buckets) and are_stored(entries[..i], buckets)
+
     (at, slot) = position(buckets, entry.key)
     put(edit buckets, at, slot, entry.key, entry.tally.bits)
   }
@@ -356,6 +394,18 @@ pub fn Shard.of(entries: [Entry]) -> Shard {
 
 pub fn Counts.of(take shards: List<Shard>) -> Counts {
   require shards.size == shard_count
+
+  // Exact counts are still exact once they've been saved and loaded.
+  claim every counted: Counts {
+    every min_count: Count {
+      every reads: List<List<u8>> {
+        is_restored = every i, shard in old shards { shard.restores(counted, i, min_count) }
+        if is_restored and counted.are_exact(reads, min_count) {
+          result.are_exact(reads, min_count)
+        }
+      }
+    }
+  }
 
   Counts { shards }
 }

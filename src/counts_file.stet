@@ -62,6 +62,12 @@ fn divide(counted: Counts, block_entries: Size) -> List<Span> {
 }
 
 fn encode_shards(library: Library, span: Span) -> List<u8> {
+  // The block loads as these shards, with just the counts that can matter.
+  claim decode_shards(result).size == span.end - span.first
+    and every i, shard in decode_shards(result) {
+      shard.restores(library.counted, span.first + i, library.header.min_count)
+    }
+
   count_block.encode(List.filled_by(span.end - span.first, i => {
     library.counted.entries(span.first + i, library.header.min_count)
   }))
@@ -79,6 +85,11 @@ pub fn load_header(take input: io.Reader) -> Header {
 }
 
 fn read(take input: io.Reader, keep: fn(take List<Shard>)) -> Header {
+  // It only succeeds after the reader has found the file's end, and has refused nothing.
+  claim if succeeds {
+    last frames.Reader.next_block returned none and frames.Reader.next_block never failed
+  }
+
   name = copy input.name
   {
     var reader = frames.Reader.start(:counts, input), shards_read = 0

@@ -40,6 +40,15 @@ pub fn pack_member(
   settings: Settings,
   add: fn([u8]) fails io.Error,
 ) -> Report {
+  // No score is judged by counts that lack these reads, or that left out any that would matter.
+  claim before write_packed(_, _, _, used, _) {
+    used.rules.min_count >= library.header.min_count and any identify(_) returned found {
+      any member in library.header.members { member.reads == found.0 }
+    }
+  }
+
+  claim if succeeds { result.levels.limit == settings.limit }
+
   lowest = library.header.min_count
   if settings.rules.min_count < lowest { fail MinCountTooLow { lowest } }
 

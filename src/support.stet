@@ -168,6 +168,30 @@ pub proof fn clusters_of_differences_are_kept(
   doubts_enclose(left, right, rules, first, last, at)
 }
 
+// Counts of the same reads judge every letter alike, whatever each has left out. So saved counts do
+// what fresh ones would, at the `min_count` that they were saved with or any higher one.
+pub proof fn saved_counts_judge_like_fresh_ones(
+  reads: [List<u8>],
+  saved: Counts,
+  saved_min_count: Count,
+  fresh: Counts,
+  rules: Rules,
+  letters: List<u8>,
+  lengths: List<Size>,
+) {
+  require saved.are_exact(reads, saved_min_count), saved_min_count <= rules.min_count
+  require fresh.are_exact(reads, rules.min_count)
+
+  claim support_of(letters, lengths, saved, rules) == support_of(letters, lengths, fresh, rules)
+
+  prove every number in 0..lengths.size {
+    support_in(letters_of_read(letters, lengths, number), saved, rules)
+      == support_in(letters_of_read(letters, lengths, number), fresh, rules)
+  } by {
+    read_is_judged_alike(letters_of_read(letters, lengths, number), saved, fresh, rules)
+  }
+}
+
 // Whether enough reads have each 22 letters of `variant` that overlap these.
 spec fn is_real_cluster(
   reads: [List<u8>],

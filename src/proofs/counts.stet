@@ -202,3 +202,27 @@ spec fn has_added(before: Shard, after: Shard, batches: [Sightings], number: Int
     }
   }
 }
+
+// Whether the entries are what's left of the first `end` slots when they're trimmed.
+spec fn are_listed(buckets: [Bucket], end: Int, min_count: Count, entries: [Entry]) -> Bool {
+  (every entry in entries {
+    entry.tally == trimmed_before(buckets, entry.key, end, min_count)
+  })
+    and every key: u32 {
+      trimmed_before(buckets, key, end, min_count).bits == 0
+        or any entry in entries { entry.key == key }
+    }
+}
+
+spec fn trimmed_before(buckets: [Bucket], key: u32, end: Int, min_count: Count) -> Tally {
+  Tally { bits: stored_before(buckets, key, end) }.trimmed(min_count)
+}
+
+// Whether the buckets have each entry's key, and only tallies that an entry gave.
+spec fn are_stored(entries: [Entry], buckets: [Bucket]) -> Bool {
+  (every entry in entries { stored(buckets, entry.key) != 0 }) and every key: u32 {
+    stored(buckets, key) == 0 or any entry in entries {
+      entry.key == key and entry.tally.bits == stored(buckets, key)
+    }
+  }
+}

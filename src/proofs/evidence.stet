@@ -238,3 +238,39 @@ proof fn meeting_is_noticed(
   contexts.variants_are_rivals(letters, variant, first, last)
   tally_counts_reads(reads, counted, rules, variant, last + 1)
 }
+
+// Whether the two only differ in counts that are too low to matter.
+spec fn agree(a: Counts, b: Counts, rules: Rules) -> Bool {
+  every key: contexts.Key {
+    every n in 0..8 {
+      (first, second) = (a.tally(key).count(u8(n)), b.tally(key).count(u8(n)))
+      first == second or max(first, second) < rules.min_count
+    }
+  }
+}
+
+proof fn sides_are_alike(context: Context?, a: Counts, b: Counts, rules: Rules) {
+  require agree(a, b, rules)
+  claim is_alike(about_next(context, a, rules), about_next(context, b, rules), rules)
+  claim is_alike(about_previous(context, a, rules), about_previous(context, b, rules), rules)
+}
+
+proof fn read_is_judged_alike(letters: [u8], a: Counts, b: Counts, rules: Rules) {
+  require agree(a, b, rules)
+  claim support_in(letters, a, rules) == support_in(letters, b, rules)
+
+  (left, right) = (left_sides(letters, a, rules), right_sides(letters, a, rules))
+  (other_left, other_right) = (left_sides(letters, b, rules), right_sides(letters, b, rules))
+  prove every at in 0..letters.size {
+    is_alike(left[at], other_left[at], rules) and is_alike(right[at], other_right[at], rules)
+  } by {
+    sides_are_alike(contexts.at(letters, at - 21), a, b, rules)
+    sides_are_alike(contexts.at(letters, at + 1), a, b, rules)
+  }
+
+  prove every at in 0..letters.size {
+    level_of(left, right, rules, at) == level_of(other_left, other_right, rules, at)
+  } by {
+    low_counts_dont_matter(left, right, other_left, other_right, rules, at)
+  }
+}

@@ -143,3 +143,24 @@ proof fn doubts_enclose(
   require right[last].has_rival or right[last].count < rules.min_count
   claim level_of(left, right, rules, at) is not :low | :medium | :high
 }
+
+// Whether the two say the same, apart from counts that are too low to matter.
+spec fn are_alike(a: [Evidence], b: [Evidence], rules: Rules) -> Bool {
+  a.size == b.size and every at in 0..a.size { is_alike(a[at], b[at], rules) }
+}
+
+spec fn is_alike(a: Evidence, b: Evidence, rules: Rules) -> Bool {
+  a.has_rival == b.has_rival and (a.count == b.count or max(a.count, b.count) < rules.min_count)
+}
+
+proof fn low_counts_dont_matter(
+  left: [Evidence],
+  right: [Evidence],
+  other_left: [Evidence],
+  other_right: [Evidence],
+  rules: Rules,
+  at: Int,
+) {
+  require are_alike(left, other_left, rules), are_alike(right, other_right, rules)
+  claim level_of(left, right, rules, at) == level_of(other_left, other_right, rules, at)
+}
