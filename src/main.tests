@@ -737,6 +737,19 @@ test "packing from saved counts gives just what naming the other members does" (
   })
 }
 
+const beans_counts: [u8] = embed "../samples/counts-1/beans.counts"
+
+test "counts that were saved in the first format still judge as fresh ones do" with scenarios {
+  with_tool(() => {
+    write_file("pinto", pinto)
+    write_file("navy", navy)
+    write_file("beans", beans_counts)
+    expect run_command("pack pinto --counts beans -o out")
+      == run_command("pack pinto --with navy -o expected")
+    expect read_file_bytes("out") == read_file_bytes("expected")
+  })
+}
+
 test "reads are packed from counts just if they're one member's" (seed: Int) with scenarios {
   var rng = random.new(seed)
   first = random_samples(edit rng)

@@ -132,3 +132,51 @@ for contents, output in itertools.product([b"", gzip.compress(b"")], ["-o new", 
 for contents, route in itertools.product([b"@\n\n+\n", gzip.compress(b"@\n\n+\n")], PIPES):
     pathlib.Path("in").write_bytes(contents)
     assert shell(route.format('"$PROGRAM" pack', "")).returncode == 0, route
+
+# A counts file is never written to by a run that reads it, however it arrives.
+assert shell('"$PROGRAM" count reads -o counts').returncode == 0
+COUNTS = pathlib.Path("counts").read_bytes()
+COUNTS_ROUTES = ["{} in {}", "{} /dev/stdin {} < in", "cat in | {} /dev/stdin {}", "{} <(cat in) {}"]
+for program, routes, outputs, made in [
+    ("pack reads --counts", COUNTS_ROUTES, ["-o in", ">> in", "1<> in"], PACKED),
+    ("members", ROUTES, [">> in", "1<> in"], b"min-count 3\n1\treads\n"),
+]:
+    for route in routes:
+        pathlib.Path("in").write_bytes(COUNTS)
+        assert shell(route.format(f'"$PROGRAM" {program}', "")).stdout == made, route
+        for output in outputs:
+            command = route.format(f'"$PROGRAM" {program}', output)
+            assert shell(command).returncode == REFUSED, command
+            assert pathlib.Path("in").read_bytes() == COUNTS, command
+
+# Counts that are piped in don't replace a packed file, and an empty pipe isn't counts.
+for route in COUNTS_ROUTES:
+    pathlib.Path("out").write_bytes(PACKED + b"\n")
+    is_piped = "|" in route or "<(" in route
+    result = shell(route.format('"$PROGRAM" pack reads --counts', "-o out"))
+    assert result.returncode == (REFUSED if is_piped else 0), route
+    assert pathlib.Path("out").read_bytes() == (PACKED + b"\n" if is_piped else PACKED), route
+
+assert shell(': | "$PROGRAM" pack reads --counts /dev/stdin').returncode == 1
+
+# count replaces an empty file, or counts if it reads no pipe. It never adds to a file.
+for route, output, earlier in itertools.product(
+    ROUTES, ["-o out", "-o link", "-o /dev/stdout >> out"], [b"", COUNTS, PACKED]
+):
+    pathlib.Path("in").write_bytes(PACKED)
+    pathlib.Path("out").write_bytes(earlier)
+    command = route.format('"$PROGRAM" count', output)
+    is_kept = earlier == PACKED or (earlier and any(sign in command for sign in ["|", "<(", ">>"]))
+    assert shell(command).returncode == (REFUSED if is_kept else 0), command
+    if is_kept:
+        assert pathlib.Path("out").read_bytes() == earlier, command
+    else:
+        assert shell('"$PROGRAM" pack reads --counts out').stdout == PACKED, command
+
+assert shell('"$PROGRAM" count reads -o /dev/stdout 2>&1 | cat > mixed').returncode == REFUSED
+
+# A member's name is printed as it was given, whatever bytes it has.
+NAME = b"./caf\xe9 \t\\\"\xc3\xa9"
+open(NAME, "wb").write(READS)
+subprocess.run([os.environ["PROGRAM"], "count", NAME, "-o", "counts"], check=True)
+assert shell('"$PROGRAM" members counts').stdout == b"min-count 3\n1\t%s\n" % NAME

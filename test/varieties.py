@@ -75,6 +75,28 @@ run("pack", "first", "--with", "/dev/stdin", piped=piped, temp="missing", exit_c
 refused = run("pack", "first", "--with", "/dev/stdin", piped=piped[:-16], exit_code=1)
 assert refused.stdout == b"" and b" /dev/stdin: " in refused.stderr
 
+# Saved counts of many blocks are the same however they're made, and judge as fresh ones do.
+run("count", "first", "second.scs", "-o", "counts", temp="missing")
+counts = open("counts", "rb").read()
+run("count", "first", "second.scs", "-o", "again", "--passes", "3", cores="1")
+assert open("again", "rb").read() == counts and len(counts) < 6 * GENOME
+assert run("members", "counts").stdout == b"min-count 3\n%d\tfirst\n%d\tsecond.scs\n" % (READS, READS)
+for options in [], ["--min-count", "9"]:
+    fresh = run("pack", "first", "--with", "second", *options)
+    saved = run("pack", "first", "--counts", "/dev/stdin", *options, piped=counts, cores="3")
+    assert (saved.stdout, saved.stderr) == (fresh.stdout, fresh.stderr)
+
+# A member is known in other pieces than it was counted in, but not without its last read.
+run("pack", "-", "--counts", "counts", piped=text.replace(b"\n", b"\r\n"))
+refused = run("pack", "-", "--counts", "counts", piped=text[:text.rindex(b"@first:")], exit_code=2)
+assert refused.stdout == b"" and b"not a member" in refused.stderr
+
+# Damage is found however far into the counts it is.
+open("damaged", "wb").write(counts[:-100] + bytes([counts[-100] ^ 1]) + counts[-99:])
+for command in ["members"], ["pack", "first", "--counts"]:
+    refused = run(*command, "damaged", exit_code=1)
+    assert refused.stdout == b"" and b" damaged: " in refused.stderr
+
 # A shared read is found however far into a file it is, and however many uncounted reads come first.
 uncounted = b"@n\n%s\n+\n%s\n" % (b"N" * READ, b"#" * READ) * READS
 open("merged", "wb").write(open("second", "rb").read() + text)
