@@ -25,25 +25,60 @@ is rare or where varieties differ. Everything else in the FASTQ file comes back 
     reads 80, bytes 26,131 as FASTQ and 6,125 packed
 
 **Name the other varieties with `--with`.** A difference can only be seen between reads that are
-counted together. Do the same for the second file of a pair.
+counted together. Do the same for the second file of a pair. With more than a few varieties,
+[count them once](#a-library-over-two-seasons) instead.
 
 | Option of `pack` | Default | Meaning |
 |-|-|-|
 | `-o`, `--out FILE` | standard output | Where to save the packed file. `unpack` has it too |
-| `-w`, `--with FILE` | | More reads to count but not pack. It can be repeated |
+| `-w`, `--with FILE` | | More reads to count but not pack, as FASTQ or a packed file. It can be repeated |
+| `--counts FILE` | | Judge by the counts that `count` saved. It can't be used with `--with` |
 | `-l`, `--limit POINTS` | 8 | The most that a score may drop, from 0 to 93. With 0, nothing is lost |
-| `--min-count N` | 3 | How many reads it takes to support a letter or dispute it, from 2 to 15 |
+| `--min-count N` | 3, or that of `--counts` | How many reads it takes to support a letter or dispute it, from 2 to 15 |
 | `--margin N` | 3 | How many scores to keep on each side of a rare or conflicting letter |
 | `--passes N` | 1 | Count in up to 1024 passes, to save memory. The result is the same |
 
 To pack or unpack standard input, name it as `-`. FASTQ has four lines to a read, and may be gzipped.
 `pack` reads its input twice, so it first writes a pipe or a gzipped file out in full to `$TMPDIR`.
-The exit code is 1 for input that's invalid or damaged, 2 for a wrong command line, and 3 if a file
-can't be read or written.
+A packed file that's named is counted where it is. The exit code is 1 for input that's invalid or
+damaged, 2 for a wrong command line, and 3 if a file can't be read or written.
+
+### A library over two seasons
+
+In the first season, count all the varieties together, and pack each from those counts:
+
+    smoother count pinto.fq navy.fq kidney.fq -o beans.counts
+    for bean in pinto navy kidney; do
+      smoother pack $bean.fq --counts beans.counts -o $bean.scs
+    done
+
+Each packed file and report is byte for byte what naming the others by `--with` gives. The FASTQ can
+now be deleted. In the second season, count again, from the packed files and the new variety:
+
+    smoother count pinto.scs navy.scs kidney.scs lima.fq -o beans.counts
+    smoother pack lima.fq --counts beans.counts -o lima.scs
+    smoother members beans.counts
+
+The last prints `min-count 3`, and then each input's number of reads, a tab and its name.
+
+**A later variety can't bring back scores that were already lowered.** Lima keeps its scores where it
+differs from pinto, but pinto.scs was smoothed there before lima was known, and packing it again won't
+restore them. So count all the varieties that you have before you pack any. If one may have to be
+compared with varieties to come, keep its FASTQ, or pack it with `--limit 0`.
+
+- `count` takes anything that `--with` does, or `-` once, and has `--min-count` and `--passes`. It
+  refuses what `pack` does, as the next two sections say. It only replaces an empty file or a counts
+  file, so `count -o *.scs` can't cost you a packed one.
+- Each input becomes a *member*. `pack --counts` needs just the reads of one: the same name lines and
+  letters, in the same order. Their case, scores, line endings and text after the `+` don't matter, and
+  nor does the file's name. A 64-bit checksum stands for them. Any other reads exit with 2.
+- The counts leave out whatever fewer than their `--min-count` reads have. So `pack` accepts a higher
+  `--min-count`, but not a lower one. Its `--passes` changes nothing.
+- A counts file that's damaged makes `pack` and `members` exit with 1, before they write anything.
 
 ### Pipes
 
-If the reads or a `--with` file come through a pipe, `pack` won't replace or add to an output that
+If the reads, a `--with` file or the counts come through a pipe, `pack` won't replace or add to an output that
 has anything in it. It exits with 2 before it reads the pipe, so remove the old file first. It looks
 at `--out` again as it finishes, and only misses a file that appears during the final save. A file
 that's named, gzipped or redirected by `<` isn't a pipe. Use `-o` and not `>`, with which the shell
@@ -53,7 +88,8 @@ If `-` or a pipe gives no reads, `pack` exits with 1. An empty file that's named
 that stops between two reads can't be noticed,** and `pack` exits with 0 on the reads that arrived. So
 name the file where you can, even if it's gzipped. Otherwise, before you delete anything, check that
 the pipe's writer succeeded, as `set -o pipefail` does for `|` but not for `<(…)`, or that the report
-has as many reads as you expect. It doesn't count those of a `--with` file.
+has as many reads as you expect. It doesn't count those of a `--with` file, but `members` gives the
+number for each input of `count`.
 
 ### Inputs that share reads
 
@@ -108,12 +144,28 @@ In the first, the letters take 12 MB, and the scores go from about 18 MB to 5. M
 number of different sequences, so expect 16 GB or more for a whole bean genome. With `--passes 8`, the
 second took 2.3 GB and two minutes.
 
+These are for a library of twelve such varieties, each covered 12.5 times. Times varied by up to half
+from run to run.
+
+| | Genome of 2 million letters | Of 20 million |
+|-|-|-|
+| All the FASTQ, and packed | 665 MB, 115 MB | 6.7 GB, 1.15 GB |
+| The counts file | 8.3 MB | 73 MB |
+| `count`, from FASTQ | 2.5 s, 0.3 GB of memory | 30 s, 2.2 GB |
+| `count`, from packed files | 4 s, 0.3 GB | 35 s, 2.2 GB |
+| `count --passes 4`, from FASTQ | 5 s, 0.2 GB | 58 s, 0.8 GB |
+| `pack --counts`, for each variety | 0.6 s, 0.14 GB | 5 s, 0.5 GB |
+| `pack` with eleven `--with`, for each | 2.5 s, 0.3 GB | 30 s, 2.2 GB |
+| `members`, which checks the whole file | 0.03 s, 0.02 GB | 0.6 s, 0.02 GB |
+
+So expect counts of about four bytes for each letter of the genome.
+
 ## What's proved, and what isn't
 
 The proofs are about runs that finish, and each stops where its line says.
 
 **Proved about your reads**
-- The file is divided into pieces with no gap or overlap, from its start to the size that it had
+- A FASTQ file is divided into pieces with no gap or overlap, from its start to the size that it had
   when it was opened, as long as nothing changes it meanwhile.
 - Each piece's block unpacks to the very bytes of that piece, apart from the scores. This relies on
   the check of compression that's described below. That valid FASTQ is accepted is only tested.
@@ -138,6 +190,17 @@ The proofs are about runs that finish, and each stops where its line says.
 - A read is taken for a counted one just if it has 22 letters in a row of A, C, G or T, and any other
   read adds to no count. Finding an input's first, and looking for it in the others, is only tested.
 
+**Proved about saved counts**
+- Each block of a counts file loads as just the counts that come to `--min-count`, for its share of
+  the sequences. This relies on the check of compression that's described below.
+- If the counts were exact, and each share is loaded in its place, every letter is judged as fresh
+  counts of the same reads would judge it, at that `--min-count` or any higher one. That the shares
+  are all saved and loaded in order is only tested.
+- `pack --counts` only smooths if its `--min-count` is no lower than the file's, and the reads' number
+  and checksum are a member's. What goes into that checksum is only tested.
+- A counts file is only accepted once its reader has reported the file's end and has refused nothing.
+  That the reader notices damage is only tested.
+
 **Proved about files**
 - A run writes only its output, and temporary copies that have no name. It doesn't touch the output
   until that has been checked against each input. What the checks refuse is only tested.
@@ -145,13 +208,16 @@ The proofs are about runs that finish, and each stops where its line says.
   the reader notices damage is only tested.
 
 **Checked on every run:** compression isn't proved, so each block is decoded before it's written, and
-the run stops unless that gives what was encoded. `unpack` checks CRC-32s that cover all blocks, in
-order. `pack` checks that its inputs' sizes and times haven't changed.
+the run stops unless that gives what was encoded. That goes for counts too. Whatever reads a packed
+file or a counts file checks CRC-32s that cover all blocks, in order. `pack` and `count` check that
+the sizes and times of their reads' files haven't changed.
 
 **Only tested,** besides what's named above:
 - That the options reach the rules, and that blocks are written and read back in their pieces' order.
 - Copying a pipe or a gzipped file, noticing that two inputs are the same or share reads, and which
   bytes count as A, C, G and T.
+- That a packed file counts as its FASTQ does, that a counts file is the same on any number of cores or
+  passes, and that the whole packed file and report from it are those from `--with`.
 - That the rules keep the real differences between two made-up varieties.
 - The choice of levels, that they're used in the fewest runs, and the report.
 - That a failure leaves `--out` as it was, that a pipe never replaces a file, and that an empty one
@@ -160,4 +226,5 @@ order. `pack` checks that its inputs' sizes and times haven't changed.
   letter, score and line ending, and one has six blocks.
 
 The claims stand beside the code, and their lemmas are in src/proofs. The packed format is described
-at the top of src/frames.stet and src/block.stet.
+at the top of src/frames.stet and src/block.stet, and the counts format in src/counts_file.stet and
+src/count_block.stet.
