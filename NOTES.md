@@ -2,7 +2,9 @@
 
 ## Open questions about the spec
 
-None.
+- Is `unpack --first` quick enough where the packed files are on a slow disk or a network? It reads
+  the whole file to check it, since rule 6 asks for that, and only decompresses the start. Stopping
+  after the Nth read would be quicker there, but a variety that's damaged further on would pass.
 
 ## Rules that must always hold
 
@@ -18,6 +20,7 @@ None.
 10. Packing from saved counts gives just what counting those members afresh would give.
 11. A damaged counts file, or one that didn't count these reads, never decides my scores.
 12. A run that an earlier version accepted makes the same packed file, and about as fast.
+13. What `--first` gives is byte for byte the start of a whole `unpack`, and ends where a read ends.
 
 ## Other rules that a user would notice
 
@@ -52,6 +55,10 @@ None.
 - A gzipped counts file is another kind of file, and is refused.
 - All of COUNTS is checked first, so damage is reported ahead of a low `--min-count` or "not a member".
   A `--min-count` that isn't from 2 to 15 is refused for that, before COUNTS is read.
+- `unpack --first` exits with 1 for damage anywhere in the file, even after the Nth read, and then
+  leaves `--out` as it was. So it reads a pipe to its end. In the blocks that it doesn't need it only
+  checks the checksums, and so misses a block that was forged along with those.
+- The N of `--first` is written in decimal digits, with a `+` if you like, and may be of any size.
 - Without `--out`, some output may have been printed before a failure, so check the exit code.
 - The packed file is the same on any number of cores.
 - Files that were packed by an earlier version must still unpack.
