@@ -165,6 +165,18 @@ pub fn parse(text: [u8]) -> Reads fails Invalid {
   reads
 }
 
+// Returns the text of the first `count` reads, each with the blank lines after it, or all of the
+// text if it has no more than that.
+pub fn first_reads(text: [u8], count: Size) -> [u8] fails Invalid {
+  var end = 0
+  for _ in 0..count {
+    if end == text.size { break }
+    end += first_record(text[end..]).size
+  }
+
+  text[..end]
+}
+
 pub fn count_lines(text: [u8]) -> Int { text.count(byte => byte == '\n') }
 
 fn first_record(text: [u8]) -> Record fails Invalid {

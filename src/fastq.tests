@@ -45,6 +45,17 @@ test "text is only divided where a read begins" (samples: List<Sample>, cut: u8)
   if samples.size > 1 { expect find_last_read(text) == starts.last() }
 }
 
+test "the first reads have their blank lines, and no more" (samples: List<Sample>, is_ended: Bool) {
+  texts = samples.map(sample => sample.text())
+  whole = texts.join("")
+  text = if is_ended { whole[..] } else { whole.trim_suffix("\n") }
+  for count in 0..samples.size {
+    expect first_reads(text, count) == texts[..count].join("").bytes
+  }
+
+  for extra in 0..2 { expect first_reads(text, samples.size + extra) == text.bytes }
+}
+
 fn refusal(text: Str) -> (Int, Problem)? {
   _ = parse(text) catch e { return (e.line, e.problem) }
   none
