@@ -48,6 +48,17 @@ pub fn unpack(block: List<u8>) -> List<u8> {
   decode(block).text() catch _ { fail frames.Damage.corrupt }
 }
 
+// Returns the start of what `unpack` does, as far as the end of the first `count` reads.
+pub fn unpack_first(block: List<u8>, count: Size) -> List<u8> {
+  fastq.first_reads(unpack(block), count) catch _ { fail frames.Damage.corrupt }
+}
+
+// This only decodes the lengths, so it's much quicker than unpacking the block.
+pub fn read_count(block: [u8]) -> Size {
+  var input = cursor.new(block)
+  parse_lengths(rans.get(edit input, :previous_byte)).size catch _ { fail frames.Damage.corrupt }
+}
+
 fn parse_lengths(varints: [u8]) -> List<Size> {
   var input = cursor.new(varints), lengths = List<Size>()
   while not input.is_at_end() {

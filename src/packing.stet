@@ -277,3 +277,36 @@ pub fn unpack(edit reader: frames.Reader, add: fn([u8]) fails io.Error) {
     for text in parallel.map(batch, block.unpack) { add(text) }
   }
 }
+
+// Gives only the first `count` reads. The blocks after those aren't decoded, which is nearly all of
+// the work. They're still read and checked, or a damaged file would pass for a sound one.
+pub fn unpack_first(edit reader: frames.Reader, count: Size, add: fn([u8]) fails io.Error) {
+  // However few reads are wanted, the reader has found the file's end, and has refused nothing.
+  claim if succeeds {
+    last frames.Reader.next_block returned none and frames.Reader.next_block never failed
+  }
+
+  var left = count
+  loop {
+    batch = reader.next_batch(cores.count())
+    if batch.is_empty() { return }
+    shares = shares_of(batch, left)
+    left -= shares.sum()
+    for text in parallel.filled_by(shares.size, i => block.unpack_first(batch[i], shares[i])) {
+      add(text)
+    }
+  }
+}
+
+// Returns how many of the first `count` reads each block has, and leaves out the blocks after them.
+fn shares_of(blocks: [List<u8>], count: Size) -> List<Size> {
+  var shares = List<Size>(), left = count
+  for packed in blocks {
+    if left == 0 { break }
+    share = min(block.read_count(packed), left)
+    shares.push(share)
+    left -= share
+  }
+
+  shares
+}
