@@ -34,7 +34,7 @@ claim before io.save_or_print(out, _) {
 // Shrinks the confidence scores of DNA reads, by flattening them where other reads agree.
 type Command =
   | pack(reads: cli.FileOrDash, Pack)  // smooth and compress FASTQ, which may be gzipped
-  | unpack(packed: cli.FileOrDash, Unpack)  // turn a packed file back into FASTQ
+  | unpack(packed: cli.FileOrDash, Unpack)  // turn a packed file, or its --first reads, into FASTQ
   | count(input: Inputs, Counting)  // count FASTQ and packed files together, and save the counts
   | members(counts: cli.FileOrDash)  // list the inputs that a counts file was made from
 
@@ -52,7 +52,24 @@ data Pack {
 }
 
 data Unpack {
-  out: cli.File?,  // where to save the reads, instead of printing them
+  out: cli.File?,     // where to save the reads, instead of printing them
+  first: ReadCount?,  // give only the first N reads, but still check the whole file
+}
+
+// An Int would refuse a number that's too large for it, though that just means all of the reads.
+type ReadCount { value: Size }
+
+ReadCount is Shown {
+  fn text(self) -> Text { "{@value}" }
+}
+
+ReadCount is FromText {
+  misfit = "must be a whole number, 1 or more"
+
+  fn read(text: Str) -> ReadCount? {
+    value = try text.trim_prefix("+").parse_size_clamped()
+    if value > 0 { ReadCount { value } } else { none }
+  }
 }
 
 type Inputs = List<cli.FileOrDash> where it.size > 0
@@ -72,7 +89,7 @@ Pack is cli.Cli {
   counts as "--counts FILE"
 }
 
-Unpack is cli.Cli { out as "-o --out FILE" }
+Unpack is cli.Cli { out as "-o --out FILE", first as "--first N" }
 Counting is cli.Cli { out as "-o --out FILE" }
 
 // Something that the command line asks for, but that would do harm.
@@ -128,10 +145,14 @@ fn pack(reads: Path?, options: Pack) {
   io.print_error(report)
 }
 
-fn unpack(packed: Path?, out: Path?) {
+fn unpack(packed: Path?, options: Unpack) {
+  out = options.out?.path()
   input = reader_of(open_input(packed, out, fastq.signature))
   var reader = frames.Reader.start(:packed, input)
-  io.save_or_print(out, add => packing.unpack(edit reader, add))
+  io.save_or_print(out, add => match options.first {
+    some(first) => packing.unpack_first(edit reader, first.value, add)
+    none => packing.unpack(edit reader, add)
+  })
 }
 
 fn count(paths: [Path?], options: Counting) {
@@ -298,7 +319,7 @@ fn refuse_copy(first: Source, second: Source) {
 fn run(command: Command) {
   match command {
     :pack(reads, options) => pack(reads.path(), options)
-    :unpack(packed, options) => unpack(packed.path(), options.out?.path())
+    :unpack(packed, options) => unpack(packed.path(), options)
     :count(inputs, options) => count(inputs.map(input => input.path()), options)
     :members(counts) => list_members(counts.path())
   }
