@@ -20,3 +20,11 @@ expected = b"".join(read(number) for number in range(220))
 for cores in "1", "4":
     env = dict(os.environ, STET_CORES=cores)
     assert subprocess.check_output([os.environ["PROGRAM"], "unpack", PACKED], env=env) == expected
+
+# A block has 40 reads, so these end on each side of the first block, the first batch and the file.
+for count in 1, 40, 41, 160, 161, 219, 220, 221:
+    expected = b"".join(read(number) for number in range(min(count, 220)))
+    for cores in "1", "4":
+        env = dict(os.environ, STET_CORES=cores)
+        command = [os.environ["PROGRAM"], "unpack", PACKED, "--first", str(count)]
+        assert subprocess.check_output(command, env=env) == expected, (count, cores)

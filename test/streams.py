@@ -51,6 +51,7 @@ for program, contents, routes, made in [
     ("pack", base64.b64encode(READS), ["base64 -d in | {} - {}"], PACKED),
     ("pack reads", READS.replace(b"@a", b"@b"), ["{} -w in {}", "{} -w <(cat in) {}"], PACKED),
     ("unpack", PACKED, ROUTES, READS),
+    ("unpack --first 1", PACKED, ROUTES, READS),
 ]:
     for route in routes:
         for output in "-o in", ">> in", "1<> in", "-o /dev/stdout >> in":
@@ -63,7 +64,7 @@ for program, contents, routes, made in [
             pathlib.Path("out").write_bytes(earlier)
             command = route.format(f'"$PROGRAM" {program}', output)
             is_piped = "|" in route or "<(" in route
-            is_kept = program != "unpack" and is_piped and earlier and output == "-o out"
+            is_kept = program.startswith("pack") and is_piped and earlier and output == "-o out"
             assert shell(command).returncode == (REFUSED if is_kept else 0), command
             assert pathlib.Path("out").read_bytes() == (earlier if is_kept else made), command
 

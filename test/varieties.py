@@ -118,6 +118,15 @@ assert len(after) == len(before)
 for line in range(3):
     assert after[line::4] == before[line::4]
 
+# --first reads a pipe to its end, so its writer isn't killed, and later damage is still found.
+for count in 1, 1000, READS - 1:
+    command = f'cat packed | "$PROGRAM" unpack - --first {count}'
+    look = subprocess.check_output(["bash", "-o", "pipefail", "-c", command])
+    assert look == b"\n".join(after[:4 * count]) + b"\n"
+damaged = packed.stdout[:-100] + bytes([packed.stdout[-100] ^ 1]) + packed.stdout[-99:]
+run("unpack", "-", "--first", "1", "-o", "look", piped=damaged, cores="1", exit_code=1)
+assert not os.path.exists("look")
+
 changed = 0
 for old, new, kept in zip(before[3::4], after[3::4], precious):
     drops = [a - b for a, b in zip(old, new)]
