@@ -50,6 +50,13 @@ pub fn unpack(block: List<u8>) -> List<u8> {
 
 // Returns the start of what `unpack` does, as far as the end of the first `count` reads.
 pub fn unpack_first(block: List<u8>, count: Size) -> List<u8> {
+  claim if succeeds { unpack(block).starts_with(result) }
+  claim if succeeds {
+    any number in 0..=count {
+      fastq.is_whole_reads(result, number) and (number == count or result == unpack(block))
+    }
+  }
+
   fastq.first_reads(unpack(block), count) catch _ { fail frames.Damage.corrupt }
 }
 

@@ -104,6 +104,27 @@ spec fn is_four_lines(name: [u8], letters: [u8], middle: [u8], end: [u8]) -> Boo
     and every byte in end { byte is '\r' | '\n' }
 }
 
+// Whether the text is just this many reads.
+pub spec fn is_whole_reads(text: [u8], count: Int) -> Bool {
+  if count <= 0 { return count == 0 and text.is_empty() }
+  any start in 0..text.size {
+    is_whole_reads(text[..start], count - 1) and is_one_read(text[start..])
+  }
+}
+
+spec fn is_one_read(text: [u8]) -> Bool {
+  any entry: Entry {
+    any scores: List<u8> { is_text_of(text, entry, scores) }
+  }
+}
+
+spec fn is_text_of(text: [u8], entry: Entry, scores: [u8]) -> Bool {
+  is_four_lines(entry.name, entry.letters, entry.middle, entry.end)
+    and scores.size == entry.letters.size
+    and (every score in scores { score is not '\r' | '\n' })
+    and text == name_line(entry.name) + entry.letters + entry.middle + scores + entry.end
+}
+
 // Whether the columns hold just what the form says, and a score for each letter.
 pub spec fn Reads.has_form(self, form: Form) -> Bool {
   @names == names_of(form.entries)
@@ -168,10 +189,29 @@ pub fn parse(text: [u8]) -> Reads fails Invalid {
 // Returns the text of the first `count` reads, each with the blank lines after it, or all of the
 // text if it has no more than that.
 pub fn first_reads(text: [u8], count: Size) -> [u8] fails Invalid {
+  claim if succeeds { text.starts_with(result) }
+  claim if succeeds {
+    any number in 0..=count {
+      is_whole_reads(result, number) and (number == count or result == text)
+    }
+  }
+
+  // It doesn't stop within a line, or before a blank one.
+  claim if succeeds and 0 < result.size < text.size {
+    text[result.size - 1] is '\r' | '\n' and text[result.size] is not '\r' | '\n'
+  }
+
   var end = 0
-  for _ in 0..count {
+  for number in 0..count {
+    invariant is_whole_reads(text[..end], number)
+    invariant if 0 < end < text.size {
+      text[end - 1] is '\r' | '\n' and text[end] is not '\r' | '\n'
+    }
+
     if end == text.size { break }
-    end += first_record(text[end..]).size
+    record = first_record(text[end..])
+    proof one_more_read(text, end, number, record)
+    end += record.size
   }
 
   text[..end]
@@ -193,6 +233,14 @@ fn first_record(text: [u8]) -> Record fails Invalid {
 
   claim if succeeds {
     is_four_lines(result.name, result.letters, result.spacing.middle, result.spacing.end)
+  }
+
+  claim if succeeds {
+    every score in result.scores { score is not '\r' | '\n' }
+  }
+
+  claim if succeeds and result.size < text.size {
+    text[result.size - 1] is '\r' | '\n' and text[result.size] is not '\r' | '\n'
   }
 
   if not text.starts_with("@") { fail Invalid { line: 1, problem: :no_name } }

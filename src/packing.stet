@@ -300,6 +300,20 @@ pub fn unpack_first(edit reader: frames.Reader, count: Size, add: fn([u8]) fails
 
 // Returns how many of the first `count` reads each block has, and leaves out the blocks after them.
 fn shares_of(blocks: [List<u8>], count: Size) -> List<Size> {
+  // No read is skipped, since each block but the last gives all that it has.
+  claim if succeeds {
+    result.size <= blocks.size and every i, share in result {
+      share <= block.read_count(blocks[i])
+        and (share == block.read_count(blocks[i])
+          or (i == result.size - 1 and result.sum() == count))
+    }
+  }
+
+  // They come to `count`, unless the blocks run out.
+  claim if succeeds {
+    result.sum() == count or (result.sum() < count and result.size == blocks.size)
+  }
+
   var shares = List<Size>(), left = count
   for packed in blocks {
     if left == 0 { break }

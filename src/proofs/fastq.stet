@@ -60,3 +60,30 @@ spec fn comes_next(
     and layouts == layout_bytes(entry) + layouts_of(entries[number + 1..])
     and can_follow(entry, entries[..number])
 }
+
+proof fn one_more_read(text: [u8], start: Size, count: Size, record: Record) {
+  require start + record.size <= text.size, is_whole_reads(text[..start], count)
+  require is_four_lines(record.name, record.letters, record.spacing.middle, record.spacing.end)
+  require record.scores.size == record.letters.size
+  require every score in record.scores { score is not '\r' | '\n' }
+  require text[start..][..record.size]
+    == name_line(record.name)
+      + record.letters
+      + record.spacing.middle
+      + record.scores
+      + record.spacing.end
+  claim is_whole_reads(text[..start + record.size], count + 1)
+
+  entry = Entry {
+    name: record.name,
+    letters: record.letters,
+    middle: record.spacing.middle,
+    end: record.spacing.end,
+    layout: :other,
+  }
+
+  both = text[..start + record.size]
+  prove is_text_of(both[start..], entry, record.scores)
+  prove is_one_read(both[start..])
+  prove both[..start] == text[..start]
+}
