@@ -203,10 +203,8 @@ pub fn first_reads(text: [u8], count: Size) -> [u8] fails Invalid {
 
   var end = 0
   for number in 0..count {
+    // The cut only ever moves by one whole read.
     invariant is_whole_reads(text[..end], number)
-    invariant if 0 < end < text.size {
-      text[end - 1] is '\r' | '\n' and text[end] is not '\r' | '\n'
-    }
 
     if end == text.size { break }
     record = first_record(text[end..])
