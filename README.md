@@ -43,6 +43,24 @@ To pack or unpack standard input, name it as `-`. FASTQ has four lines to a read
 A packed file that's named is counted where it is. The exit code is 1 for input that's invalid or
 damaged, 2 for a wrong command line, and 3 if a file can't be read or written.
 
+### A quick look at the first reads
+
+    smoother unpack pinto.scs --first 100000 -o look.fq
+
+`--first N` gives the first N reads just as a whole `unpack` does, with any blank lines after the last
+of them. N is 1 or more, and a file that has no more reads than that comes back whole.
+
+It only decompresses the start, but **it still reads and checks the whole file,** and exits with 1 if
+that's damaged or cut short anywhere. So it can't be quicker than your disk can read the packed file.
+Without `-o`, the reads may have been printed by then, so check the exit code.
+
+| Simulated reads, on four cores, to /dev/null | `--first 1000` | `--first 100000` | All |
+|-|-|-|-|
+| 333,333 reads, 18 MB packed | 0.03 s | 0.05 s | 0.13 s |
+| 25 million reads, 1.34 GB packed | 0.3 s | 0.4 s | 8 s |
+
+Those files were cached in memory. From a fast disk, the second's first thousand took under 1 s.
+
 ### A library over two seasons
 
 In the first season, count all the varieties together, and pack each from those counts:
@@ -170,6 +188,13 @@ The proofs are about runs that finish, and each stops where its line says.
 - Each piece's block unpacks to the very bytes of that piece, apart from the scores. This relies on
   the check of compression that's described below. That valid FASTQ is accepted is only tested.
 
+**Proved about `--first`**
+- What it takes from a block is byte for byte the start of what that block unpacks to. It's as many
+  whole reads as were asked of the block, or all if it has fewer, with the blank lines after them.
+- In each batch of blocks, every block but the last that's used is asked for all of its reads, and they
+  come to the number that's still wanted, unless the batch runs out. Reading a block's number of reads,
+  and carrying what's still wanted from batch to batch, are only tested.
+
 **Proved about scores,** for each block and whatever the counts are
 - Each letter is judged by exactly the rules above.
 - No score is raised, none drops by more than the limit, and none changes where those rules say
@@ -204,8 +229,8 @@ The proofs are about runs that finish, and each stops where its line says.
 **Proved about files**
 - A run writes only its output, and temporary copies that have no name. It doesn't touch the output
   until that has been checked against each input. What the checks refuse is only tested.
-- `unpack` only succeeds once its reader has reported the file's end and has refused nothing. That
-  the reader notices damage is only tested.
+- `unpack`, with or without `--first`, only succeeds once its reader has reported the file's end and
+  has refused nothing. That the reader notices damage is only tested.
 
 **Checked on every run:** compression isn't proved, so each block is decoded before it's written, and
 the run stops unless that gives what was encoded. That goes for counts too. Whatever reads a packed
