@@ -57,6 +57,10 @@ pub fn unpack_first(block: List<u8>, count: Size) -> List<u8> {
     }
   }
 
+  claim if succeeds and 0 < result.size < unpack(block).size {
+    unpack(block)[result.size] is not '\r' | '\n'
+  }
+
   fastq.first_reads(unpack(block), count) catch _ { fail frames.Damage.corrupt }
 }
 
