@@ -180,57 +180,62 @@ So expect counts of about four bytes for each letter of the genome.
 
 ## What's proved, and what isn't
 
-The proofs are about runs that finish, and each stops where its line says.
+A run cuts the FASTQ into *pieces* of about 4 MB, and packs each as a *block*. It takes a few at a
+time, as a *batch*. The proofs are about single steps of that work, when they succeed. **That the
+steps add up to a whole run is only tested:** that good input is accepted, that the options reach the
+rules, that every block is written and read back once and in order, and that a failure gives the right
+exit code.
 
 **Proved about your reads**
-- A FASTQ file is divided into pieces with no gap or overlap, from its start to the size that it had
-  when it was opened, as long as nothing changes it meanwhile.
-- Each piece's block unpacks to the very bytes of that piece, apart from the scores. This relies on
-  the check of compression that's described below. That valid FASTQ is accepted is only tested.
+- The pieces cover the FASTQ file with no gap or overlap, as long as nothing changes it meanwhile.
+- Each block unpacks to the very bytes of its piece, apart from the scores. This relies on the check
+  of compression that's described below.
 
 **Proved about `--first`**
 - What it takes from a block is byte for byte the start of what that block unpacks to. It's as many
-  whole reads as were asked of the block, or all if it has fewer, with the blank lines after them.
-- In each batch of blocks, every block but the last that's used is asked for all of its reads, and they
-  come to the number that's still wanted, unless the batch runs out. Reading a block's number of reads,
-  and carrying what's still wanted from batch to batch, are only tested.
+  whole reads as it asked the block for, or all if there are fewer, with the blank lines after them.
+- Its plan for each batch skips no read, and comes to the number that's still wanted, unless the batch
+  runs out. **That you get exactly N reads is only tested,** since that also takes reading each
+  block's number of reads, following the plan, and keeping count from batch to batch.
 
 **Proved about scores,** for each block and whatever the counts are
-- Each letter is judged by exactly the rules above.
+- Each letter is judged by exactly [the rules above](#how-a-letter-is-judged).
 - No score is raised, none drops by more than the limit, and none changes where those rules say
   rare, conflicting, nearby or unclear.
-- Smoothing turns a supported score into one of the levels, if any is within the limit. There are at
-  most eight levels.
+- Smoothing turns a supported score into one of at most eight levels, if any is within the limit.
+  That a block holds the smoothed scores, and so is smaller, is only tested.
 
-**Proved about counts**
+**Proved about counts.** What's counted is each *sequence* of 22 letters in a row of A, C, G or T.
 - Different sequences never share a count, and a sequence's two strands always do.
-- Each read of a batch adds exactly one to the count of each sequence that it has, up to 15, however
-  often it repeats it and however full the tables are. Each sequence is in exactly one pass, and
-  is only forgotten if fewer than `--min-count` reads have it.
-- If the counts are exact, a letter is only supported when `--min-count` reads have it next to the
-  same 21 letters, and on neither side do that many have another letter there.
-- Nor is it supported where that many reads have several letters changed, within a stretch of 43,
-  however many varieties there are. Insertions and deletions are only tested.
-- Those two need every batch of every file to be counted once in each pass, which is only tested.
-- A read is taken for a counted one just if it has 22 letters in a row of A, C, G or T, and any other
-  read adds to no count. Finding an input's first, and looking for it in the others, is only tested.
+- Each sequence is counted in exactly one pass. There, each read of a batch that has it adds exactly
+  one to its count, up to 15, however often the read repeats it.
+- A sequence is only forgotten if fewer than `--min-count` reads have it.
+- A read may be an input's first counted read just if it has a sequence. Any other adds to no count.
+
+**Proved if the counts are exact.** They're exact if every batch of every input is counted once in each
+pass, which is only tested.
+- A letter is only supported when `--min-count` reads, its own included, have it next to the same 21
+  letters, and on neither side do that many have another letter there.
+- Nor is it supported in a stretch of up to 43 letters where that many reads have several letters
+  changed, if they match its read for 21 letters on each side. That holds for any number of varieties.
+  Insertions and deletions are only tested, and **most of an insertion that's much longer than a read
+  is smoothed.**
+- Saved counts judge every letter as fresh counts of the same reads would, at their `--min-count` or
+  any higher one. That all of them are saved, and loaded back in their places, is only tested.
 
 **Proved about saved counts**
-- Each block of a counts file loads as just the counts that come to `--min-count`, for its share of
-  the sequences. This relies on the check of compression that's described below.
-- If the counts were exact, and each share is loaded in its place, every letter is judged as fresh
-  counts of the same reads would judge it, at that `--min-count` or any higher one. That the shares
-  are all saved and loaded in order is only tested.
+- Each block of a counts file gives back its share of the counts that reach `--min-count`, and no
+  others. This relies on the check of compression too.
 - `pack --counts` only smooths if its `--min-count` is no lower than the file's, and the reads' number
   and checksum are a member's. What goes into that checksum is only tested.
-- A counts file is only accepted once its reader has reported the file's end and has refused nothing.
-  That the reader notices damage is only tested.
 
 **Proved about files**
-- A run writes only its output, and temporary copies that have no name. It doesn't touch the output
-  until that has been checked against each input. What the checks refuse is only tested.
-- `unpack`, with or without `--first`, only succeeds once its reader has reported the file's end and
-  has refused nothing. That the reader notices damage is only tested.
+- A run writes only its output, and temporary copies that have no name. `--out` is saved by way of a
+  hidden file beside it, which a run that's killed can leave behind.
+- The output isn't touched until it has been checked against each input. What those checks refuse is
+  only tested.
+- `unpack`, with or without `--first`, only succeeds once it has read to the packed file's end and
+  found no damage. The same goes for loading a counts file. **That damage is found is only tested.**
 
 **Checked on every run:** compression isn't proved, so each block is decoded before it's written, and
 the run stops unless that gives what was encoded. That goes for counts too. Whatever reads a packed
@@ -238,7 +243,6 @@ file or a counts file checks CRC-32s that cover all blocks, in order. `pack` and
 the sizes and times of their reads' files haven't changed.
 
 **Only tested,** besides what's named above:
-- That the options reach the rules, and that blocks are written and read back in their pieces' order.
 - Copying a pipe or a gzipped file, noticing that two inputs are the same or share reads, and which
   bytes count as A, C, G and T.
 - That a packed file counts as its FASTQ does, that a counts file is the same on any number of cores or
