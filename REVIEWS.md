@@ -70,3 +70,73 @@ Each of these was seen, and none breaks a written rule.
 - **Deep coverage stops the smoothing,** since misread letters reach `--min-count`. At 3,000 times, as
   in 120 varieties of 25, with one letter in 500 always misread as the same other, 95% were
   conflicting and 4 scores in 6 million changed. With `--min-count 15`, 86% were supported.
+
+## 2027-01-09, a second look, of 1077c04
+
+One more bug was found. The code hasn't changed since the review above, so its findings are still open.
+
+**Tried, and found right**
+- 4.9 GB of reads with `--limit 0`, plain and as one gzip member: the same packed file, an exact round
+  trip, `--first 14999999`, and the line of a mistake at the very end.
+- 600 files with odd or broken reads across a piece's edge, against a separate parser. Each came back
+  exactly, or was refused at the right line. Of four mistakes in one batch, the first is reported.
+- Every gzip header flag, five ways to deflate, empty members, and other data after the last member.
+- Odd ways to write options and paths, such as `--with=`, `-o -`, `..` through a link, /proc/self/fd,
+  and names that are 255 bytes long or aren't UTF-8. Odd values of `$TMPDIR`.
+- Non-blocking pipes that begin a byte at a time, a socket, ignored signals as under nohup, stopping
+  and resuming, limits on memory and file size, and 600 gzipped members with a soft `ulimit -n 1024`.
+- Five earlier versions, built from the history. Their files all unpack, and this one is as fast.
+- Reads given twice in one input, or with a trimmed copy: none of 4,995 misread letters was smoothed.
+
+### The bug
+
+**Binned scores can be lowered for no saving, or for a larger file than `--limit 0` gives.** Many
+sequencers write only three or four different scores. With this as reads.py:
+
+    import random, sys
+    count, size, scores = int(sys.argv[1]), int(sys.argv[2]), sys.argv[3]
+    random.seed(1)
+    genome = "".join(random.choices("ACGT", k=300_000))
+    random.seed(scores)
+    for n in range(count):
+        at = random.randrange(len(genome) - size)
+        line = "".join(random.choices(scores, [3, 4, 93], k=size))
+        print(f"@{n}\n{genome[at:at + size]}\n+\n{line}")
+
+make one run with scores 11, 25 and 37, the same topped up by 1% from a machine that writes 12, 26
+and 34, and a run of short reads from that machine alone:
+
+    python3 reads.py 50000 150 ',:F' > one.fq
+    (cat one.fq; python3 reads.py 500 150 '-;C') > two.fq
+    python3 reads.py 100000 75 '-;C' > short.fq
+
+| `smoother pack` of | Bytes with `--limit 0` | Bytes by default | Scores lowered by default |
+|-|-|-|-|
+| one.fq, which is right | 2,284,764 | 2,284,764 | none |
+| two.fq | 2,307,736 | 2,307,854 | 92%, nearly all from 37 to 34 |
+| one.fq, and one read of one letter with score 33 | 2,284,771 | 2,285,044 | 93%, from 37 to 33 |
+| short.fq | 2,284,478 | 2,313,662 | 15%, by 8 |
+
+Scores should only be given up for a smaller file, since SPEC.md's purpose is to shrink them. Here
+they're lost for good, the file is larger than a lossless one, and `pack` exits with 0. Its report
+shows the drops, but not that they bought nothing. With misread letters and a second variety, a top-up
+of 5% made the file 4% larger than with `--limit 0`, and so did five bins in reads of 75 letters.
+Rules 1 to 4 in NOTES.md still hold.
+
+### For the owner to decide
+
+Each of these was seen.
+
+- **The default may smooth nothing.** With scores of 11, 25 and 37, as in one.fq, no score changes
+  below `--limit 12`. That lowered 60% of them, to save 5% of the file. README.md's sizes don't hold
+  for such scores, and it doesn't say so. It's worth trying a file from the library's own sequencer.
+- **`pack /dev/stdin -o old.scs < /dev/null` replaces old.scs with no reads,** and exits with 0. That's
+  the standard input of many scheduled jobs. With `-`, the same run is refused.
+- **`count` keeps all of its gzipped inputs unzipped in `$TMPDIR` at once,** so a gzipped library needs
+  its whole FASTQ size there. README.md only speaks of writing out one file.
+- **Lower-case letters pack badly.** one.fq in lower case takes 4.2 MB, against 2.3 in upper case and
+  3.5 with gzip.
+- **A wide cluster is partly smoothed,** as README.md warns. With six differences 15 letters apart, and
+  a misread letter in three reads of ten, 1.6% of the scores at those differences dropped.
+- **Rule 12 in NOTES.md says too much.** The versions from before the fix for clusters (107c240) make
+  other packed files from the same command. That fix was meant, so it's the rule's wording that's off.
