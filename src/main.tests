@@ -247,6 +247,24 @@ test "the README's example gives the report that it shows" with scenarios {
   })
 }
 
+const binned: [u8] = embed "../samples/savings/pinto.fastq"
+const unbinned: [u8] = embed "../samples/savings/navy.fastq"
+
+test "binned scores aren't lowered to a stray one, since that saves nothing" with scenarios {
+  with_tool(() => {
+    write_file("pinto.fq", binned)
+    report = run_command("pack pinto.fq -o pinto.scs").stderr
+    expect run_command("unpack pinto.scs").stdout.bytes == binned
+    expect report.contains(" scores, since lowering them would save under 1%\nlimit 8, ")
+    expect report.ends_with("\nreads 13, bytes 3,055 as FASTQ and 723 packed\n")
+
+    write_file("navy.fq", unbinned)
+    smoothed = run_command("pack navy.fq -o navy.scs").stderr
+    expect smoothed.ends_with("\nreads 12, bytes 3,027 as FASTQ and 690 packed\n")
+    expect not smoothed.contains("kept")
+  })
+}
+
 test "with a limit of 0, every kind of read comes back byte for byte" with scenarios {
   with_tool(() => {
     write_file("varied", varied)

@@ -1,0 +1,42 @@
+#!/usr/bin/env python3
+"""Packs binned scores with the built program, $PROGRAM, on enough reads to fill several blocks.
+Lowering them would save nothing, so they have to come back as they were."""
+import os
+import random
+import re
+import subprocess
+
+GENOME = "".join(random.Random(1).choices("ACGT", k=300_000))
+
+
+def reads(count, size, scores, weights=(3, 4, 93)):
+    rng, text = random.Random(scores), []
+    for number in range(count):
+        at = rng.randrange(len(GENOME) - size)
+        line = "".join(rng.choices(scores, weights, k=size))
+        text.append(f"@{number}\n{GENOME[at:at + size]}\n+\n{line}\n")
+    return "".join(text).encode()
+
+
+def run(*args, piped):
+    return subprocess.run([os.environ["PROGRAM"], *args], input=piped, capture_output=True, check=True)
+
+
+def figures(report):
+    """Returns how many scores it says were changed, and how many were kept."""
+    changed = re.search(rb"^all +\S+ +\S+ +(\S+)", report, re.M)
+    kept = re.search(rb"^kept (\S+) scores, since lowering them would save under 1%\nlimit ", report, re.M)
+    return [int(found[1].replace(b",", b"")) if found else 0 for found in (changed, kept)]
+
+
+binned = reads(50_000, 150, ",:F")
+for name, text in [
+    ("a stray score", binned + b"@stray\nA\n+\nB\n"),
+    ("a top-up from another sequencer", binned + reads(500, 150, "-;C")),
+    ("short reads", reads(100_000, 75, "-;C")),
+]:
+    packed = run("pack", "-", piped=text)
+    assert run("unpack", "-", piped=packed.stdout).stdout == text, name
+    assert packed.stdout == run("pack", "-", "--limit", "0", piped=text).stdout, name
+    changed, kept = figures(packed.stderr)
+    assert changed == 0 and kept > 1_000_000, name
