@@ -235,6 +235,11 @@ fn pack_block(piece: Piece, counted: Counts, rules: Rules, levels: Levels) -> Pa
     )
   }
 
+  // No score is given up unless the block is at least 1% smaller than with all of them kept.
+  claim if succeeds and block.decode(result.bytes).scores != piece.parse().scores {
+    100 * result.bytes.size <= 99 * block.encode(piece.parse()).size
+  }
+
   var reads = piece.parse()
   judged = support.judge(reads.letters, reads.lengths, counted, rules)
   smoothed = smoothing.smooth(reads.scores, judged, levels)

@@ -52,6 +52,38 @@ test "reads in many blocks come back in order, smoothed just where all the reads
   expect (report.read_count, report.packed_size) == (own.size, packed.size)
 }
 
+// A sequencer writes a few scores or many, and mostly the first of them.
+fn random_scores(edit rng: random.Rng, reads: [List<u8>]) -> List<List<u8>> {
+  written = List.filled_by(rng.between(1, 9), _ => u8(rng.between(55, 74)))
+  wavering = [0.01, 0.1, 1.0][rng.below(3)]
+  reads.map(letters => {
+    letters.map(_ => written[if rng.chance(wavering) { rng.below(written.size) } else { 0 }])
+  })
+}
+
+test "whatever the scores are, none is lowered unless that beats a limit of 0" (seed: Int) {
+  var rng = random.new(seed)
+  reads = samples.mixed_reads(seed, 60)
+  split = rng.below(reads.size)
+  scores = random_scores(edit rng, reads[..split]) + random_scores(edit rng, reads[split..])
+  text = fastq_of(reads, scores)
+  piece_size = if rng.chance(0.5) { text.size } else { rng.between(1000, 8000) }
+  inputs = [source.source_of(text, piece_size)]
+  rules = Rules { min_count: 2, margin: rng.below(4) }
+  settings = Settings { limit: rng.between(1, 20), rules, pass_count: 1 }
+
+  var packed = List<u8>(), exact = List<u8>()
+  report = pack(inputs, settings, bytes => packed.extend(bytes))
+  _ = pack(inputs, Settings { ..settings, limit: 0 }, bytes => exact.extend(bytes))
+  after = unpacked(packed)
+  lowered = List.filled_by(text.size, at => Int(after[at] != text[at])).sum()
+  expect if lowered == 0 { packed == exact } else { packed.size < exact.size }
+  if lowered > 0 and piece_size == text.size { expect 100 * packed.size <= 99 * exact.size }
+
+  totals = report.text().lines().first_where(line => line.starts_with("all "))
+  expect totals?.words().get(3) == lowered.with_commas()
+}
+
 test "levels are chosen from the scores of every piece, each counted once" {
   text = "ABCDEFGHI".bytes.map(score => "@r\nAC\n+\n{Char(score)}#\n").join("")
   (_, histogram) = survey([source.source_of(text, 16)], 3, each(1, 3), (_, _) => {})
