@@ -19,7 +19,7 @@
 9. If one input has all the reads of another, those reads are never counted twice.
 10. Packing from saved counts gives just what counting those members afresh would give.
 11. A damaged counts file, or one that didn't count these reads, never decides my scores.
-12. A run that an earlier version accepted makes the same packed file, and about as fast.
+12. If any score was lowered, the packed file is smaller than `--limit 0` would make it.
 13. What `--first` gives is byte for byte the start of a whole `unpack`, and ends where a read ends.
 
 ## Other rules that a user would notice
@@ -31,6 +31,8 @@
   kept. A blank first line, and letters that are wrapped over several lines, are refused.
 - The first mistake in a FASTQ file stops the run, with its file and line.
 - Levels are chosen from the packed file's scores, and not from those of `--with` files.
+- The report's `kept` line counts only scores that would have dropped, and is worded the same if that's
+  one score. The levels are shown even if no score was lowered to them.
 - Naming one file twice is refused, even if none of its reads is counted. So is an exact copy of
   FASTQ that isn't empty, even if it's gzipped or piped. The message names both. A packed file is only
   refused as a copy if it shares reads.

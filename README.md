@@ -133,7 +133,7 @@ A read counts once, and its own letter is in the count. The first of these that 
 - **Unclear:** it's between a letter whose left side is in doubt and one, at most 42 further on,
   whose right side is. A side is in doubt if too few reads have the letter, or enough have another.
   Differences could hide each other there.
-- Otherwise it's **supported**, and only then is its score smoothed.
+- Otherwise it's **supported**, and only then can its score be smoothed.
 
 **Short reads are hardly smoothed,** since most of their letters are unclear. About a quarter of the
 scores are smoothed in reads of 75 letters, and none in reads of 50.
@@ -146,6 +146,19 @@ such repeats are markers for you, `--margin 21` is worth it.** It keeps nearly a
 Up to eight levels are chosen from the scores that occur. Each run is as long as one level can cover
 within the limit, and a score that has no level within the limit stays as it is. The limit is in Phred
 points, for each score in each run of `pack`. So **packing an unpacked file can lower scores again.**
+
+### Scores are only lowered for a saving
+
+The reads are packed in parts of about 4 MB of FASTQ. **A part's scores are only lowered if that saves
+at least 1%** of the size that the part would have with `--limit 0`, as a packed file of its own.
+Otherwise all of its scores stay as they are. So if any score was lowered, the file is smaller than
+`--limit 0` would make it, though by less than 1% if only some parts were smoothed.
+
+Scores that the sequencer has already binned, such as 11, 25 and 37, are often kept like this, and so
+are those of a very small file. The report's table shows only what really changed, and a line before
+`limit` says how many more scores would have:
+
+    kept 1,234 scores, since lowering them would save under 1%
 
 ## Size and speed
 
@@ -203,7 +216,9 @@ exit code.
 - No score is raised, none drops by more than the limit, and none changes where those rules say
   rare, conflicting, nearby or unclear.
 - Smoothing turns a supported score into one of at most eight levels, if any is within the limit.
-  That a block holds the smoothed scores, and so is smaller, is only tested.
+  That a block holds the smoothed scores whenever they save enough is only tested.
+- If any score in a block changed, the block is at least 1% smaller than with its scores as they were.
+  That the whole file is then smaller than with `--limit 0` is only tested.
 
 **Proved about counts.** What's counted is each *sequence* of 22 letters in a row of A, C, G or T.
 - Different sequences never share a count, and a sequence's two strands always do.

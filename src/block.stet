@@ -15,18 +15,40 @@ import ./letters
 import ./names
 import ./rans { Invalid }
 
-// The block is decoded again before it's returned, since people delete what they've packed.
 pub fn encode(reads: Reads) -> List<u8> {
   claim decode(result) == reads
+  claim result.size == Draft.of(reads).size()
 
-  var lengths = List<u8>(), out = List<u8>()
+  Draft.of(reads).finish(reads)
+}
+
+// The compressed columns. Other scores can be tried in it, without compressing the rest again.
+pub type Draft { before_scores: List<u8>, scores: List<u8>, letters: List<u8> }
+
+pub fn Draft.of(reads: Reads) -> Draft {
+  var lengths = List<u8>(), draft = Draft { before_scores: [], scores: [], letters: [] }
   for length in reads.lengths { leb128.put(edit lengths, u64(length)) }
-  rans.put(edit out, lengths, :previous_byte)
-  rans.put(edit out, reads.layouts, :previous_byte)
-  names.put(edit out, reads.names)
-  rans.put(edit out, reads.scores, :runs)
-  letters.put(edit out, reads.letters)
+  rans.put(edit draft.before_scores, lengths, :previous_byte)
+  rans.put(edit draft.before_scores, reads.layouts, :previous_byte)
+  names.put(edit draft.before_scores, reads.names)
+  letters.put(edit draft.letters, reads.letters)
+  draft.with_scores(reads.scores)
+}
 
+pub fn Draft.with_scores(self, scores: [u8]) -> Draft {
+  var compressed = List<u8>()
+  rans.put(edit compressed, scores, :runs)
+  Draft { ..self, scores: compressed }
+}
+
+pub fn Draft.size(self) -> Int { @before_scores.size + @scores.size + @letters.size }
+
+// The block is decoded again before it's returned, since people delete what they've packed.
+pub fn Draft.finish(self, reads: Reads) -> List<u8> {
+  claim decode(result) == reads
+  claim result.size == @size()
+
+  out = @before_scores + @scores + @letters
   decoded = decode(out) catch _ { panic("a block that was just encoded can't be decoded") }
   if decoded != reads { panic("a block that was just encoded has other reads") }
   out

@@ -20,6 +20,9 @@ pub table Kind | signature: [u8] {
 
 pub const signature_size = 8
 
+// What a file of one block has besides that block: its signature, and the rest of its two frames.
+pub const one_block_overhead = signature_size + 2 * (8 + 4 + 4)
+
 // Whether a file that begins with these bytes is of this kind, in any version.
 pub fn Kind.matches(self, start: [u8]) -> Bool {
   start.starts_with(@signature[..signature_size - 1])

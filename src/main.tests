@@ -20,6 +20,19 @@ fn fastq_of(letters: Str, scores: Str, copies: Size) -> Text {
   List.filled_by(copies, i => "@bean.{i}\n{letters}\n+\n{scores}\n").join("")
 }
 
+// Reads that agree, and whose scores waver so much that any limit above 0 saves enough. With these
+// beside them, a few other reads are smoothed too, and so can show which scores are protected.
+fn ballast(name: Str) -> Text {
+  var rng = random.new(1)
+  letters = samples.unrelated_letters(400)
+  List
+    .filled_by(30, i => {
+      scores = letters.map(_ => "HI".bytes[rng.below(2)])
+      "@{name}.{i}\n{letters.utf8_lossy()}\n+\n{scores.utf8_lossy()}\n"
+    })
+    .join("")
+}
+
 fn with_tool(scene: fn()) {
   scenarios.run(main, autostart: false, files: [("in", fastq_of(gene, wavering, 3))], scene)
 }
@@ -78,6 +91,7 @@ test "the number of passes doesn't change the packed file" with scenarios {
     expect run_command("pack in --with other -o once").exit_code == 0
     expect run_command("pack in --with other -o often --passes 5").exit_code == 0
     expect read_file_bytes("often") == read_file_bytes("once")
+    expect run_command("unpack once").stdout != fastq_of(gene, wavering, 3)
   })
 }
 
@@ -151,7 +165,7 @@ test "whatever limit is chosen, no score drops by more" with scenarios {
   limit = each(0, 1, 2, 9, 30, 60, 92, 93)
   scores = List.filled_by(90, i => "{Char('!' + u8(i * 31 % 94))}").join("")
   with_tool(() => {
-    write_file("wide", fastq_of(gene, scores, 3))
+    write_file("wide", fastq_of(gene, scores, 3) + ballast("ballast"))
     expect run_command("pack wide -o out --limit {limit}").stderr.contains("\nlimit {limit}, ")
     after = run_command("unpack out").stdout.lines()[3]
     drops = List.filled_by(90, at => Int(scores[at]) - after[at])
@@ -167,13 +181,14 @@ test "the spec's promises hold for generated reads" (seed: Int) with scenarios {
     text.add("@r{i}\n{letters.utf8_lossy()}\n+\n{scores[i].utf8_lossy()}\n")
   }
 
+  text.add(ballast("ballast"))
   limit = rng.between(0, 20)
   plain = PlainCounts.of(reads)
   with_tool(() => {
     write_file("reads", text)
     unpacked = round_trip("reads --limit {limit}")
     (before, after) = (text.lines(), unpacked.lines())
-    expect unpacked.size == text.size
+    expect unpacked.size == text.size and (unpacked != text) == (limit > 0)
     for i, letters in reads {
       expect after[4 * i..4 * i + 3] == before[4 * i..4 * i + 3]
       for at, judged in support.plain_support(letters, plain, Rules { min_count: 3, margin: 3 }) {
@@ -503,7 +518,7 @@ test "if one input has all the reads of another, they're never counted twice" (s
   })
 }
 
-// Packs a file in a way that changes its scores, and returns what's saved as NAME.scs.
+// Packs a file in a way that may change its scores, and returns what's saved as NAME.scs.
 fn packed_copy(name: Str) -> List<u8> {
   expect run_command("pack {name} --min-count 2 -o {name}.scs").exit_code == 0
   read_file_bytes("{name}.scs") else panic("it was just packed")
@@ -694,8 +709,13 @@ test "a library is counted once, and a variety is packed from its counts" with s
     + "ATTTCGCATTATACAAAGCAACTGAGGCGGTGGCGCCGGCTCTGTGCCGT"
   (pinto_gene, navy_gene) = (left + "G" + right, left + "T" + right)
   part = wavering_read("pinto.1", pinto_gene) + wavering_read("pinto.2", own)
+
+  // Scores that just alternate pack so well that by themselves they aren't worth lowering.
+  (more, read_count, scores) =
+    each(("", 3, "IE".repeat(100)), (ballast("more"), 33, "{"E".repeat(98)}IEIEI{"E".repeat(97)}"))
+
   with_tool(() => {
-    write_file("pinto.fq", part + wavering_read("pinto.3", own))
+    write_file("pinto.fq", part + wavering_read("pinto.3", own) + more)
     write_file("part.fq", part)
     write_file(
       "navy.fq",
@@ -705,12 +725,14 @@ test "a library is counted once, and a variety is packed from its counts" with s
 
     expect run_command("pack navy.fq -o navy.scs").exit_code == 0
     expect run_command("count pinto.fq navy.scs -o beans.counts") == CommandResult {}
-    expect run_command("members beans.counts").stdout == "min-count 3\n3\tpinto.fq\n2\tnavy.scs\n"
+    expect run_command("members beans.counts").stdout
+      == "min-count 3\n{read_count}\tpinto.fq\n2\tnavy.scs\n"
     expect run_command("pack pinto.fq --counts beans.counts -o pinto.scs").exit_code == 0
     expect run_command("unpack pinto.scs").stdout
-      == "@pinto.1\n{pinto_gene}\n+\n{"E".repeat(98)}IEIEI{"E".repeat(97)}\n"
+      == "@pinto.1\n{pinto_gene}\n+\n{scores}\n"
         + wavering_read("pinto.2", own)
         + wavering_read("pinto.3", own)
+        + more.replace("H", "E").replace("I", "E")
 
     navy_packed = read_file_bytes("navy.scs")
     expect run_command("pack part.fq --counts beans.counts -o part.scs") == not_member("part.fq")
@@ -741,17 +763,22 @@ test "packing from saved counts gives just what naming the other members does" (
   options = "--limit {rng.below(20)} --margin {rng.below(5)} --passes {rng.between(1, 3)}"
   chosen = if min_count == counted_at and rng.chance(0.5) { "" } else { " --min-count {min_count}" }
   own = rng.below(3)
+  more = List.filled_by(3, i => if i == own { ballast("more") } else { "" })
   with_tool(() => {
-    for i, reads in varieties { write_file("f{i}", scored_fastq(edit rng, "f{i}", reads)) }
+    for i, reads in varieties {
+      write_file("f{i}", scored_fastq(edit rng, "f{i}", reads) + more[i])
+    }
+
     _ = saved_counts("f0 f1 f2 --min-count {counted_at}")
 
     // The reads that are packed have other scores than those that were counted.
-    write_file("own", scored_fastq(edit rng, "f{own}", varieties[own]))
+    write_file("own", scored_fastq(edit rng, "f{own}", varieties[own]) + more[own])
     others = "-w f{(own + 1) % 3} -w f{(own + 2) % 3}"
     expected = run_command("pack own {others} {options} --min-count {min_count} -o expected")
     for i in 0..3 { write_file("f{i}", "gone") }
     expect run_command("pack own --counts beans {options}{chosen} -o out") == expected
     expect expected.exit_code == 0 and read_file_bytes("out") == read_file_bytes("expected")
+    expect not expected.stderr.contains("\nkept ")
   })
 }
 
@@ -848,8 +875,9 @@ test "a damaged counts file, or any other kind, is named, and nothing is written
 const look_gene = "GTTCTGGAACGCGCTTCTATTAGGTAGTGCATCTATTTACATCTCTTAGT"
   + "GCCTAGGGAGTCCTGCATCCCGGCATTAGGCGTGCACAAATGTTTATATT"
 
-// Five reads with every kind of layout. The three in the middle agree, and have these scores.
-fn look_reads(scores: Str) -> List<Text> {
+// Five reads with every kind of layout. Lowering the scores of the three that agree saves nothing.
+fn look_reads() -> List<Text> {
+  scores = "IE".repeat(50)
   [
     "@pinto.1\nACGTN\n+pinto.1\n@EIE#\n",
     "@pinto.2\n{look_gene}\n+\n{scores}\n\n\n",
@@ -861,14 +889,14 @@ fn look_reads(scores: Str) -> List<Text> {
 
 fn with_packed_pinto(scene: fn([u8])) {
   with_tool(() => {
-    write_file("pinto.fq", look_reads("IE".repeat(50)).join(""))
+    write_file("pinto.fq", look_reads().join(""))
     expect run_command("pack pinto.fq -o pinto.scs").exit_code == 0
     scene(read_file_bytes("pinto.scs") else panic("it was just packed"))
   })
 }
 
 test "--first gives that many reads, or all if there are no more" with scenarios {
-  reads = look_reads("E".repeat(100))
+  reads = look_reads()
   with_packed_pinto(packed => {
     for count in [1, 2, 3, 4, 5, 6, 5_000_000_000] {
       expected = CommandResult { stdout: reads.first_items(count).join("") }

@@ -90,6 +90,7 @@ fn write_packed(
     for packed in blocks {
       writer.put(packed.bytes, add)
       report.changes.add(packed.changes)
+      report.kept_count += packed.kept_count
       report.read_count += packed.read_count
     }
   })
@@ -212,7 +213,7 @@ fn add_scores(edit histogram: Histogram, scores: [u8]) {
   for score in scores { histogram[score] += 1 }
 }
 
-data PackedBlock { bytes: List<u8>, changes: Changes, read_count: Size }
+data PackedBlock { bytes: List<u8>, changes: Changes, kept_count: Int, read_count: Size }
 
 fn pack_block(piece: Piece, counted: Counts, rules: Rules, levels: Levels) -> PackedBlock {
   // The block unpacks to the piece's very bytes, apart from its scores.
@@ -237,15 +238,32 @@ fn pack_block(piece: Piece, counted: Counts, rules: Rules, levels: Levels) -> Pa
 
   // No score is given up unless the block is at least 1% smaller than with all of them kept.
   claim if succeeds and block.decode(result.bytes).scores != piece.parse().scores {
-    100 * result.bytes.size <= 99 * block.encode(piece.parse()).size
+    if block.encode(piece.parse()) returns exact { 100 * result.bytes.size <= 99 * exact.size }
   }
 
   var reads = piece.parse()
   judged = support.judge(reads.letters, reads.lengths, counted, rules)
   smoothed = smoothing.smooth(reads.scores, judged, levels)
-  changes = Changes.between(reads.scores, smoothed, judged)
-  reads.scores = smoothed
-  PackedBlock { bytes: block.encode(reads), changes, read_count: reads.lengths.size }
+  read_count = reads.lengths.size
+  exact = block.Draft.of(reads)
+  if smoothed != reads.scores {
+    lowered = exact.with_scores(smoothed)
+    if saves_enough(exact.size(), lowered.size()) {
+      changes = Changes.between(reads.scores, smoothed, judged)
+      reads.scores = smoothed
+      return PackedBlock { bytes: lowered.finish(reads), changes, kept_count: 0, read_count }
+    }
+  }
+
+  var kept_count = 0
+  for at, score in reads.scores { kept_count += Int(smoothed[at] != score) }
+  changes = Changes.between(reads.scores, reads.scores, judged)
+  PackedBlock { bytes: exact.finish(reads), changes, kept_count, read_count }
+}
+
+// A block is weighed as a packed file of its own, so that a small file really shrinks by 1% too.
+fn saves_enough(exact_size: Int, lowered_size: Int) -> Bool {
+  100 * (exact_size - lowered_size) >= exact_size + frames.one_block_overhead
 }
 
 // Whether `before` is the text of these reads, and `after` is the same with these scores.

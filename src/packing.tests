@@ -27,25 +27,35 @@ test "reads in many blocks come back in order, smoothed just where all the reads
   seed: Int,
 ) {
   var rng = random.new(seed)
-  reads = samples.mixed_reads(seed, 40)
+  mixed = samples.mixed_reads(seed, 40)
   rules = Rules { min_count: u8(rng.between(2, 4)), margin: rng.below(4) }
-  settings = Settings { limit: 2, rules, pass_count: rng.between(1, 3) }
+  settings = Settings { limit: 8, rules, pass_count: rng.between(1, 3) }
 
-  // The first read's H becomes the only level, so an I that comes back is a score that was kept.
-  (own, others) = ([copy "N".bytes].list() + reads[..25], reads[25..])
-  before = own.map(letters => letters.map(_ => if letters.size == 1 { u8('H') } else { 'I' }))
-  input = source.source_of(fastq_of(own, before), rng.between(100, 900), "own")
+  // Each piece has a copy of the ballast, whose wavering scores make its block worth smoothing.
+  ballast = samples.unrelated_letters(300)
+  var own = [copy "N".bytes].list()
+  for letters in mixed[..25] { own.extend([letters, ballast]) }
+  others = mixed[25..]
+
+  // The first read's H becomes the only level, so any other score that comes back was kept.
+  before = own.map(letters => {
+    if letters.size == 1 { return copy "H".bytes }
+    letters.map(_ => if letters == ballast { u8(rng.between('I', 'L')) } else { 'I' })
+  })
+
+  input = source.source_of(fastq_of(own, before), rng.between(1400, 3000), "own")
   other_text = fastq_of(others, others.map(letters => letters.map(_ => u8('~'))))
   var packed = List<u8>()
   inputs = [input, source.source_of(other_text, 300, "other")]
   report = pack(inputs, settings, bytes => packed.extend(bytes))
 
-  plain = PlainCounts.of(reads)
-  after = own.map(letters => {
-    support.plain_support(letters, plain, rules).map(level => {
-      if letters.size == 1 or level is :low | :medium | :high { u8('H') } else { 'I' }
-    })
-  })
+  plain = PlainCounts.of(own + others)
+  var after = copy before
+  for i, letters in own {
+    for at, level in support.plain_support(letters, plain, rules) {
+      if level is :low | :medium | :high { after[i][at] = 'H' }
+    }
+  }
 
   expect report.levels.values == ['H']
   expect unpacked(packed) == fastq_of(own, after)
@@ -82,6 +92,20 @@ test "whatever the scores are, none is lowered unless that beats a limit of 0" (
 
   totals = report.text().lines().first_where(line => line.starts_with("all "))
   expect totals?.words().get(3) == lowered.with_commas()
+}
+
+test saves_enough {
+  960, 950  => true
+  961, 951  => false
+  960, 951  => false
+  10, 10    => false
+  960, 1000 => false
+}
+
+test "a file of one block is only as much larger as it's weighed to be" {
+  text = "@a\nAC\n+\nII\n"
+  expect packed_in_pieces(text, 99).size
+    == block.encode(fastq.parse(text)).size + frames.one_block_overhead
 }
 
 test "levels are chosen from the scores of every piece, each counted once" {

@@ -31,6 +31,7 @@ pub data Report {
   levels: Levels,
   min_count: MinCount,
   changes: Changes = Changes.new(),
+  kept_count: Int = 0,  // The scores that would have been lowered, if that had saved enough.
   read_count: Int = 0,
   fastq_size: Int = 0,
   packed_size: Int = 0,
@@ -49,9 +50,15 @@ pub fn Report.text(self) -> Text {
   rows.push(row("all", all, all.sum()))
   levels = @levels.values.map(level => " {level - score_zero}").join("")
   unicode.format_table(rows, [:left, :right, :right, :right, :right, :right])
+    + kept_line(@kept_count)
     + "limit {@levels.limit}, levels{if levels.is_empty() { " none" } else { levels[..] }}\n"
     + "reads {@read_count.with_commas()}, bytes {@fastq_size.with_commas()} as FASTQ"
     + " and {@packed_size.with_commas()} packed"
+}
+
+fn kept_line(count: Int) -> Text {
+  if count == 0 { return "" }
+  "kept {count.with_commas()} scores, since lowering them would save under 1%\n"
 }
 
 // Returns none for a level that no letter can have, since so few reads would make it rare.

@@ -24,6 +24,10 @@ test "the table, worked by hand" {
     limit 8, levels 32 37
     reads 2, bytes 1,200 as FASTQ and 99 packed
     """
+
+  kept = "kept 1,234 scores, since lowering them would save under 1%"
+  expect Report { ..report, kept_count: 1234 }.text()
+    == report.text().replace("\nlimit", "\n{kept}\nlimit")
 }
 
 test label {

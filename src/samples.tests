@@ -5,6 +5,12 @@ pub fn random_letters(edit rng: random.Rng, size: Size) -> List<u8> {
   List.filled_by(size, _ => "ACGT".bytes[rng.below(4)])
 }
 
+// These are backward, so that `mixed_reads` doesn't have them even if it's given the same seed.
+pub fn unrelated_letters(size: Size) -> List<u8> {
+  var rng = random.new(1)
+  random_letters(edit rng, size).reversed()
+}
+
 pub fn other_strand(letters: [u8]) -> List<u8> {
   letters.reversed().map(letter => match letter {
     'A' => 'T'

@@ -38,7 +38,7 @@ pub fn Levels.of(take values: List<u8>, limit: Limit) -> Levels {
 // Takes the score that the most others could be lowered to, and then the next best, and so on.
 // Levels are more than half of the limit apart, so most scores have two to choose from, and one
 // that wavers around a level can stay on the level below. Only scores that occur become levels, so
-// scores that the sequencer has already binned aren't lowered for nothing.
+// scores that the sequencer has already binned can stay as they are.
 pub fn Levels.choose(histogram: Histogram, limit: Limit) -> Levels {
   claim result.limit == limit
   claim result.values.size <= 8 and every level in result.values { histogram[level] > 0 }

@@ -40,3 +40,13 @@ for name, text in [
     assert packed.stdout == run("pack", "-", "--limit", "0", piped=text).stdout, name
     changed, kept = figures(packed.stderr)
     assert changed == 0 and kept > 1_000_000, name
+
+# Each block is decided by itself. The report counts what was really lowered, and the rest as kept.
+text = reads(30_000, 150, ",:F") + reads(30_000, 150, "BCDEF", None)
+packed = run("pack", "-", piped=text)
+before, after = text.split(b"\n")[3::4], run("unpack", "-", piped=packed.stdout).stdout.split(b"\n")[3::4]
+assert after[:20_000] == before[:20_000] and after[-20_000:] != before[-20_000:]
+lowered = sum(a != b for old, new in zip(before, after) if old != new for a, b in zip(old, new))
+changed, kept = figures(packed.stderr)
+assert changed == lowered and 20_000 * 100 < kept < 30_000 * 150
+assert len(packed.stdout) < len(run("pack", "-", "--limit", "0", piped=text).stdout)
