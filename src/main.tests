@@ -318,6 +318,25 @@ test "a harmful or mistaken command line is refused" with scenarios {
   })
 }
 
+test "a slip with -o doesn't destroy a variety" with scenarios {
+  with_tool(() => {
+    for (name, text) in [("pinto", binned), ("navy", unbinned)] {
+      write_file("{name}.fq", text)
+      expect run_command("pack {name}.fq -o {name}.scs").exit_code == 0
+    }
+
+    write_file("notes.txt", "Sown on 3 May.\n")
+    expect run_command("unpack -o pinto.scs navy.scs") == not_replaceable("pinto.scs", "unpack")
+    expect run_command("pack -o pinto.fq navy.fq") == not_replaceable("pinto.fq", "pack")
+    expect run_command("unpack navy.scs -o notes.txt") == not_replaceable("notes.txt", "unpack")
+    expect run_command("unpack pinto.scs").stdout.bytes == binned
+
+    expect run_command("pack pinto.fq -o navy.scs").exit_code == 0
+    expect run_command("unpack navy.scs -o navy.fq") == CommandResult {}
+    expect read_file_bytes("navy.fq") == binned and read_file("notes.txt") == "Sown on 3 May.\n"
+  })
+}
+
 test "reads that are piped in aren't replaced by their packed file" with scenarios {
   text = fastq_of(gene, wavering, 3)
   with_tool(() => {
@@ -652,8 +671,14 @@ test "a mistaken command line for count is refused" with scenarios {
   })
 }
 
-fn not_replaceable(name: Str) -> CommandResult {
-  failure(2, "{name}: count only replaces an empty file or a counts file")
+fn not_replaceable(name: Str, command: Str = "count") -> CommandResult {
+  kind = match command {
+    "pack" => "a packed file"
+    "unpack" => "plain FASTQ"
+    else => "a counts file"
+  }
+
+  failure(2, "{name}: {command} only replaces an empty file or {kind}")
 }
 
 test "count only replaces an empty file or a counts file" with scenarios {
