@@ -704,6 +704,71 @@ test "count only replaces an empty file or a counts file" with scenarios {
   })
 }
 
+// Files that a user may have, each with the command that makes its kind, if any does.
+fn old_files() -> List<(List<u8>, Text)> {
+  var newer = copy pinto_packed
+  newer[7] += 1
+  [
+    (copy pinto_packed, "pack"),
+    (copy pinto_packed[..20], "pack"),
+    (newer, "pack"),
+    (copy beans_counts, "count"),
+    (copy varied, "unpack"),
+    (copy navy_1.bytes[..12], "unpack"),
+    (concat(["@a\r\nAC\r\n+\r\nI\r\n"]), "unpack"),
+    (concat([fastq_read("long", "ACGT".repeat(5000))]), "unpack"),
+    (source.gzipped(navy_1), ""),
+    (source.gzipped(pinto_packed), ""),
+    (copy pinto_packed[..3], ""),
+    (concat([">fasta\nACGT\n"]), ""),
+    (concat(["@HD\tVN:1.6\n@SQ\tSN:chr1\tLN:90\n"]), ""),
+    (concat(["@Ana\nSow\non 3 May.\n"]), ""),
+    (concat(["min-count 3\n"]), ""),
+    (concat(["\n"]), ""),
+  ]
+}
+
+test "a command replaces a file just if it's of the kind that it makes" with scenarios {
+  (command, input) =
+    each(("pack", "in"), ("unpack", "old"), ("unpack", "old --first 1"), ("count", "in"))
+
+  with_tool(() => {
+    write_file("old", varied_packed)
+    made = run_command("{command} {input} -o new")
+    for (earlier, maker) in old_files() + [([], copy command)] {
+      write_file("out", earlier)
+      if maker == command {
+        expect run_command("{command} {input} -o out") == made and made.exit_code == 0
+        expect read_file_bytes("out") == read_file_bytes("new")
+      } else {
+        // If the input is missing, the refusal can't have waited for it to be read.
+        for name in [input, "missing"] {
+          expect run_command("{command} {name} -o out") == not_replaceable("out", command)
+          expect read_file_bytes("out") == earlier
+        }
+      }
+    }
+  })
+}
+
+test "no command replaces a file of another kind that's saved while it runs" with scenarios {
+  (command, input) = each(("pack", pinto), ("unpack", pinto_packed), ("count", pinto))
+  with_tool(() => {
+    for (late, _) in old_files().filter(((_, maker)) => maker != command) {
+      write_file("out", "")
+      piped = start_command("{command} - -o out")
+      piped.type_bytes(input)
+      _ = tasks.sleep(1s)
+      write_file("out", late)
+
+      piped.close_input()
+      expect piped.wait_for_exit(10s) == 2
+      expect piped.stderr() == not_replaceable("out", command).stderr
+      expect read_file_bytes("out") == late
+    }
+  })
+}
+
 test "a file that's saved while count reads a pipe isn't replaced" with scenarios {
   (command, refusal) = each(("pack", not_replaceable("out")), ("count", output_exists))
   with_tool(() => {
