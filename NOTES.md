@@ -21,6 +21,7 @@
 11. A damaged counts file, or one that didn't count these reads, never decides my scores.
 12. If any score was lowered, the packed file is smaller than `--limit 0` would make it.
 13. What `--first` gives is byte for byte the start of a whole `unpack`, and ends where a read ends.
+14. No command replaces a file of another kind than it makes.
 
 ## Other rules that a user would notice
 
@@ -40,17 +41,17 @@
 - Shared reads are found while they're counted, so that refusal can come well into a run.
 - An output that's also an input is refused, whether it's named by `--out` or by the shell's `>>`.
 - A socket on standard input counts as a pipe.
-- The file behind a pipe can't be seen. So if `unpack` reads one, an output that exists has to be
-  empty or FASTQ, and if `members` does, empty or a list of members. If `pack -` reads a terminal, or a
-  file that's partly read or opened by `<>`, it has to be empty or packed.
+- The file behind a pipe can't be seen. So if `unpack` reads one, a file that it adds to has to be
+  empty or begin with `@`, and if `members` does, be empty or a list of members.
 - An input that changes while it's being packed fails the run. A `--with` file or an input of `count`
   is only watched until it has been counted.
 - A run that's killed can leave a hidden file beside `--out`. The next run that saves it removes that.
 - Without `--out`, `pack` won't write to a terminal.
 - `pack` won't send the packed file to the same place as its report, as `2>&1` or nohup would.
   `count` has no report, but refuses the same.
-- `count` knows a counts file by its first bytes, so it replaces a damaged one. It won't add to one, as
-  `-o /dev/stdout >> COUNTS` would. It looks at its output again as it finishes.
+- A file counts as FASTQ for `unpack -o` if it begins with a name line, a line of letters and a `+`, as
+  far as it or its first 4,096 bytes go. So a SAM file doesn't, though it begins with `@`.
+- `count` won't add to a file, as `-o /dev/stdout >> COUNTS` would.
 - An empty file that's named becomes a member with no reads.
 - `members` prints a name byte for byte, even one that has a tab or a line break in it.
 - `members` accepts `-`. Like `--with`, `--counts` takes a pipe only by a name, such as /dev/stdin.

@@ -43,6 +43,14 @@ To pack or unpack standard input, name it as `-`. FASTQ has four lines to a read
 A packed file that's named is counted where it is. The exit code is 1 for input that's invalid or
 damaged, 2 for a wrong command line, and 3 if a file can't be read or written.
 
+### Which files are replaced
+
+`-o` only replaces an empty file, or one of the kind that the command makes: a packed file for `pack`,
+plain FASTQ for `unpack` and a counts file for `count`. Otherwise the command names the file, leaves
+it alone and exits with 2, so `unpack -o *.scs` can't cost you a variety. A kind is known by its first
+bytes, so a damaged file is still replaced. Each command looks before it reads and again as it
+finishes, and only misses a file that appears during the final save. Devices and pipes are fine.
+
 ### A quick look at the first reads
 
     smoother unpack pinto.scs --first 100000 -o look.fq
@@ -85,8 +93,7 @@ restore them. So count all the varieties that you have before you pack any. If o
 compared with varieties to come, keep its FASTQ, or pack it with `--limit 0`.
 
 - `count` takes anything that `--with` does, or `-` once, and has `--min-count` and `--passes`. It
-  refuses what `pack` does, as the next two sections say. It only replaces an empty file or a counts
-  file, so `count -o *.scs` can't cost you a packed one.
+  refuses what `pack` does, as the next two sections say.
 - Each input becomes a *member*. `pack --counts` needs just the reads of one: the same name lines and
   letters, in the same order. Their case, scores, line endings and text after the `+` don't matter, and
   nor does the file's name. A 64-bit checksum stands for them. Any other reads exit with 2.
@@ -264,8 +271,8 @@ the sizes and times of their reads' files haven't changed.
   passes, and that the whole packed file and report from it are those from `--with`.
 - That the rules keep the real differences between two made-up varieties.
 - The choice of levels, that they're used in the fewest runs, and the report.
-- That a failure leaves `--out` as it was, that a pipe never replaces a file, and that an empty one
-  is refused.
+- That a failure leaves `--out` as it was, that no file of another kind is replaced, that a pipe never
+  replaces a packed file, and that an empty one is refused.
 - That files from the first version still unpack. Those in samples/format-1 have every kind of name,
   letter, score and line ending, and one has six blocks.
 

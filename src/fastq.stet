@@ -215,6 +215,13 @@ pub fn first_reads(text: [u8], count: Size) -> [u8] fails Invalid {
   text[..end]
 }
 
+// Whether a file that begins like this has a name, letters and a +, as far as it goes. An @ alone
+// isn't enough, since a SAM file begins with one too.
+pub fn begins_as_read(start: [u8]) -> Bool {
+  _ = first_record(start) catch e { return e.problem is not :no_name | :bad_letter | :no_plus }
+  true
+}
+
 pub fn count_lines(text: [u8]) -> Int { text.count(byte => byte == '\n') }
 
 fn first_record(text: [u8]) -> Record fails Invalid {

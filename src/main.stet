@@ -10,6 +10,7 @@ import ./counts { PassCount }
 import ./counts_file { Library }
 import ./fastq
 import ./frames
+import ./output { Product, has_contents, is_written_directly, refuse_to_spoil, start_of }
 import ./overlaps { Overlap }
 import ./packing
 import ./smoothing { Limit }
@@ -105,13 +106,13 @@ table Refusal      | message: Str {
 }
 
 data NoReads { name: Text }
-data NotReplaceable { name: Text }
 
 fn pack(reads: Path?, options: Pack) {
   if options.counts is not none and not options.others.is_empty() { fail Refusal.with_and_counts }
 
   out = options.out?.path()
   if out is none and Terminal.is_terminal(:output) { fail Refusal.binary_to_screen }
+  refuse_to_spoil(out, :packed)
   if is_also_stderr(out) { fail Refusal.report_in_output }
 
   var paths: List<Path?> = [reads]
@@ -132,14 +133,11 @@ fn pack(reads: Path?, options: Pack) {
   rules = Rules { min_count, margin: options.margin }
   settings = packing.Settings { limit: options.limit, rules, pass_count: options.passes }
   var report = ""
-  io.save_or_print(out, add => {
+  save(out, :packed, may_replace: not has_pipe, add => {
     report = match library {
       some(saved) => packing.pack_member(inputs[0], saved, settings, add).text()
       none => packing.pack(inputs, settings, add).text()
     }
-
-    // A run can take hours, in which another may have saved the same file.
-    if has_pipe and not is_written_directly(out) { refuse_to_replace(out) }
   })
 
   io.print_error(report)
@@ -147,9 +145,10 @@ fn pack(reads: Path?, options: Pack) {
 
 fn unpack(packed: Path?, options: Unpack) {
   out = options.out?.path()
+  refuse_to_spoil(out, :text)
   input = reader_of(open_input(packed, out, fastq.signature))
   var reader = frames.Reader.start(:packed, input)
-  io.save_or_print(out, add => match options.first {
+  save(out, :text, may_replace: true, add => match options.first {
     some(first) => packing.unpack_first(edit reader, first.value, add)
     none => packing.unpack(edit reader, add)
   })
@@ -157,7 +156,7 @@ fn unpack(packed: Path?, options: Unpack) {
 
 fn count(paths: [Path?], options: Counting) {
   out = options.out.path()
-  refuse_all_but_counts(out)
+  refuse_to_spoil(out, :counts)
   if is_also_stderr(out) { fail Refusal.errors_in_output }
   if paths.count(path => path is none) > 1 { fail Refusal.dash_twice }
 
@@ -166,20 +165,30 @@ fn count(paths: [Path?], options: Counting) {
 
   files = open_inputs(paths, out, frames.Kind.counts.signature)
   inputs = sources_of(paths, files, first_may_be_packed: true)
-  io.save_or_print(out, add => {
+  save(out, :counts, may_replace: not has_pipe, add => {
     counts_file.save(packing.count_library(inputs, options.min_count, options.passes), add)
-
-    // As in `pack`, another run may have saved the same file by now.
-    if not is_written_directly(out) {
-      refuse_all_but_counts(out)
-      if has_pipe { refuse_to_replace(out) }
-    }
   })
 }
 
 fn list_members(counts: Path?) {
   header = counts_file.load_header(reader_of(open_input(counts, none, counts_file.listing_start)))
-  io.save_or_print(none, add => add(header.listing()))
+  save(none, :text, may_replace: false, add => add(header.listing()))
+}
+
+// A run can take hours, in which another may have saved the same file, so this looks at it again.
+fn save<E>(
+  out: Path?,
+  product: Product,
+  may_replace: Bool,
+  fill: fn(fn([u8]) fails io.Error) fails io.Error | E,
+) {
+  io.save_or_print(out, add => {
+    fill(add)
+    if not is_written_directly(out) {
+      refuse_to_spoil(out, product)
+      if not may_replace { refuse_to_replace(out) }
+    }
+  })
 }
 
 fn reader_of(take file: io.File?) -> io.Reader {
@@ -239,8 +248,8 @@ fn sources_of(
 }
 
 fn refuse_to_overwrite(input: io.File, out: Path?, signature: [u8]) {
-  output = if out is some(path) { io.stat(path) } else { redirected_output() }
-  if output is some(stat) and stat.is_same_file(input.stat()) { fail Refusal.output_is_input }
+  existing = if out is some(path) { io.stat(path) } else { redirected_output() }
+  if existing is some(stat) and stat.is_same_file(input.stat()) { fail Refusal.output_is_input }
   if input.stat().kind is :pipe { refuse_other_kinds(out, signature) }
 }
 
@@ -256,16 +265,6 @@ fn refuse_to_replace(out: Path?) {
   if has_contents(out else "/dev/stdout") { fail Refusal.output_exists }
 }
 
-fn has_contents(path: Path) -> Bool {
-  io.stat(path) is some(stat) and stat.kind is :file and stat.size > 0
-}
-
-// Whether the output is a stream that the shell opened, which fills up as the run goes on.
-fn is_written_directly(out: Path?) -> Bool {
-  name = out?.display() else return true
-  name == "/dev/stdout" or name.starts_with("/dev/fd/")
-}
-
 // The file behind a stream can't be seen. So with one for an input, the output is only written if
 // it's empty, or is the kind of file that this command makes.
 fn refuse_other_kinds(out: Path?, signature: [u8]) {
@@ -273,22 +272,6 @@ fn refuse_other_kinds(out: Path?, signature: [u8]) {
   if has_contents(path) and start_of(path, signature.size) != signature {
     fail Refusal.may_be_input
   }
-}
-
-// `count -o *.scs` would make a packed file the output. One that the shell opened isn't replaced
-// but added to, which would ruin even a counts file.
-fn refuse_all_but_counts(out: Path) {
-  if not has_contents(out) { return }
-  if is_written_directly(out)
-      or not frames.Kind.counts.matches(start_of(out, frames.signature_size)) {
-    fail NotReplaceable { name: out.display() }
-  }
-}
-
-fn start_of(path: Path, size: Size) -> List<u8> {
-  var existing = io.reader(path)
-  _ = existing.fill(size)
-  existing.buffered().first_items(size)
 }
 
 // Returns the file that the shell has pointed standard output at, as in `pack reads >> reads`.
@@ -299,9 +282,9 @@ fn redirected_output() -> io.Stat? {
 
 // nohup and `2>&1` send standard error wherever standard output goes. Only /dev/null can take both.
 fn is_also_stderr(out: Path?) -> Bool {
-  output = io.stat(out else "/dev/stdout") else return false
+  written = io.stat(out else "/dev/stdout") else return false
   errors = io.stat("/dev/stderr") else return false
-  output.is_same_file(errors) and output.kind is not :char_device
+  written.is_same_file(errors) and written.kind is not :char_device
 }
 
 fn refuse_same_file(first: io.File, second: io.File) {
@@ -349,8 +332,10 @@ fn main() -> u8 {
       NoReads(e) => report_error(bad_input, "{e.name}: no reads")
       frames.Damage(damage) => report_error(bad_input, frames.message(:packed, damage))
       Refusal(refusal) => report_error(bad_usage, refusal.message)
-      NotReplaceable(e) =>
-        report_error(bad_usage, "{e.name}: count only replaces an empty file or a counts file")
+      output.NotReplaceable(e) => report_error(
+        bad_usage,
+        "{e.name}: {e.product.command} only replaces an empty file or {e.product.title}",
+      )
       packing.NotMember(e) => report_error(bad_usage, "{e.name}: not a member of these counts")
       packing.MinCountTooLow(e) =>
         report_error(bad_usage, "--min-count must be at least {e.lowest} with these counts")

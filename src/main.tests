@@ -101,7 +101,9 @@ test "a file can't be counted twice, or be both counted and overwritten" with sc
     write_file("one", fastq_of(gene, wavering, 1))
     expect run_command("pack one --with ./one -o out") == failure(2, "one and ./one: {twice}")
     expect run_command("pack one --with in --with in -o out") == failure(2, "in and in: {twice}")
-    expect run_command("pack one --with in -o in")
+    expect run_command("pack one --with in -o in") == not_replaceable("in", "pack")
+    _ = packed_copy("in")
+    expect run_command("pack one --with in.scs -o in.scs")
       == failure(2, "the output would overwrite an input")
   })
 }
@@ -291,23 +293,25 @@ test "with a limit of 0, every kind of read comes back byte for byte" with scena
 
 test "bad input is refused, and leaves the output alone" with scenarios {
   with_tool(() => {
-    write_file("out", "precious")
+    write_file("old.scs", pinto_packed)
+    write_file("out", navy_1)
     write_file("bad", "@a\nACGT\n+\nIII\n")
-    expect run_command("pack bad -o out") == failure(1, "bad:4: expected one score for each letter")
+    expect run_command("pack bad -o old.scs")
+      == failure(1, "bad:4: expected one score for each letter")
     expect run_command("unpack in -o out") == failure(1, "this isn't a packed file")
-    expect run_command("pack x -o out") == failure(3, "x: no such file or folder")
+    expect run_command("pack x -o old.scs") == failure(3, "x: no such file or folder")
 
     _ = round_trip("in")
     packed = read_file_bytes("packed") else panic("it was just packed")
     write_file("short", packed[..packed.size - 1])
     expect run_command("unpack short -o out") == failure(1, "the packed file is cut short")
-    expect read_file("out") == "precious"
+    expect read_file("out") == navy_1 and read_file_bytes("old.scs") == pinto_packed
   })
 }
 
 test "a harmful or mistaken command line is refused" with scenarios {
   with_tool(() => {
-    expect run_command("pack in -o ./in") == failure(2, "the output would overwrite an input")
+    expect run_command("pack in -o ./in") == not_replaceable("./in", "pack")
     expect run_command("unpack in -o in") == failure(2, "the output would overwrite an input")
     expect run_command("pack in", has_terminal: true).exit_code == 2
     for option in ["--limit 94", "--limit -1", "--min-count 1", "--min-count 16", "--margin -1"] {
@@ -905,12 +909,12 @@ test "reads are packed from counts just if they're one member's" (seed: Int) wit
       random_samples(edit rng),
     ] {
       write_file("reads", random_fastq(edit rng, reads))
-      write_file("out", "precious")
+      write_file("out", pinto_packed)
       result = run_command("pack reads --counts beans -o out")
       if [first, second].any(member => in_upper_case(member) == in_upper_case(reads)) {
         expect result.exit_code == 0
       } else {
-        expect result == not_member("reads") and read_file("out") == "precious"
+        expect result == not_member("reads") and read_file_bytes("out") == pinto_packed
       }
     }
   })
@@ -928,8 +932,7 @@ test "a harmful or mistaken command line with --counts is refused" with scenario
       == failure(2, "--min-count must be at least 5 with these counts")
     expect run_command("pack navy --counts beans") == not_member("navy")
     expect run_command("pack in --counts beans --with navy -o out").exit_code == 2
-    expect run_command("pack in --counts beans -o ./beans")
-      == failure(2, "the output would overwrite an input")
+    expect run_command("pack in --counts beans -o ./beans") == not_replaceable("./beans", "pack")
     expect read_file_bytes("beans") == counted and read_file_bytes("out") is none
   })
 }
@@ -1039,13 +1042,14 @@ test "--first refuses the files and the outputs that a whole unpack does" with s
   with_packed_pinto(packed => {
     write_file("short", packed[..packed.size - 1])
     write_file("long", concat([packed, packed]))
-    write_file("out", "precious")
+    write_file("out", navy_1)
+    write_file("notes", "precious")
     for (arguments, exit_code) in [
       ("short -o out", 1),
       ("long -o out", 1),
       ("in -o out", 1),
       ("pinto.scs -o ./pinto.scs", 2),
-      ("- -o out", 2),
+      ("- -o notes", 2),
       ("missing -o out", 3),
     ] {
       refused = run_command("unpack {arguments} --first 1", input: packed)
@@ -1053,13 +1057,14 @@ test "--first refuses the files and the outputs that a whole unpack does" with s
       expect refused.exit_code == exit_code
     }
 
-    expect read_file("out") == "precious" and read_file_bytes("pinto.scs") == packed
+    expect read_file("out") == navy_1 and read_file("notes") == "precious"
+    expect read_file_bytes("pinto.scs") == packed
   })
 }
 
 test "whatever fails, the first reads are saved whole or not at all" with scenarios {
   with_packed_pinto(_ => {
-    write_file("out", "precious")
+    write_file("out", navy_1)
     check_all_or_nothing("unpack pinto.scs --first 2 -o out")
   })
 }
@@ -1074,7 +1079,7 @@ test "packing while the counts are saved again uses the old ones or the new" wit
 test "whatever fails, reads are packed from counts whole or not at all" with scenarios {
   with_tool(() => {
     _ = saved_counts("in")
-    write_file("out", "precious")
+    write_file("out", pinto_packed)
     check_all_or_nothing("pack in --counts beans -o out")
   })
 }
@@ -1088,7 +1093,7 @@ test "whatever fails, the counts file is the old one or the whole new one" with 
 
 test "whatever fails, the output is the old file or the whole new one" with scenarios {
   with_tool(() => {
-    write_file("out", "precious")
+    write_file("out", pinto_packed)
     check_all_or_nothing("pack in -o out")
   })
 }
@@ -1096,7 +1101,7 @@ test "whatever fails, the output is the old file or the whole new one" with scen
 test "whatever fails, unpacked reads are saved whole or not at all" with scenarios {
   with_tool(() => {
     _ = round_trip("in")
-    write_file("out", "precious")
+    write_file("out", navy_1)
     check_all_or_nothing("unpack packed -o out")
   })
 }

@@ -44,6 +44,16 @@ expect_exit 2 sh -c '"$PROGRAM" unpack reads.scs 1<> reads.scs'
 cksum reads.fastq other.fastq reads.scs | cmp - before
 "$PROGRAM" pack /dev/null > /dev/null
 
+# A device or a pipe isn't replaced, so it can be the output of either command.
+"$PROGRAM" unpack reads.scs -o /dev/null
+"$PROGRAM" pack reads.fastq -o /dev/null
+"$PROGRAM" pack reads.fastq -o pipe &
+cmp pipe reads.scs
+wait $!
+"$PROGRAM" unpack reads.scs -o pipe &
+cmp pipe expected
+wait $!
+
 expect_exit 3 "$PROGRAM" pack . -o packed
 expect_exit 3 "$PROGRAM" pack missing -o packed
 expect_exit 0 "$PROGRAM" --help

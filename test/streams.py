@@ -94,7 +94,9 @@ for route, output in itertools.product(PIPES, OUTPUTS):
         pathlib.Path("in").write_bytes(piped)
         pathlib.Path("out").write_bytes(earlier)
         result = shell(command)
-        assert result.returncode == REFUSED and b"removed first" in result.stderr, command
+        is_other_kind = earlier != PACKED and ">" not in output
+        reason = b"pack only replaces" if is_other_kind else b"removed first"
+        assert result.returncode == REFUSED and reason in result.stderr, command
         assert pathlib.Path("out").read_bytes() == earlier, command
 
     pathlib.Path("in").write_bytes(LONG)
