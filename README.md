@@ -51,6 +51,16 @@ it alone and exits with 2, so `unpack -o *.scs` can't cost you a variety. A kind
 bytes, so a damaged file is still replaced. Each command looks before it reads and again as it
 finishes, and only misses a file that appears during the final save. Devices and pipes are fine.
 
+### Links
+
+Any input may be a symbolic link, or be in a linked folder. For that the program may read whatever
+you may, but it can still only write its output, and in /tmp and `$TMPDIR`.
+
+So **`-o` can't follow a link that's under /tmp or `$TMPDIR` and leads out of that folder,** even to the
+other one. The command exits with 2 before it reads anything. Name the real path instead, which
+`realpath` prints. In the same way, `$TMPDIR` itself can't be a link that leads out of /tmp, if a pipe
+or a gzipped file has to be written there.
+
 ### A quick look at the first reads
 
     smoother unpack pinto.scs --first 100000 -o look.fq
@@ -273,6 +283,7 @@ the sizes and times of their reads' files haven't changed.
 - The choice of levels, that they're used in the fewest runs, and the report.
 - That a failure leaves `--out` as it was, that no file of another kind is replaced, that a pipe never
   replaces a packed file, and that an empty one is refused.
+- That inputs work through links, and that a link which `-o` can't follow is refused in plain words.
 - That files from the first version still unpack. Those in samples/format-1 have every kind of name,
   letter, score and line ending, and one has six blocks.
 

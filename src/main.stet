@@ -112,7 +112,7 @@ fn pack(reads: Path?, options: Pack) {
 
   out = options.out?.path()
   if out is none and Terminal.is_terminal(:output) { fail Refusal.binary_to_screen }
-  refuse_to_spoil(out, :packed)
+  output.check(out, :packed)
   if is_also_stderr(out) { fail Refusal.report_in_output }
 
   var paths: List<Path?> = [reads]
@@ -145,7 +145,7 @@ fn pack(reads: Path?, options: Pack) {
 
 fn unpack(packed: Path?, options: Unpack) {
   out = options.out?.path()
-  refuse_to_spoil(out, :text)
+  output.check(out, :text)
   input = reader_of(open_input(packed, out, fastq.signature))
   var reader = frames.Reader.start(:packed, input)
   save(out, :text, may_replace: true, add => match options.first {
@@ -156,7 +156,7 @@ fn unpack(packed: Path?, options: Unpack) {
 
 fn count(paths: [Path?], options: Counting) {
   out = options.out.path()
-  refuse_to_spoil(out, :counts)
+  output.check(out, :counts)
   if is_also_stderr(out) { fail Refusal.errors_in_output }
   if paths.count(path => path is none) > 1 { fail Refusal.dash_twice }
 
@@ -335,6 +335,16 @@ fn main() -> u8 {
       output.NotReplaceable(e) => report_error(
         bad_usage,
         "{e.name}: {e.product.command} only replaces an empty file or {e.product.title}",
+      )
+      output.LinkedOutput(e) => report_error(
+        bad_usage,
+        "{e.name}: -o can't follow a link that leads out of /tmp or $TMPDIR,"
+          + " so name the real path instead",
+      )
+      source.LinkedTemp(e) => report_error(
+        bad_usage,
+        "{e.name}: $TMPDIR can't follow a link that leads out of /tmp,"
+          + " so set it to the real path instead",
       )
       packing.NotMember(e) => report_error(bad_usage, "{e.name}: not a member of these counts")
       packing.MinCountTooLow(e) =>

@@ -3,6 +3,7 @@
 import io
 import ./fastq
 import ./frames
+import ./links
 
 // What a command writes.
 pub table Product | command: Str | title: Str {
@@ -12,6 +13,7 @@ pub table Product | command: Str | title: Str {
 }
 
 pub data NotReplaceable { name: Text, product: Product }
+pub data LinkedOutput { name: Text }
 
 // This many bytes of a file say what kind it is.
 const telling_size = 4096
@@ -22,6 +24,14 @@ fn Product.can_replace(self, start: [u8]) -> Bool {
     :packed => frames.Kind.packed.matches(start)
     :text => fastq.begins_as_read(start)
     :counts => frames.Kind.counts.matches(start)
+  }
+}
+
+// Every command does this before it reads anything.
+pub fn check(out: Path?, product: Product) {
+  refuse_to_spoil(out, product)
+  if out is some(path) and links.leads_out_of_temp(path) {
+    fail LinkedOutput { name: path.display() }
   }
 }
 

@@ -9,6 +9,7 @@ import system
 import ./block
 import ./fastq { Reads }
 import ./frames
+import ./links
 
 // A piece becomes a block of the packed file. Larger ones would compress only slightly better.
 const usual_piece_size = 4 << 20
@@ -28,6 +29,7 @@ pub type Source {
 pub data NotFastq { name: Text, line: Int, problem: fastq.Problem }
 pub data BadGzip { name: Text }
 pub data BadPacked { name: Text, damage: frames.Damage }
+pub data LinkedTemp { name: Text }
 
 pub type Piece { offset: Size = 0, pub readonly text: List<u8> = [] }
 
@@ -75,7 +77,9 @@ fn spool(take input: io.Reader) -> Source {
   claim never uses files except [files.read, file_changes.create_unnamed, io.File.add]
   claim before io.File.add(to, _) { file_changes.create_unnamed returned to }
 
-  file = file_changes.create_unnamed(io.temp_folder())
+  folder = io.temp_folder()
+  if links.leads_out_of_temp("{folder}/.") { fail LinkedTemp { name: folder.display() } }
+  file = file_changes.create_unnamed(folder)
   _ = input.fill(2)
   if is_gzipped(input.buffered()) {
     var unzipper = gzip.Decompressor.new(:gzip, system.no_limit)

@@ -114,5 +114,11 @@ assert refused.returncode == 2 and refused.stderr.decode() == (
     " so set it to the real path instead\n"
 ), refused.stderr
 
+# A link to a stream leads out too.
+for start, code in (home, 0), (in_tmp, 2):
+    (start / "stream").symlink_to("/dev/stdout")
+    printed = run("pack", library / "reads", "-o", start / "stream", temp=scratch)
+    assert (printed.returncode, printed.stdout) == (code, b"" if code else PACKED)
+
 (home / "loop").symlink_to("loop")
 assert run("pack", library / "reads", "-o", home / "loop", temp=scratch).returncode == 3
