@@ -44,6 +44,10 @@ expect_exit 2 sh -c '"$PROGRAM" unpack reads.scs 1<> reads.scs'
 cksum reads.fastq other.fastq reads.scs | cmp - before
 "$PROGRAM" pack /dev/null > /dev/null
 
+# Nothing is added to a packed file.
+expect_exit 2 sh -c '"$PROGRAM" pack other.fastq >> reads.scs'
+"$PROGRAM" unpack reads.scs | cmp - expected
+
 # A device or a pipe isn't replaced, so it can be the output of either command.
 "$PROGRAM" unpack reads.scs -o /dev/null
 "$PROGRAM" pack reads.fastq -o /dev/null
