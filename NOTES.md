@@ -21,7 +21,7 @@
 11. A damaged counts file, or one that didn't count these reads, never decides my scores.
 12. If any score was lowered, the packed file is smaller than `--limit 0` would make it.
 13. What `--first` gives is byte for byte the start of a whole `unpack`, and ends where a read ends.
-14. No command replaces a file of another kind than it makes.
+14. No command replaces a file of another kind than it makes, or adds to a packed or counts file.
 
 ## Other rules that a user would notice
 
@@ -51,7 +51,8 @@
   `count` has no report, but refuses the same.
 - A file counts as FASTQ for `unpack -o` if it begins with a name line, a line of letters and a `+`, as
   far as it or its first 4,096 bytes go. So a SAM file doesn't, though it begins with `@`.
-- `count` won't add to a file, as `-o /dev/stdout >> COUNTS` would.
+- A file that the shell opened by `1<>` counts as one that's added to, so text can overwrite text there.
+  One that the program can't read is taken for text.
 - An empty file that's named becomes a member with no reads.
 - `members` prints a name byte for byte, even one that has a tab or a line break in it.
 - `members` accepts `-`. Like `--with`, `--counts` takes a pipe only by a name, such as /dev/stdin.

@@ -43,13 +43,19 @@ To pack or unpack standard input, name it as `-`. FASTQ has four lines to a read
 A packed file that's named is counted where it is. The exit code is 1 for input that's invalid or
 damaged, 2 for a wrong command line, and 3 if a file can't be read or written.
 
-### Which files are replaced
+### Which files are replaced or added to
 
 `-o` only replaces an empty file, or one of the kind that the command makes: a packed file for `pack`,
 plain FASTQ for `unpack` and a counts file for `count`. Otherwise the command names the file, leaves
 it alone and exits with 2, so `unpack -o *.scs` can't cost you a variety. A kind is known by its first
 bytes, so a damaged file is still replaced. Each command looks before it reads and again as it
 finishes, and only misses a file that appears during the final save. Devices and pipes are fine.
+
+`pack` and `count` won't add to a file that has anything in it, as `pack navy.fq >> pinto.scs` would.
+`unpack` and `members` can add their text to FASTQ or a log, but not to a packed or counts file. They
+all exit with 2 and write nothing. If standard error goes to a packed or counts file, any command exits
+with 2 and says nothing, since even a message would spoil it. **Nothing can guard against `>`,** with
+which the shell empties the file before the program starts.
 
 ### Links
 
@@ -281,8 +287,9 @@ the sizes and times of their reads' files haven't changed.
   passes, and that the whole packed file and report from it are those from `--with`.
 - That the rules keep the real differences between two made-up varieties.
 - The choice of levels, that they're used in the fewest runs, and the report.
-- That a failure leaves `--out` as it was, that no file of another kind is replaced, that a pipe never
-  replaces a packed file, and that an empty one is refused.
+- That a failure leaves `--out` as it was, that no file of another kind is replaced, and that nothing is
+  added to a packed or counts file.
+- That a pipe never replaces a packed file, and that an empty one is refused.
 - That inputs work through links, and that a link which `-o` can't follow is refused in plain words.
 - That files from the first version still unpack. Those in samples/format-1 have every kind of name,
   letter, score and line ending, and one has six blocks.

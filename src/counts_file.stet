@@ -29,11 +29,7 @@ pub data Library { header: Header, counted: Counts }
 
 pub data BadCounts { name: Text, damage: Damage }
 
-pub fn save(
-  library: Library,
-  add: fn([u8]) fails io.Error,
-  block_entries: Size = usual_block_entries,
-) {
+pub fn save<E>(library: Library, add: fn([u8]) fails E, block_entries: Size = usual_block_entries) {
   var writer = frames.Writer.start(:counts, add)
   writer.put(library.header.encode(), add)
   for batch in divide(library.counted, block_entries).chunks(cores.count()) {

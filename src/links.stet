@@ -32,6 +32,9 @@ fn route_of(path: Path) -> Route {
   }
 }
 
+// Whether the path leads to something that's already open, as /dev/stdout and /dev/fd/3 do.
+pub fn is_descriptor(path: Path) -> Bool { is_within(route_of(path).last_folder, "/dev/fd") }
+
 // The program may edit all of /tmp and $TMPDIR, so the runtime denies a write through a link that
 // leads out of them, but in words that are meant for a programmer. This foresees that.
 pub fn leads_out_of_temp(path: Path) -> Bool {

@@ -10,7 +10,7 @@ import ./counts { PassCount }
 import ./counts_file { Library }
 import ./fastq
 import ./frames
-import ./output { Product, has_contents, is_written_directly, refuse_to_spoil, start_of }
+import ./output { Product, Spoiling, has_contents, is_written_directly, refuse_to_spoil, start_of }
 import ./overlaps { Overlap }
 import ./packing
 import ./smoothing { Limit }
@@ -175,16 +175,24 @@ fn list_members(counts: Path?) {
   save(none, :text, may_replace: false, add => add(header.listing()))
 }
 
-// A run can take hours, in which another may have saved the same file, so this looks at it again.
+// A run can take hours, in which another may have written the same file. So this looks at it again
+// at the last moment: before the first byte is added to it, or before it's replaced.
 fn save<E>(
   out: Path?,
   product: Product,
   may_replace: Bool,
-  fill: fn(fn([u8]) fails io.Error) fails io.Error | E,
+  fill: fn(fn([u8]) fails io.Error | Spoiling) fails io.Error | Spoiling | E,
 ) {
+  is_direct = is_written_directly(out)
+  var has_begun = false
   io.save_or_print(out, add => {
-    fill(add)
-    if not is_written_directly(out) {
+    fill(bytes => {
+      if is_direct and not has_begun { refuse_to_spoil(out, product) }
+      has_begun = true
+      add(bytes)
+    })
+
+    if not is_direct {
       refuse_to_spoil(out, product)
       if not may_replace { refuse_to_replace(out) }
     }
@@ -319,7 +327,15 @@ fn report_error(exit_code: u8, message: Str) -> u8 {
 
 fn main() -> u8 {
   cores.use_huge_pages()
-  command = cli.read<Command>("smoother") catch e { return cli.report(e) }
+
+  // Even a message would spoil such a file, so this refusal has none.
+  if output.is_framed("/dev/stderr") { return bad_usage }
+
+  command = cli.read<Command>("smoother", prints_help: false) catch e {
+    if e.reason is not :help or not output.is_framed("/dev/stdout") { return cli.report(e) }
+    return report_error(bad_usage, Spoiling.adds_text("standard output").message())
+  }
+
   run(command) catch failure {
     return match failure {
       source.NotFastq(e) => report_error(bad_input, "{e.name}:{e.line}: {e.problem.message}")
@@ -332,10 +348,7 @@ fn main() -> u8 {
       NoReads(e) => report_error(bad_input, "{e.name}: no reads")
       frames.Damage(damage) => report_error(bad_input, frames.message(:packed, damage))
       Refusal(refusal) => report_error(bad_usage, refusal.message)
-      output.NotReplaceable(e) => report_error(
-        bad_usage,
-        "{e.name}: {e.product.command} only replaces an empty file or {e.product.title}",
-      )
+      Spoiling(e) => report_error(bad_usage, e.message())
       output.LinkedOutput(e) => report_error(
         bad_usage,
         "{e.name}: -o can't follow a link that leads out of /tmp or $TMPDIR,"

@@ -21,7 +21,7 @@ import ./support { MinCount, Rules, Support }
 pub data Settings { limit: Limit, rules: Rules, pass_count: PassCount }
 
 // The first input is packed, and the others are only counted.
-pub fn pack(inputs: [Source], settings: Settings, add: fn([u8]) fails io.Error) -> Report {
+pub fn pack<E>(inputs: [Source], settings: Settings, add: fn([u8]) fails E) -> Report {
   require not inputs.is_empty()
 
   claim if succeeds { result.levels.limit == settings.limit }
@@ -34,11 +34,11 @@ pub data NotMember { name: Text }
 pub data MinCountTooLow { lowest: MinCount }
 
 // Packs by saved counts. The input is still read twice, first for its fingerprint and its scores.
-pub fn pack_member(
+pub fn pack_member<E>(
   input: Source,
   library: Library,
   settings: Settings,
-  add: fn([u8]) fails io.Error,
+  add: fn([u8]) fails E,
 ) -> Report {
   // No score is judged by counts that lack these reads, or that left out any that would matter.
   claim before write_packed(_, _, _, used, _) {
@@ -72,12 +72,12 @@ fn identify(input: Source) -> (Fingerprint, Histogram) {
   (fingerprint, total_of(histograms))
 }
 
-fn write_packed(
+fn write_packed<E>(
   input: Source,
   counted: Counts,
   histogram: Histogram,
   settings: Settings,
-  add: fn([u8]) fails io.Error,
+  add: fn([u8]) fails E,
 ) -> Report {
   claim if succeeds { result.levels.limit == settings.limit }
 
@@ -287,7 +287,7 @@ spec fn is_faithful_copy(before: Reads, after: Reads, judged: [Support], limit: 
     }
 }
 
-pub fn unpack(edit reader: frames.Reader, add: fn([u8]) fails io.Error) {
+pub fn unpack<E>(edit reader: frames.Reader, add: fn([u8]) fails E) {
   // It only succeeds after the reader has found the file's end, and has refused nothing.
   claim if succeeds {
     last frames.Reader.next_block returned none and frames.Reader.next_block never failed
@@ -303,7 +303,7 @@ pub fn unpack(edit reader: frames.Reader, add: fn([u8]) fails io.Error) {
 
 // Gives only the first `count` reads. The blocks after those aren't decoded, which is nearly all of
 // the work. They're still read and checked, or a damaged file would pass for a sound one.
-pub fn unpack_first(edit reader: frames.Reader, count: Size, add: fn([u8]) fails io.Error) {
+pub fn unpack_first<E>(edit reader: frames.Reader, count: Size, add: fn([u8]) fails E) {
   // However few reads are wanted, the reader has found the file's end, and has refused nothing.
   claim if succeeds {
     last frames.Reader.next_block returned none and frames.Reader.next_block never failed

@@ -94,8 +94,9 @@ for route, output in itertools.product(PIPES, OUTPUTS):
         pathlib.Path("in").write_bytes(piped)
         pathlib.Path("out").write_bytes(earlier)
         result = shell(command)
-        is_other_kind = earlier != PACKED and ">" not in output
-        reason = b"pack only replaces" if is_other_kind else b"removed first"
+        reason = b"removed first" if earlier == PACKED else b"pack only replaces"
+        if ">" in output:
+            reason = b"can't be added to"
         assert result.returncode == REFUSED and reason in result.stderr, command
         assert pathlib.Path("out").read_bytes() == earlier, command
 
