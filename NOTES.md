@@ -40,6 +40,8 @@
 - A packed file that has been gzipped can be counted too, and takes its packed size in `$TMPDIR`.
 - Shared reads are found while they're counted, so that refusal can come well into a run.
 - An output that's also an input is refused, whether it's named by `--out` or by the shell's `>>`.
+- The first pipe that fails or gives no reads ends the run, without waiting for the others. One pipe
+  can't be two inputs, even as `-` and /dev/stdin, or as the reads and the counts.
 - A socket on standard input counts as a pipe.
 - The file behind a pipe can't be seen. So if `unpack` reads one, a file that it adds to has to be
   empty or begin with `@`, and if `members` does, be empty or a list of members.

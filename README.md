@@ -125,6 +125,9 @@ at `--out` again as it finishes, and only misses a file that appears during the 
 that's named, gzipped or redirected by `<` isn't a pipe. Use `-o` and not `>`, with which the shell
 empties the old file before `pack` starts.
 
+All the pipes are read at once, so one program can write several, such as the two files of a pair, and
+can open and fill them in any order.
+
 If `-` or a pipe gives no reads, `pack` exits with 1. An empty file that's named is accepted. **A pipe
 that stops between two reads can't be noticed,** and `pack` exits with 0 on the reads that arrived. So
 name the file where you can, even if it's gzipped. Otherwise, before you delete anything, check that
@@ -281,8 +284,8 @@ file or a counts file checks CRC-32s that cover all blocks, in order. `pack` and
 the sizes and times of their reads' files haven't changed.
 
 **Only tested,** besides what's named above:
-- Copying a pipe or a gzipped file, noticing that two inputs are the same or share reads, and which
-  bytes count as A, C, G and T.
+- Copying pipes, even several with one writer, or a gzipped file, noticing that two inputs are the same
+  or share reads, and which bytes count as A, C, G and T.
 - That a packed file counts as its FASTQ does, that a counts file is the same on any number of cores or
   passes, and that the whole packed file and report from it are those from `--with`.
 - That the rules keep the real differences between two made-up varieties.

@@ -6,6 +6,7 @@ import cli
 import cores
 import io
 import system
+import tasks
 import ./counts { PassCount }
 import ./counts_file { Library }
 import ./fastq
@@ -122,13 +123,7 @@ fn pack(reads: Path?, options: Pack) {
   if has_pipe { refuse_to_replace(out) }
 
   files = open_inputs(paths, out, frames.Kind.packed.signature)
-  var library: Library? = none
-  if counts_path is not none {
-    file = open_input(counts_path, out, frames.Kind.packed.signature)
-    library = counts_file.load(reader_of(file))
-  }
-
-  inputs = sources_of(paths, files, first_may_be_packed: false)
+  (library, inputs) = read_inputs(paths, files, counts_path, out)
   min_count = options.min_count else library?.header.min_count else default_min_count
   rules = Rules { min_count, margin: options.margin }
   settings = packing.Settings { limit: options.limit, rules, pass_count: options.passes }
@@ -141,6 +136,28 @@ fn pack(reads: Path?, options: Pack) {
   })
 
   io.print_error(report)
+}
+
+// The counts may come from the same writer as the reads, so the two are read side by side.
+fn read_inputs(
+  paths: [Path?],
+  take files: List<io.File?>,
+  counts_path: Path?,
+  out: Path?,
+) -> (Library?, List<Source>) {
+  if counts_path is none {
+    return (none, sources_of(paths, files, first_may_be_packed: false))
+  }
+
+  file = open_input(counts_path, out, frames.Kind.packed.signature)
+    else panic("only standard input has no file")
+  refuse_same_pipe([paths[0], counts_path])
+  (inputs, library) = tasks.all(
+    () => sources_of(paths, replace(edit files, []), first_may_be_packed: false),
+    () => counts_file.load(file.reader()),
+  )
+
+  (library, inputs)
 }
 
 fn unpack(packed: Path?, options: Unpack) {
@@ -216,6 +233,7 @@ fn open_inputs(paths: [Path?], out: Path?, signature: [u8]) -> List<io.File?> {
     files.push(file)
   }
 
+  refuse_same_pipe(paths)
   files
 }
 
@@ -240,19 +258,37 @@ fn source_of(take file: io.File?, is_dash: Bool, may_be_packed: Bool) -> Source 
   input
 }
 
+// The file is used up in making the source, which waits here if it's made ahead of its turn.
+data Input { file: io.File?, is_dash: Bool, may_be_packed: Bool, source: Source? = none }
+
+fn Input.take_source(edit self) -> Source {
+  @source.take() else source_of(@file.take(), @is_dash, @may_be_packed)
+}
+
+// One writer may be filling several pipes, and it stops when any is full. So the pipes are all
+// copied at once, before the other inputs have their turns.
 fn sources_of(
   paths: [Path?],
   take files: List<io.File?>,
   first_may_be_packed: Bool,
 ) -> List<Source> {
-  var inputs = List<Source>()
+  var inputs = List<Input>(), sources = List<Source>()
   for i, file in take files {
-    input = source_of(file, is_dash: paths[i] is none, may_be_packed: i > 0 or first_may_be_packed)
-    for earlier in inputs { refuse_copy(earlier, input) }
-    inputs.push(input)
+    inputs.push(Input {
+      file,
+      is_dash: paths[i] is none,
+      may_be_packed: i > 0 or first_may_be_packed,
+    })
   }
 
-  inputs
+  tasks.each(edit inputs, (i, input) => if is_pipe(paths[i]) { input.source = input.take_source() })
+  for edit input in inputs {
+    next = input.take_source()
+    for earlier in sources { refuse_copy(earlier, next) }
+    sources.push(next)
+  }
+
+  sources
 }
 
 fn refuse_to_overwrite(input: io.File, out: Path?, signature: [u8]) {
@@ -300,6 +336,20 @@ fn refuse_same_file(first: io.File, second: io.File) {
     fail Overlap { first: first.name, second: second.name, kind: :same_file }
   }
 }
+
+// Two readers of one pipe would each get a part of it. Standard input has no File to compare.
+fn refuse_same_pipe(paths: [Path?]) {
+  pipes = paths.filter(is_pipe)
+  for i, second in pipes {
+    for first in pipes[..i] {
+      if io.is_same_file(first else "/dev/stdin", second else "/dev/stdin") {
+        fail Overlap { first: name_of(first), second: name_of(second), kind: :same_file }
+      }
+    }
+  }
+}
+
+fn name_of(input: Path?) -> Text { input?.display() else "standard input" }
 
 fn refuse_copy(first: Source, second: Source) {
   if second.is_copy_of(first) {
