@@ -1,11 +1,5 @@
 # Notes
 
-## Open questions about the spec
-
-- Is `unpack --first` quick enough where the packed files are on a slow disk or a network? It reads
-  the whole file to check it, since rule 6 asks for that, and only decompresses the start. Stopping
-  after the Nth read would be quicker there, but a variety that's damaged further on would pass.
-
 ## Rules that must always hold
 
 1. My reads come back with the same names, order, lengths and letters.
