@@ -273,8 +273,8 @@ pass, which is only tested.
 **Proved about files**
 - A run writes only its output, and temporary copies that have no name. `--out` is saved by way of a
   hidden file beside it, which a run that's killed can leave behind.
-- The output isn't touched until it has been checked against each input. What those checks refuse is
-  only tested.
+- The output isn't touched until what it holds has been looked at, and it has been checked against
+  each input. What those checks refuse, and the second look, are only tested.
 - `unpack`, with or without `--first`, only succeeds once it has read to the packed file's end and
   found no damage. The same goes for loading a counts file. **That damage is found is only tested.**
 

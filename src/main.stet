@@ -21,6 +21,9 @@ import ./support { MinCount, Rules }
 // Only the output is written, and a temporary file that has no name.
 claim never uses files except [files.read, io.save_or_print, source.spool]
 
+// Nothing is written until what the output holds has been looked at.
+claim before io.save_or_print(out, _) { output.check(out, _) returned _ }
+
 // The output isn't touched until it has been checked against each input.
 claim before io.save_or_print(out, _) {
   (every io.open(_) returned file { refuse_to_overwrite(file, out, _) returned _ })
@@ -188,6 +191,7 @@ fn count(paths: [Path?], options: Counting) {
 }
 
 fn list_members(counts: Path?) {
+  output.check(none, :text)
   header = counts_file.load_header(reader_of(open_input(counts, none, counts_file.listing_start)))
   save(none, :text, may_replace: false, add => add(header.listing()))
 }
