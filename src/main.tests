@@ -1109,3 +1109,89 @@ test "whatever fails, unpacked reads are saved whole or not at all" with scenari
 test "two runs that save the same file act as if one ran after the other" with scenarios {
   with_tool(() => check_concurrent("pack in -o out", "pack in -o out --limit 0"))
 }
+
+fn all_files() -> Map<Text, List<u8>> {
+  var files = Map<Text, List<u8>>()
+  scenarios.main_host().edit_disk(disk => { files = disk.files })
+  files
+}
+
+test "runs that are refused change no file, and the packed reads still come back" with scenarios {
+  pinto_gene = "GGTAATCCTATCATGATTGGTATGCGCGGGACCGTTGAGCTATATCGCCCTCCTACGGATCACACACGGC"
+    + "CGGTATGTGAATCGAGCCATTGGAATCCTCTATCACTAGTACCCTCCATAGTGTAGGACCACATAGGATT"
+  navy_gene = pinto_gene[..70] + "A" + pinto_gene[71..]
+  scores = [
+    "GGIHFIFGGHFHFHEFGHIIGEGGHEHEIIGGHEHIIHHIFFIEFHIHEHFGHIFFFFEGFFIEGEEIHI"
+      + "EHFHGGHFGIHHIEHIGFHEHHEGGHGEEFEEHIEGGHIFGGEGIHFFEGGEGIFHIFFGEEEHHHEFIH",
+    "FHFEIIGGIGIEHFHIEHIGEGHGGFFFHEGHGGHGEHIIIEGEIEGIEHIGGEIEHHFIIHGGGHIEFG"
+      + "HHIIFGGIFEFHHGGHIEGEHGIHHGHFEGGGIGHHGHHHIHGFIIGGGHGHHFHHHIIFGIIFFEIEIH",
+    "GEGIEGHFFGGHIEHFEHHHGEFHEHFGHFEIGIEHHGHIEHHIHHHEFEFEEHEFGFEEIGEFFIHFFI"
+      + "FGFGIHIGIHIGFIEGGIHHEFHIHIIGIFGFIGFIFIGIIGEHIEEEGHIEGGIEEFEFEIEIFEFIIG",
+    "HHHIHIFHGGEHGHHGEIGEGFFFHEHFEIEGEGIGIHFEIHEIHIGHGHGGGEGFEFFGIEFIIIHGGE"
+      + "HGGGHHHGFHIFFIFGIFEHGHIGGIEGFHGEGIEEEIEGHGEIEGGHGIIIEIFHEHIIIEHHGFHGGF",
+  ]
+
+  // The third read is from the other strand, so its scores are kept one letter earlier.
+  var before = "", after = ""
+  for i, line in scores {
+    (letters, kept) = if i == 2 {
+      (samples.other_strand(pinto_gene).utf8_lossy(), 67)
+    } else {
+      (pinto_gene, 68)
+    }
+
+    start = "@pinto.{i + 1}\n{letters}\n+\n"
+    before.add("{start}{line}\n")
+    after.add("{start}{"E".repeat(kept)}{line[kept..kept + 5]}{"E".repeat(135 - kept)}\n")
+  }
+
+  with_tool(() => {
+    write_file("pinto.fq", before)
+    write_file("navy.fq", List.filled_by(3, i => fastq_read("navy.{i + 1}", navy_gene)).join(""))
+    write_file("lima.fq", "@lima.1\nACGT\n+\nIIII\n@lima.2\nACGT\n+\nIII\n")
+    packed = run_command("pack pinto.fq --with navy.fq --margin 2 -o pinto.scs")
+    expect packed.exit_code == 0 and packed.stdout == ""
+    expect packed.stderr.contains("\nlimit 8, levels 36")
+    expect run_command("count pinto.scs navy.fq --min-count 5 -o beans.counts") == CommandResult {}
+
+    files = all_files()
+    expect run_command("pack lima.fq -o pinto.scs")
+      == failure(1, "lima.fq:8: expected one score for each letter")
+    expect run_command("pack pinto.fq --with kidney.fq -o pinto.scs")
+      == failure(3, "kidney.fq: no such file or folder")
+    expect run_command("pack pinto.fq --counts beans.counts --min-count 4 -o pinto.scs")
+      == failure(2, "--min-count must be at least 5 with these counts")
+    expect run_command("pack pinto.fq --counts beans.counts --with navy.fq -o pinto.scs")
+      == failure(2, "--with can't be used beside --counts, so count those reads as a member")
+    expect run_command("members pinto.scs") == failure(1, "pinto.scs: this isn't a counts file")
+    expect all_files() == files
+    expect run_command("unpack pinto.scs") == CommandResult { stdout: after }
+  })
+}
+
+// Each command line has two mistakes, and the message is about the one that's looked for first.
+test "mistakes are reported in a fixed order" with scenarios {
+  with_tool(() => {
+    counted = saved_counts("in")
+    write_file("short", counted[..20])
+    write_file("short.gz", source.gzipped(navy_1)[..20])
+    write_file("old", pinto_packed)
+    write_file("copy", fastq_of(gene, wavering, 3))
+    for (arguments, words) in [
+      ("pack in --counts beans --with in -o in", "--with can't be used beside --counts"),
+      ("count - - -o in", "count only replaces"),
+      ("count - - -o beans", "- is named twice"),
+      ("pack - --with missing -o old", "the output exists"),
+      ("pack old --with missing -o old", "would overwrite an input"),
+      ("pack in --with old --with old -o old", "would overwrite an input"),
+      ("pack in --with in --with missing", "a file is named twice"),
+      ("pack short.gz --with missing", "no such file"),
+      ("pack short.gz --counts missing", "no such file"),
+      ("pack short.gz --counts short", "the counts file is cut short"),
+      ("pack in --with copy --with short.gz", "two inputs are the same"),
+      ("pack in --with short.gz --with copy", "the gzip data is damaged"),
+    ] {
+      expect run_command(arguments, input: pinto_1).stderr.contains(words)
+    }
+  })
+}
