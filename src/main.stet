@@ -9,9 +9,8 @@ import system
 import tasks
 import ./counts { PassCount }
 import ./counts_file { Library }
-import ./fastq
 import ./frames
-import ./output { Product, Spoiling, has_contents, is_written_directly, refuse_to_spoil, start_of }
+import ./output { Output }
 import ./overlaps { Overlap }
 import ./packing
 import ./smoothing { Limit }
@@ -22,18 +21,22 @@ import ./support { MinCount, Rules }
 claim never uses files except [files.read, io.save_or_print, source.spool]
 
 // Nothing is written until what the output holds has been looked at.
-claim before io.save_or_print(out, _) { output.check(out, _) returned _ }
+claim before io.save_or_print(path, _) { output.prepare(path, _) returned _ }
 
 // The output isn't touched until it has been checked against each input.
-claim before io.save_or_print(out, _) {
-  (every io.open(_) returned file { refuse_to_overwrite(file, out, _) returned _ })
+claim before io.save_or_print(path, _) {
+  (every io.open(_) returned file { is_checked_against(path, file) })
     and every io.open_stdin() returned opened {
       if opened is some(file) {
-        refuse_to_overwrite(file, out, _) returned _
+        is_checked_against(path, file)
       } else {
-        refuse_other_kinds(out, _) returned _
+        any Output.check_against_stream(out) returned _ { out.path == path }
       }
     }
+}
+
+spec fn is_checked_against(path: Path?, input: io.File) -> Bool {
+  any Output.check_against_file(out, file) returned _ { out.path == path and file == input }
 }
 
 // Shrinks the confidence scores of DNA reads, by flattening them where other reads agree.
@@ -98,15 +101,9 @@ Unpack is cli.Cli { out as "-o --out FILE", first as "--first N" }
 Counting is cli.Cli { out as "-o --out FILE" }
 
 // Something that the command line asks for, but that would do harm.
-table Refusal      | message: Str {
-  output_is_input  | "the output would overwrite an input"
-  may_be_input     | "the output holds another kind of data, and may be the file that's piped in"
-  output_exists    | "the output exists, and with a pipe the old file has to be removed first"
-  binary_to_screen | "a packed file can't be shown on a terminal, so name one with --out"
-  report_in_output | "the report would be mixed into the packed file, so name that with --out"
-  errors_in_output | "the counts can't be saved in the same place as error messages"
-  with_and_counts  | "--with can't be used beside --counts, so count those reads as a member"
-  dash_twice       | "- is named twice, so its reads would vouch for themselves"
+table Refusal     | message: Str {
+  with_and_counts | "--with can't be used beside --counts, so count those reads as a member"
+  dash_twice      | "- is named twice, so its reads would vouch for themselves"
 }
 
 data NoReads { name: Text }
@@ -114,24 +111,20 @@ data NoReads { name: Text }
 fn pack(reads: Path?, options: Pack) {
   if options.counts is not none and not options.others.is_empty() { fail Refusal.with_and_counts }
 
-  out = options.out?.path()
-  if out is none and Terminal.is_terminal(:output) { fail Refusal.binary_to_screen }
-  output.check(out, :packed)
-  if is_also_stderr(out) { fail Refusal.report_in_output }
-
+  var out = output.prepare(options.out?.path(), :packed)
   var paths: List<Path?> = [reads]
   for other in options.others { paths.push(other.path()) }
   counts_path = options.counts?.path()
   has_pipe = paths.any(is_pipe) or (counts_path is not none and is_pipe(counts_path))
-  if has_pipe { refuse_to_replace(out) }
+  if has_pipe { out.require_empty() }
 
-  files = open_inputs(paths, out, frames.Kind.packed.signature)
+  files = open_inputs(paths, out)
   (library, inputs) = read_inputs(paths, files, counts_path, out)
   min_count = options.min_count else library?.header.min_count else default_min_count
   rules = Rules { min_count, margin: options.margin }
   settings = packing.Settings { limit: options.limit, rules, pass_count: options.passes }
   var report = ""
-  save(out, :packed, may_replace: not has_pipe, add => {
+  out.save(add => {
     report = match library {
       some(saved) => packing.pack_member(inputs[0], saved, settings, add).text()
       none => packing.pack(inputs, settings, add).text()
@@ -146,14 +139,13 @@ fn read_inputs(
   paths: [Path?],
   take files: List<io.File?>,
   counts_path: Path?,
-  out: Path?,
+  out: Output,
 ) -> (Library?, List<Source>) {
   if counts_path is none {
     return (none, sources_of(paths, files, first_may_be_packed: false))
   }
 
-  file = open_input(counts_path, out, frames.Kind.packed.signature)
-    else panic("only standard input has no file")
+  file = open_input(counts_path, out) else panic("only standard input has no file")
   refuse_same_pipe([paths[0], counts_path])
   (inputs, library) = tasks.all(
     () => sources_of(paths, replace(edit files, []), first_may_be_packed: false),
@@ -164,60 +156,32 @@ fn read_inputs(
 }
 
 fn unpack(packed: Path?, options: Unpack) {
-  out = options.out?.path()
-  output.check(out, :text)
-  input = reader_of(open_input(packed, out, fastq.signature))
+  out = output.prepare(options.out?.path(), :fastq)
+  input = reader_of(open_input(packed, out))
   var reader = frames.Reader.start(:packed, input)
-  save(out, :text, may_replace: true, add => match options.first {
+  out.save(add => match options.first {
     some(first) => packing.unpack_first(edit reader, first.value, add)
     none => packing.unpack(edit reader, add)
   })
 }
 
 fn count(paths: [Path?], options: Counting) {
-  out = options.out.path()
-  output.check(out, :counts)
-  if is_also_stderr(out) { fail Refusal.errors_in_output }
+  var out = output.prepare(options.out.path(), :counts)
   if paths.count(path => path is none) > 1 { fail Refusal.dash_twice }
 
-  has_pipe = paths.any(is_pipe)
-  if has_pipe { refuse_to_replace(out) }
+  if paths.any(is_pipe) { out.require_empty() }
 
-  files = open_inputs(paths, out, frames.Kind.counts.signature)
+  files = open_inputs(paths, out)
   inputs = sources_of(paths, files, first_may_be_packed: true)
-  save(out, :counts, may_replace: not has_pipe, add => {
+  out.save(add => {
     counts_file.save(packing.count_library(inputs, options.min_count, options.passes), add)
   })
 }
 
 fn list_members(counts: Path?) {
-  output.check(none, :text)
-  header = counts_file.load_header(reader_of(open_input(counts, none, counts_file.listing_start)))
-  save(none, :text, may_replace: false, add => add(header.listing()))
-}
-
-// A run can take hours, in which another may have written the same file. So this looks at it again
-// at the last moment: before the first byte is added to it, or before it's replaced.
-fn save<E>(
-  out: Path?,
-  product: Product,
-  may_replace: Bool,
-  fill: fn(fn([u8]) fails io.Error | Spoiling) fails io.Error | Spoiling | E,
-) {
-  is_direct = is_written_directly(out)
-  var has_begun = false
-  io.save_or_print(out, add => {
-    fill(bytes => {
-      if is_direct and not has_begun { refuse_to_spoil(out, product) }
-      has_begun = true
-      add(bytes)
-    })
-
-    if not is_direct {
-      refuse_to_spoil(out, product)
-      if not may_replace { refuse_to_replace(out) }
-    }
-  })
+  out = output.prepare(none, :listing)
+  header = counts_file.load_header(reader_of(open_input(counts, out)))
+  out.save(add => add(header.listing()))
 }
 
 fn reader_of(take file: io.File?) -> io.Reader {
@@ -226,10 +190,10 @@ fn reader_of(take file: io.File?) -> io.Reader {
 }
 
 // Every file is opened before any is read, so that a mistake in a name is reported at once.
-fn open_inputs(paths: [Path?], out: Path?, signature: [u8]) -> List<io.File?> {
+fn open_inputs(paths: [Path?], out: Output) -> List<io.File?> {
   var files = List<io.File?>()
   for path in paths {
-    file = open_input(path, out, signature)
+    file = open_input(path, out)
     for earlier in files {
       if earlier is some(first) and file is some(second) { refuse_same_file(first, second) }
     }
@@ -242,13 +206,13 @@ fn open_inputs(paths: [Path?], out: Path?, signature: [u8]) -> List<io.File?> {
 }
 
 // With no path, this opens standard input, and returns none if that isn't a file.
-// `signature` is how the command's output begins.
-fn open_input(path: Path?, out: Path?, signature: [u8]) -> io.File? {
+fn open_input(path: Path?, out: Output) -> io.File? {
   file: io.File? = if path is some(named) { io.open(named) } else { io.open_stdin() }
   if file is some(opened) {
-    refuse_to_overwrite(opened, out, signature)
+    out.check_against_file(opened)
+    if opened.stat().kind is :pipe { out.check_against_stream() }
   } else {
-    refuse_other_kinds(out, signature)
+    out.check_against_stream()
   }
 
   file
@@ -295,44 +259,10 @@ fn sources_of(
   sources
 }
 
-fn refuse_to_overwrite(input: io.File, out: Path?, signature: [u8]) {
-  existing = if out is some(path) { io.stat(path) } else { redirected_output() }
-  if existing is some(stat) and stat.is_same_file(input.stat()) { fail Refusal.output_is_input }
-  if input.stat().kind is :pipe { refuse_other_kinds(out, signature) }
-}
-
 // Some shells make their pipes from sockets. A standard input that can't be seen may be either.
 fn is_pipe(input: Path?) -> Bool {
   stat = io.stat(input else "/dev/stdin") else return input is none
   stat.kind is :pipe | :socket
-}
-
-// A pipe ends in the same way whether its writer finished or failed, so what came through it can't
-// be trusted to take the place of anything.
-fn refuse_to_replace(out: Path?) {
-  if has_contents(out else "/dev/stdout") { fail Refusal.output_exists }
-}
-
-// The file behind a stream can't be seen. So with one for an input, the output is only written if
-// it's empty, or is the kind of file that this command makes.
-fn refuse_other_kinds(out: Path?, signature: [u8]) {
-  path = out else "/dev/stdout"
-  if has_contents(path) and start_of(path, signature.size) != signature {
-    fail Refusal.may_be_input
-  }
-}
-
-// Returns the file that the shell has pointed standard output at, as in `pack reads >> reads`.
-fn redirected_output() -> io.Stat? {
-  stat = try io.stat("/dev/stdout")
-  if stat.kind is :file { stat } else { none }
-}
-
-// nohup and `2>&1` send standard error wherever standard output goes. Only /dev/null can take both.
-fn is_also_stderr(out: Path?) -> Bool {
-  written = io.stat(out else "/dev/stdout") else return false
-  errors = io.stat("/dev/stderr") else return false
-  written.is_same_file(errors) and written.kind is not :char_device
 }
 
 fn refuse_same_file(first: io.File, second: io.File) {
@@ -383,11 +313,11 @@ fn main() -> u8 {
   cores.use_huge_pages()
 
   // Even a message would spoil such a file, so this refusal has none.
-  if output.is_framed("/dev/stderr") { return bad_usage }
+  if output.holds_frames("/dev/stderr") { return bad_usage }
 
   command = cli.read<Command>("smoother", prints_help: false) catch e {
-    if e.reason is not :help or not output.is_framed("/dev/stdout") { return cli.report(e) }
-    return report_error(bad_usage, Spoiling.adds_text("standard output").message())
+    if e.reason is not :help or not output.holds_frames("/dev/stdout") { return cli.report(e) }
+    return report_error(bad_usage, output.Refusal.adds_to_frames("standard output").text())
   }
 
   run(command) catch failure {
@@ -402,12 +332,7 @@ fn main() -> u8 {
       NoReads(e) => report_error(bad_input, "{e.name}: no reads")
       frames.Damage(damage) => report_error(bad_input, frames.message(:packed, damage))
       Refusal(refusal) => report_error(bad_usage, refusal.message)
-      Spoiling(e) => report_error(bad_usage, e.message())
-      output.LinkedOutput(e) => report_error(
-        bad_usage,
-        "{e.name}: -o can't follow a link that leads out of /tmp or $TMPDIR,"
-          + " so name the real path instead",
-      )
+      output.Refusal(e) => report_error(bad_usage, e.text())
       source.LinkedTemp(e) => report_error(
         bad_usage,
         "{e.name}: $TMPDIR can't follow a link that leads out of /tmp,"
