@@ -29,6 +29,10 @@ pub data Library { header: Header, counted: Counts }
 
 pub data BadCounts { name: Text, damage: Damage }
 
+BadCounts is Shown {
+  fn text(self) -> Text { "{@name}: {frames.message(:counts, @damage)}" }
+}
+
 pub fn save<E>(library: Library, add: fn([u8]) fails E, block_entries: Size = usual_block_entries) {
   var writer = frames.Writer.start(:counts, add)
   writer.put(library.header.encode(), add)

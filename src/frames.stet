@@ -30,6 +30,11 @@ pub fn Kind.matches(self, start: [u8]) -> Bool {
 
 pub type Damage = other_kind | other_version | cut_short | corrupt | trailing_bytes
 
+// Only `unpack` reports damage by itself. Other readers wrap it with their file's name and kind.
+Damage is Shown {
+  fn text(self) -> Text { message(:packed, self) }
+}
+
 pub table message(kind: Kind, damage: Damage) -> Str {
   :packed | :other_kind     => "this isn't a packed file"
   :packed | :other_version  => "this was packed by another version of the program"

@@ -100,16 +100,28 @@ Pack is cli.Cli {
 Unpack is cli.Cli { out as "-o --out FILE", first as "--first N" }
 Counting is cli.Cli { out as "-o --out FILE" }
 
-// Something that the command line asks for, but that would do harm.
-table Refusal     | message: Str {
-  with_and_counts | "--with can't be used beside --counts, so count those reads as a member"
-  dash_twice      | "- is named twice, so its reads would vouch for themselves"
+data WithAndCounts {}
+
+WithAndCounts is Shown {
+  fn text(self) -> Text {
+    "--with can't be used beside --counts, so count those reads as a member"
+  }
+}
+
+data DashTwice {}
+
+DashTwice is Shown {
+  fn text(self) -> Text { "- is named twice, so its reads would vouch for themselves" }
 }
 
 data NoReads { name: Text }
 
+NoReads is Shown {
+  fn text(self) -> Text { "{@name}: no reads" }
+}
+
 fn pack(reads: Path?, options: Pack) {
-  if options.counts is not none and not options.others.is_empty() { fail Refusal.with_and_counts }
+  if options.counts is not none and not options.others.is_empty() { fail WithAndCounts {} }
 
   var out = output.prepare(options.out?.path(), :packed)
   var paths: List<Path?> = [reads]
@@ -167,7 +179,7 @@ fn unpack(packed: Path?, options: Unpack) {
 
 fn count(paths: [Path?], options: Counting) {
   var out = output.prepare(options.out.path(), :counts)
-  if paths.count(path => path is none) > 1 { fail Refusal.dash_twice }
+  if paths.count(path => path is none) > 1 { fail DashTwice {} }
 
   if paths.any(is_pipe) { out.require_empty() }
 
@@ -320,30 +332,18 @@ fn main() -> u8 {
     return report_error(bad_usage, output.Refusal.adds_to_frames("standard output").text())
   }
 
+  // Each failure words its own message, so only the exit code is chosen here.
   run(command) catch failure {
-    return match failure {
-      source.NotFastq(e) => report_error(bad_input, "{e.name}:{e.line}: {e.problem.message}")
-      source.BadGzip(e) =>
-        report_error(bad_input, "{e.name}: the gzip data is damaged or cut short")
-      source.BadPacked(e) =>
-        report_error(bad_input, "{e.name}: {frames.message(:packed, e.damage)}")
-      counts_file.BadCounts(e) =>
-        report_error(bad_input, "{e.name}: {frames.message(:counts, e.damage)}")
-      NoReads(e) => report_error(bad_input, "{e.name}: no reads")
-      frames.Damage(damage) => report_error(bad_input, frames.message(:packed, damage))
-      Refusal(refusal) => report_error(bad_usage, refusal.message)
-      output.Refusal(e) => report_error(bad_usage, e.text())
-      source.LinkedTemp(e) => report_error(
-        bad_usage,
-        "{e.name}: $TMPDIR can't follow a link that leads out of /tmp,"
-          + " so set it to the real path instead",
-      )
-      packing.NotMember(e) => report_error(bad_usage, "{e.name}: not a member of these counts")
-      packing.MinCountTooLow(e) =>
-        report_error(bad_usage, "--min-count must be at least {e.lowest} with these counts")
-      Overlap(e) => report_error(bad_usage, "{e.first} and {e.second}: {e.kind.message}")
-      io.Error(e) => report_error(file_failed, e.unquoted())
+    exit_code: u8 = match failure {
+      source.NotFastq(_) | source.BadGzip(_) | source.BadPacked(_) | NoReads(_) => bad_input
+      counts_file.BadCounts(_) | frames.Damage(_) => bad_input
+      WithAndCounts(_) | DashTwice(_) | Overlap(_) => bad_usage
+      packing.NotMember(_) | packing.MinCountTooLow(_) => bad_usage
+      output.Refusal(_) | source.LinkedTemp(_) => bad_usage
+      io.Error(e) => return report_error(file_failed, e.unquoted())
     }
+
+    return report_error(exit_code, "{failure}")
   }
 
   0

@@ -17,6 +17,10 @@ pub table Kind | message: Str {
 // The inputs' names are in the order that they were given.
 pub data Overlap { first: Text, second: Text, kind: Kind }
 
+Overlap is Shown {
+  fn text(self) -> Text { "{@first} and {@second}: {@kind.message}" }
+}
+
 // The inputs are numbered in the order that they're added.
 pub type FirstReads {
   input_names: List<Text> = [],

@@ -31,7 +31,16 @@ pub fn pack<E>(inputs: [Source], settings: Settings, add: fn([u8]) fails E) -> R
 }
 
 pub data NotMember { name: Text }
+
+NotMember is Shown {
+  fn text(self) -> Text { "{@name}: not a member of these counts" }
+}
+
 pub data MinCountTooLow { lowest: MinCount }
+
+MinCountTooLow is Shown {
+  fn text(self) -> Text { "--min-count must be at least {@lowest} with these counts" }
+}
 
 // Packs by saved counts. The input is still read twice, first for its fingerprint and its scores.
 pub fn pack_member<E>(

@@ -27,9 +27,30 @@ pub type Source {
 }
 
 pub data NotFastq { name: Text, line: Int, problem: fastq.Problem }
+
+NotFastq is Shown {
+  fn text(self) -> Text { "{@name}:{@line}: {@problem.message}" }
+}
+
 pub data BadGzip { name: Text }
+
+BadGzip is Shown {
+  fn text(self) -> Text { "{@name}: the gzip data is damaged or cut short" }
+}
+
 pub data BadPacked { name: Text, damage: frames.Damage }
+
+BadPacked is Shown {
+  fn text(self) -> Text { "{@name}: {frames.message(:packed, @damage)}" }
+}
+
 pub data LinkedTemp { name: Text }
+
+LinkedTemp is Shown {
+  fn text(self) -> Text {
+    "{@name}: $TMPDIR can't follow a link that leads out of /tmp, so set it to the real path instead"
+  }
+}
 
 pub type Piece { offset: Size = 0, pub readonly text: List<u8> = [] }
 
