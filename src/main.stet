@@ -6,15 +6,15 @@ import cli
 import cores
 import io
 import system
-import tasks
 import ./counts { PassCount }
-import ./counts_file { Library }
+import ./counts_file
 import ./frames
+import ./inputs { Input }
 import ./output { Output }
 import ./overlaps { Overlap }
 import ./packing
 import ./smoothing { Limit }
-import ./source { Source }
+import ./source
 import ./support { MinCount, Rules }
 
 // Only the output is written, and a temporary file that has no name.
@@ -43,7 +43,7 @@ spec fn is_checked_against(path: Path?, input: io.File) -> Bool {
 type Command =
   | pack(reads: cli.FileOrDash, Pack)  // smooth and compress FASTQ, which may be gzipped
   | unpack(packed: cli.FileOrDash, Unpack)  // turn a packed file, or its --first reads, into FASTQ
-  | count(input: Inputs, Counting)  // count FASTQ and packed files together, and save the counts
+  | count(input: Files, Counting)  // count FASTQ and packed files together, and save the counts
   | members(counts: cli.FileOrDash)  // list the inputs that a counts file was made from
 
 const default_min_count = 3
@@ -80,7 +80,7 @@ ReadCount is FromText {
   }
 }
 
-type Inputs = List<cli.FileOrDash> where it.size > 0
+type Files = List<cli.FileOrDash> where it.size > 0
 
 data Counting {
   out: cli.File,  // where to save the counts
@@ -108,206 +108,62 @@ WithAndCounts is Shown {
   }
 }
 
-data DashTwice {}
-
-DashTwice is Shown {
-  fn text(self) -> Text { "- is named twice, so its reads would vouch for themselves" }
-}
-
-data NoReads { name: Text }
-
-NoReads is Shown {
-  fn text(self) -> Text { "{@name}: no reads" }
-}
-
 fn pack(reads: Path?, options: Pack) {
   if options.counts is not none and not options.others.is_empty() { fail WithAndCounts {} }
 
-  var out = output.prepare(options.out?.path(), :packed)
-  var paths: List<Path?> = [reads]
-  for other in options.others { paths.push(other.path()) }
-  counts_path = options.counts?.path()
-  has_pipe = paths.any(is_pipe) or (counts_path is not none and is_pipe(counts_path))
-  if has_pipe { out.require_empty() }
+  var named: List<Input> = [Input { path: reads, role: :to_pack }]
+  for other in options.others { named.push(Input { path: other.path(), role: :to_count }) }
+  if options.counts is some(counts) {
+    named.push(Input { path: counts.path(), role: :saved_counts })
+  }
 
-  files = open_inputs(paths, out)
-  (library, inputs) = read_inputs(paths, files, counts_path, out)
+  var out = output.prepare(options.out?.path(), :packed)
+  (sources, library) = inputs.load(named, edit out)
   min_count = options.min_count else library?.header.min_count else default_min_count
   rules = Rules { min_count, margin: options.margin }
   settings = packing.Settings { limit: options.limit, rules, pass_count: options.passes }
   var report = ""
   out.save(add => {
     report = match library {
-      some(saved) => packing.pack_member(inputs[0], saved, settings, add).text()
-      none => packing.pack(inputs, settings, add).text()
+      some(saved) => packing.pack_member(sources[0], saved, settings, add).text()
+      none => packing.pack(sources, settings, add).text()
     }
   })
 
   io.print_error(report)
 }
 
-// The counts may come from the same writer as the reads, so the two are read side by side.
-fn read_inputs(
-  paths: [Path?],
-  take files: List<io.File?>,
-  counts_path: Path?,
-  out: Output,
-) -> (Library?, List<Source>) {
-  if counts_path is none {
-    return (none, sources_of(paths, files, first_may_be_packed: false))
-  }
-
-  file = open_input(counts_path, out) else panic("only standard input has no file")
-  refuse_same_pipe([paths[0], counts_path])
-  (inputs, library) = tasks.all(
-    () => sources_of(paths, replace(edit files, []), first_may_be_packed: false),
-    () => counts_file.load(file.reader()),
-  )
-
-  (library, inputs)
-}
-
 fn unpack(packed: Path?, options: Unpack) {
   out = output.prepare(options.out?.path(), :fastq)
-  input = reader_of(open_input(packed, out))
-  var reader = frames.Reader.start(:packed, input)
+  input = Input { path: packed, role: :to_unpack }.open(out)
+  var reader = frames.Reader.start(:packed, input.reader())
   out.save(add => match options.first {
     some(first) => packing.unpack_first(edit reader, first.value, add)
     none => packing.unpack(edit reader, add)
   })
 }
 
-fn count(paths: [Path?], options: Counting) {
+fn count(files: [cli.FileOrDash], options: Counting) {
   var out = output.prepare(options.out.path(), :counts)
-  if paths.count(path => path is none) > 1 { fail DashTwice {} }
-
-  if paths.any(is_pipe) { out.require_empty() }
-
-  files = open_inputs(paths, out)
-  inputs = sources_of(paths, files, first_may_be_packed: true)
+  (sources, _) =
+    inputs.load(files.map(file => Input { path: file.path(), role: :to_count }), edit out)
   out.save(add => {
-    counts_file.save(packing.count_library(inputs, options.min_count, options.passes), add)
+    counts_file.save(packing.count_library(sources, options.min_count, options.passes), add)
   })
 }
 
 fn list_members(counts: Path?) {
   out = output.prepare(none, :listing)
-  header = counts_file.load_header(reader_of(open_input(counts, out)))
+  input = Input { path: counts, role: :saved_counts }.open(out)
+  header = counts_file.load_header(input.reader())
   out.save(add => add(header.listing()))
-}
-
-fn reader_of(take file: io.File?) -> io.Reader {
-  some(opened) = take file else return io.stdin()
-  opened.into_reader()
-}
-
-// Every file is opened before any is read, so that a mistake in a name is reported at once.
-fn open_inputs(paths: [Path?], out: Output) -> List<io.File?> {
-  var files = List<io.File?>()
-  for path in paths {
-    file = open_input(path, out)
-    for earlier in files {
-      if earlier is some(first) and file is some(second) { refuse_same_file(first, second) }
-    }
-
-    files.push(file)
-  }
-
-  refuse_same_pipe(paths)
-  files
-}
-
-// With no path, this opens standard input, and returns none if that isn't a file.
-fn open_input(path: Path?, out: Output) -> io.File? {
-  file: io.File? = if path is some(named) { io.open(named) } else { io.open_stdin() }
-  if file is some(opened) {
-    out.check_against_file(opened)
-    if opened.stat().kind is :pipe { out.check_against_stream() }
-  } else {
-    out.check_against_stream()
-  }
-
-  file
-}
-
-// A file that's named may be meant to be empty, but an empty pipe is what a failed writer leaves.
-fn source_of(take file: io.File?, is_dash: Bool, may_be_packed: Bool) -> Source {
-  needs_reads = is_dash or (file is some(opened) and opened.stat().kind is :pipe)
-  input = if may_be_packed { Source.of_fastq_or_packed(file) } else { Source.of(file) }
-  if needs_reads and input.is_empty() { fail NoReads { name: input.name } }
-  input
-}
-
-// The file is used up in making the source, which waits here if it's made ahead of its turn.
-data Input { file: io.File?, is_dash: Bool, may_be_packed: Bool, source: Source? = none }
-
-fn Input.take_source(edit self) -> Source {
-  @source.take() else source_of(@file.take(), @is_dash, @may_be_packed)
-}
-
-// One writer may be filling several pipes, and it stops when any is full. So the pipes are all
-// copied at once, before the other inputs have their turns.
-fn sources_of(
-  paths: [Path?],
-  take files: List<io.File?>,
-  first_may_be_packed: Bool,
-) -> List<Source> {
-  var inputs = List<Input>(), sources = List<Source>()
-  for i, file in take files {
-    inputs.push(Input {
-      file,
-      is_dash: paths[i] is none,
-      may_be_packed: i > 0 or first_may_be_packed,
-    })
-  }
-
-  tasks.each(edit inputs, (i, input) => if is_pipe(paths[i]) { input.source = input.take_source() })
-  for edit input in inputs {
-    next = input.take_source()
-    for earlier in sources { refuse_copy(earlier, next) }
-    sources.push(next)
-  }
-
-  sources
-}
-
-// Some shells make their pipes from sockets. A standard input that can't be seen may be either.
-fn is_pipe(input: Path?) -> Bool {
-  stat = io.stat(input else "/dev/stdin") else return input is none
-  stat.kind is :pipe | :socket
-}
-
-fn refuse_same_file(first: io.File, second: io.File) {
-  if first.stat().is_same_file(second.stat()) {
-    fail Overlap { first: first.name, second: second.name, kind: :same_file }
-  }
-}
-
-// Two readers of one pipe would each get a part of it. Standard input has no File to compare.
-fn refuse_same_pipe(paths: [Path?]) {
-  pipes = paths.filter(is_pipe)
-  for i, second in pipes {
-    for first in pipes[..i] {
-      if io.is_same_file(first else "/dev/stdin", second else "/dev/stdin") {
-        fail Overlap { first: name_of(first), second: name_of(second), kind: :same_file }
-      }
-    }
-  }
-}
-
-fn name_of(input: Path?) -> Text { input?.display() else "standard input" }
-
-fn refuse_copy(first: Source, second: Source) {
-  if second.is_copy_of(first) {
-    fail Overlap { first: first.name, second: second.name, kind: :same_text }
-  }
 }
 
 fn run(command: Command) {
   match command {
     :pack(reads, options) => pack(reads.path(), options)
     :unpack(packed, options) => unpack(packed.path(), options)
-    :count(inputs, options) => count(inputs.map(input => input.path()), options)
+    :count(files, options) => count(files, options)
     :members(counts) => list_members(counts.path())
   }
 }
@@ -335,9 +191,9 @@ fn main() -> u8 {
   // Each failure words its own message, so only the exit code is chosen here.
   run(command) catch failure {
     exit_code: u8 = match failure {
-      source.NotFastq(_) | source.BadGzip(_) | source.BadPacked(_) | NoReads(_) => bad_input
+      source.NotFastq(_) | source.BadGzip(_) | source.BadPacked(_) | inputs.NoReads(_) => bad_input
       counts_file.BadCounts(_) | frames.Damage(_) => bad_input
-      WithAndCounts(_) | DashTwice(_) | Overlap(_) => bad_usage
+      WithAndCounts(_) | inputs.DashTwice(_) | Overlap(_) => bad_usage
       packing.NotMember(_) | packing.MinCountTooLow(_) => bad_usage
       output.Refusal(_) | source.LinkedTemp(_) => bad_usage
       io.Error(e) => return report_error(file_failed, e.unquoted())
