@@ -6,6 +6,7 @@ import cli
 import cores
 import io
 import system
+import ./counting
 import ./counts { PassCount }
 import ./counts_file
 import ./frames
@@ -16,6 +17,7 @@ import ./packing
 import ./smoothing { Limit }
 import ./source
 import ./support { MinCount, Rules }
+import ./unpacking
 
 // Only the output is written, and a temporary file that has no name.
 claim never uses files except [files.read, io.save_or_print, source.spool]
@@ -138,8 +140,8 @@ fn unpack(packed: Path?, options: Unpack) {
   input = Input { path: packed, role: :to_unpack }.open(out)
   var reader = frames.Reader.start(:packed, input.reader())
   out.save(add => match options.first {
-    some(first) => packing.unpack_first(edit reader, first.value, add)
-    none => packing.unpack(edit reader, add)
+    some(first) => unpacking.unpack_first(edit reader, first.value, add)
+    none => unpacking.unpack(edit reader, add)
   })
 }
 
@@ -148,7 +150,7 @@ fn count(files: [cli.FileOrDash], options: Counting) {
   (sources, _) =
     inputs.load(files.map(file => Input { path: file.path(), role: :to_count }), edit out)
   out.save(add => {
-    counts_file.save(packing.count_library(sources, options.min_count, options.passes), add)
+    counts_file.save(counting.count_library(sources, options.min_count, options.passes), add)
   })
 }
 
