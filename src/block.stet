@@ -15,6 +15,7 @@ import ./letters
 import ./names
 import ./rans { Invalid }
 
+// Only claims and tests call this. Packing goes by way of a Draft, so that it can try other scores.
 pub fn encode(reads: Reads) -> List<u8> {
   claim decode(result) == reads
   claim result.size == Draft.of(reads).size()

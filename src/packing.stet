@@ -119,7 +119,7 @@ fn write_packed<E>(
     for packed in blocks {
       writer.put(packed.bytes, add)
       report.changes.add(packed.changes)
-      report.kept_count += packed.kept_count
+      report.spared_count += packed.spared_count
       report.read_count += packed.read_count
     }
   })
@@ -128,7 +128,7 @@ fn write_packed<E>(
   Report { ..report, packed_size: writer.size }
 }
 
-data PackedBlock { bytes: List<u8>, changes: Changes, kept_count: Int, read_count: Size }
+data PackedBlock { bytes: List<u8>, changes: Changes, spared_count: Int, read_count: Size }
 
 fn pack_block(piece: Piece, counted: Counts, rules: Rules, levels: Levels) -> PackedBlock {
   // The block unpacks to the piece's very bytes, apart from its scores.
@@ -159,21 +159,27 @@ fn pack_block(piece: Piece, counted: Counts, rules: Rules, levels: Levels) -> Pa
   var reads = piece.parse()
   judged = support.judge(reads.letters, reads.lengths, counted, rules)
   smoothed = smoothing.smooth(reads.scores, judged, levels)
-  read_count = reads.lengths.size
   exact = block.Draft.of(reads)
-  if smoothed != reads.scores {
-    lowered = exact.with_scores(smoothed)
-    if saves_enough(exact.size(), lowered.size()) {
-      changes = Changes.between(reads.scores, smoothed, judged)
-      reads.scores = smoothed
-      return PackedBlock { bytes: lowered.finish(reads), changes, kept_count: 0, read_count }
-    }
-  }
+  lowered = if smoothed == reads.scores { none } else { cheaper_draft(exact, smoothed) }
 
-  var kept_count = 0
-  for at, score in reads.scores { kept_count += Int(smoothed[at] != score) }
-  changes = Changes.between(reads.scores, reads.scores, judged)
-  PackedBlock { bytes: exact.finish(reads), changes, kept_count, read_count }
+  scores = if lowered is none { reads.scores[..] } else { smoothed[..] }
+  changes = Changes.between(reads.scores, scores, judged)
+  spared_count = if lowered is none { count_differences(scores, smoothed) } else { 0 }
+  if lowered is not none { reads.scores = smoothed }
+  bytes = (lowered else exact).finish(reads)
+  PackedBlock { bytes, changes, spared_count, read_count: reads.lengths.size }
+}
+
+// Returns the draft with these scores, if that saves enough.
+fn cheaper_draft(exact: block.Draft, scores: [u8]) -> block.Draft? {
+  lowered = exact.with_scores(scores)
+  if saves_enough(exact.size(), lowered.size()) { lowered } else { none }
+}
+
+fn count_differences(before: [u8], after: [u8]) -> Int {
+  var count = 0
+  for at, score in before { count += Int(after[at] != score) }
+  count
 }
 
 // A block is weighed as a packed file of its own, so that a small file really shrinks by 1% too.

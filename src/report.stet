@@ -31,7 +31,7 @@ pub data Report {
   levels: Levels,
   min_count: MinCount,
   changes: Changes = Changes.new(),
-  kept_count: Int = 0,  // The scores that would have been lowered, if that had saved enough.
+  spared_count: Int = 0,  // The scores that would have been lowered, if that had saved enough.
   read_count: Int = 0,
   fastq_size: Int = 0,
   packed_size: Int = 0,
@@ -50,13 +50,14 @@ pub fn Report.text(self) -> Text {
   rows.push(row("all", all, all.sum()))
   levels = @levels.values.map(level => " {level - score_zero}").join("")
   unicode.format_table(rows, [:left, :right, :right, :right, :right, :right])
-    + kept_line(@kept_count)
+    + spared_line(@spared_count)
     + "limit {@levels.limit}, levels{if levels.is_empty() { " none" } else { levels[..] }}\n"
     + "reads {@read_count.with_commas()}, bytes {@fastq_size.with_commas()} as FASTQ"
     + " and {@packed_size.with_commas()} packed"
 }
 
-fn kept_line(count: Int) -> Text {
+// The user reads "kept", but these are supported scores, and not those of `Support.is_kept`.
+fn spared_line(count: Int) -> Text {
   if count == 0 { return "" }
   "kept {count.with_commas()} scores, since lowering them would save under 1%\n"
 }

@@ -26,7 +26,7 @@ test "the table, worked by hand" {
     """
 
   kept = "kept 1,234 scores, since lowering them would save under 1%"
-  expect Report { ..report, kept_count: 1234 }.text()
+  expect Report { ..report, spared_count: 1234 }.text()
     == report.text().replace("\nlimit", "\n{kept}\nlimit")
 }
 
