@@ -1,4 +1,5 @@
 import system { FakeDisk }
+import ./frames { framed }
 import ./samples
 
 with Fs, Disk, FileInfo, FileControl = FakeDisk.new(), Stdin = system.FakeStdin.new([])
@@ -54,24 +55,16 @@ test "a file that's changed or cut short anywhere, or has more after it, is refu
   expect_refused(file + file)
 }
 
-fn framed(blocks: [List<u8>]) -> List<u8> {
-  var file = List<u8>()
-  var writer = frames.Writer.start(:counts, bytes => file.extend(bytes))
-  for block in blocks { writer.put(block, bytes => file.extend(bytes)) }
-  writer.finish(bytes => file.extend(bytes))
-  file
-}
-
 test "blocks that don't make a library are refused, even if their checksums are right" {
   header = library_of([]).header.encode()
   half = count_block.encode(List.filled(shard_count / 2, []))
-  expect load(reader_of(framed([header, half, half]))).header.members.size == 2
+  expect load(reader_of(framed(:counts, [header, half, half]))).header.members.size == 2
 
-  expect_refused(framed([]))
-  expect_refused(framed([header, half]))
-  expect_refused(framed([header, half, half, half]))
-  expect_refused(framed([header, half, half, [1, 2, 3]]))
-  expect_refused(framed([[1], half, half]))
-  expect_refused(framed([[16], half, half]))
-  expect_refused(framed([header + [0], half, half]))
+  expect_refused(framed(:counts, []))
+  expect_refused(framed(:counts, [header, half]))
+  expect_refused(framed(:counts, [header, half, half, half]))
+  expect_refused(framed(:counts, [header, half, half, [1, 2, 3]]))
+  expect_refused(framed(:counts, [[1], half, half]))
+  expect_refused(framed(:counts, [[16], half, half]))
+  expect_refused(framed(:counts, [header + [0], half, half]))
 }

@@ -2,14 +2,17 @@ import system { FakeDisk }
 
 with Fs, Disk, FileInfo, FileControl = FakeDisk.new(), Stdin = system.FakeStdin.new([])
 
-fn framed(blocks: [Str]) -> List<u8> {
+// Returns a whole file that has these blocks, with the right checksums whatever is in them.
+pub fn framed(kind: Kind, blocks: [List<u8>]) -> List<u8> {
   var file = List<u8>()
-  var writer = Writer.start(:packed, bytes => file.extend(bytes))
+  var writer = Writer.start(kind, bytes => file.extend(bytes))
   for block in blocks { writer.put(block, bytes => file.extend(bytes)) }
   writer.finish(bytes => file.extend(bytes))
   expect writer.size == file.size
   file
 }
+
+fn file_of(blocks: [Str]) -> List<u8> { framed(:packed, blocks.map(block => copy block.bytes)) }
 
 fn blocks_of(file: [u8]) -> List<Text> {
   Fs.files["packed"] = copy file
@@ -19,12 +22,12 @@ fn blocks_of(file: [u8]) -> List<Text> {
 }
 
 test "blocks come back in order" {
-  expect blocks_of(framed([])) == []
-  expect blocks_of(framed(["one", "x".repeat(100_000)])) == ["one", "x".repeat(100_000)]
+  expect blocks_of(file_of([])) == []
+  expect blocks_of(file_of(["one", "x".repeat(100_000)])) == ["one", "x".repeat(100_000)]
 }
 
 test "a change to any byte is refused" {
-  file = framed(["one", "two"])
+  file = file_of(["one", "two"])
   for at in 0..file.size {
     var damaged = copy file
     damaged[at] ^= 0x10
@@ -41,7 +44,7 @@ test "a change to any byte is refused" {
 }
 
 test "a large block that's damaged is refused before it's returned" {
-  var file = framed(["x".repeat(100_000)])
+  var file = file_of(["x".repeat(100_000)])
   file[each(20, 70_000, 100_019)] ^= 1
   Fs.files["packed"] = file
   var reader = Reader.start(:packed, io.reader("packed"))
@@ -49,14 +52,14 @@ test "a large block that's damaged is refused before it's returned" {
 }
 
 test "a file that's cut short anywhere, or has more after it, is refused" {
-  file = framed(["one", "two"])
+  file = file_of(["one", "two"])
   for size in 0..7 { expect damage_of(file[..size]) == :other_kind }
   for size in 7..file.size { expect damage_of(file[..size]) == :cut_short }
   expect damage_of(file + file) == :trailing_bytes
 }
 
 test "frames that are lost or swapped are refused" {
-  file = framed(["one", "two"])
+  file = file_of(["one", "two"])
   (start, one, two, end) = (file[..8], file[8..27], file[27..46], file[46..])
   expect damage_of(concat([start, one, two, end])) is none
   expect damage_of(concat([start, two, one, end])) == :corrupt

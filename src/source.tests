@@ -132,11 +132,7 @@ test "a line that's missing is the same mistake wherever the pieces end" {
 }
 
 fn packed_source(blocks: [List<u8>]) -> Source {
-  var packed = List<u8>()
-  var writer = frames.Writer.start(:packed, bytes => packed.extend(bytes))
-  for each_block in blocks { writer.put(each_block, bytes => packed.extend(bytes)) }
-  writer.finish(bytes => packed.extend(bytes))
-  Fs.files["packed"] = packed
+  Fs.files["packed"] = frames.framed(:packed, blocks)
   Source.of_fastq_or_packed(io.open("packed"))
 }
 

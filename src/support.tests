@@ -81,7 +81,7 @@ test "all of an insertion is a conflict" {
   expect drawn[50..58] == "c".repeat(8)
 }
 
-// NOTES.md asks the owner about this.
+// README.md warns of this, and suggests the wide margin.
 test "where a run's length differs, its middle is only kept with a wide margin" {
   shorter = concat([gene()[..100], "C", "A".repeat(14), "C", gene()[100..]])
   longer = concat([gene()[..100], "C", "A".repeat(15), "C", gene()[100..]])

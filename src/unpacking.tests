@@ -28,11 +28,7 @@ fn unpack_first_to(edit text: List<u8>, packed: [u8], count: Size) {
 test "a block that's invalid is refused, even if its checksums are right" {
   reads = fastq.parse("@a\nAC\n+\nII\n")
   invalid = each([u8(1), 2, 3].list(), block.encode(Reads { ..reads, lengths: [1] }))
-  var packed = List<u8>()
-  var writer = frames.Writer.start(:packed, bytes => packed.extend(bytes))
-  writer.put(block.encode(reads), bytes => packed.extend(bytes))
-  writer.put(invalid, bytes => packed.extend(bytes))
-  writer.finish(bytes => packed.extend(bytes))
+  packed = frames.framed(:packed, [block.encode(reads), invalid])
   expect unpacked(packed) fails frames.Damage.corrupt
 }
 
@@ -92,10 +88,8 @@ test "a block is only decoded if it has some of the first reads" {
     block.encode(Reads { ..reads, scores: [' ', ' '] }),
   )
 
-  var packed = List<u8>(), text = List<u8>()
-  var writer = frames.Writer.start(:packed, bytes => packed.extend(bytes))
-  for bytes in [block.encode(reads), invalid] { writer.put(bytes, part => packed.extend(part)) }
-  writer.finish(bytes => packed.extend(bytes))
+  packed = frames.framed(:packed, [block.encode(reads), invalid])
+  var text = List<u8>()
   unpack_first_to(edit text, packed, 1)
   expect text == reads.text()
   expect unpack_first_to(edit text, packed, 2) fails frames.Damage.corrupt
