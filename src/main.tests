@@ -3,7 +3,7 @@ import random
 import tasks
 import server/scenarios { CommandResult, check_all_or_nothing, check_concurrent, run_command }
 import server/scenarios { read_file, read_file_bytes, start_command, write_file }
-import ./samples { PlainCounts }
+import ./samples { PlainCounts, ballast, copies_of, fastq_read, scored_fastq }
 
 const gene =
   "AGCGGAATCATCTCGAGTGGGATGCATCGTGTCTCTTAAGATTACAGGCTTAACCGTAGCTAGGATCCATGCAAGTCGATTGCCTAGAAC"
@@ -16,25 +16,8 @@ const long_gene = gene + "TTGACCGATACGGCTAAGTCCATTGCAGGATCTACGTTAGC"
 const long_variant = long_gene[..65] + "A" + long_gene[66..]
 const long_wavering = wavering + wavering[49..]
 
-fn fastq_of(letters: Str, scores: Str, copies: Size) -> Text {
-  List.filled_by(copies, i => "@bean.{i}\n{letters}\n+\n{scores}\n").join("")
-}
-
-// Reads that agree, and whose scores waver so much that any limit above 0 saves enough. With these
-// beside them, a few other reads are smoothed too, and so can show which scores are protected.
-fn ballast(name: Str) -> Text {
-  var rng = random.new(1)
-  letters = samples.unrelated_letters(400)
-  List
-    .filled_by(30, i => {
-      scores = letters.map(_ => "HI".bytes[rng.below(2)])
-      "@{name}.{i}\n{letters.utf8_lossy()}\n+\n{scores.utf8_lossy()}\n"
-    })
-    .join("")
-}
-
 fn with_tool(scene: fn()) {
-  scenarios.run(main, autostart: false, files: [("in", fastq_of(gene, wavering, 3))], scene)
+  scenarios.run(main, autostart: false, files: [("in", copies_of(gene, wavering, 3))], scene)
 }
 
 // Returns what comes back after packing with these arguments.
@@ -51,10 +34,10 @@ fn failure(exit_code: Int, message: Str) -> CommandResult {
 
 test "scores are flattened where reads agree, and not otherwise" with scenarios {
   with_tool(() => {
-    expect round_trip("in") == fastq_of(gene, "A".repeat(90), 3)
-    expect round_trip("in --limit 4") == fastq_of(gene, "E".repeat(89) + "A", 3)
-    expect round_trip("in --limit 0") == fastq_of(gene, wavering, 3)
-    expect round_trip("in --min-count 4") == fastq_of(gene, wavering, 3)
+    expect round_trip("in") == copies_of(gene, "A".repeat(90), 3)
+    expect round_trip("in --limit 4") == copies_of(gene, "E".repeat(89) + "A", 3)
+    expect round_trip("in --limit 0") == copies_of(gene, wavering, 3)
+    expect round_trip("in --min-count 4") == copies_of(gene, wavering, 3)
   })
 }
 
@@ -62,43 +45,43 @@ test "scores are kept around a letter where varieties differ" with scenarios {
   with_tool(() => {
     write_file(
       "two",
-      fastq_of(long_gene, long_wavering, 3) + fastq_of(long_variant, long_wavering, 3),
+      copies_of(long_gene, long_wavering, 3) + copies_of(long_variant, long_wavering, 3),
     )
 
     // The levels are A and F, and both runs have an E, which F is too high for.
     kept = "A".repeat(63) + long_wavering[63..68] + "A".repeat(63)
     expect round_trip("two --margin 2")
-      == fastq_of(long_gene, kept, 3) + fastq_of(long_variant, kept, 3)
+      == copies_of(long_gene, kept, 3) + copies_of(long_variant, kept, 3)
   })
 }
 
 test "reads in other files support and dispute letters, and aren't packed" with scenarios {
   with_tool(() => {
-    write_file("one", fastq_of(long_gene, long_wavering, 1))
-    write_file("same", fastq_of(long_gene, long_wavering, 3).replace("@bean", "@pea"))
-    expect round_trip("one") == fastq_of(long_gene, long_wavering, 1)
-    expect round_trip("one --with same") == fastq_of(long_gene, "A".repeat(131), 1)
+    write_file("one", copies_of(long_gene, long_wavering, 1))
+    write_file("same", copies_of(long_gene, long_wavering, 3).replace("@bean", "@pea"))
+    expect round_trip("one") == copies_of(long_gene, long_wavering, 1)
+    expect round_trip("one --with same") == copies_of(long_gene, "A".repeat(131), 1)
 
-    write_file("other", fastq_of(long_variant, "#".repeat(131), 3))
+    write_file("other", copies_of(long_variant, "#".repeat(131), 3))
     kept = "A".repeat(65) + long_wavering[65..66] + "A".repeat(65)
-    expect round_trip("one --with same --with other --margin 0") == fastq_of(long_gene, kept, 1)
+    expect round_trip("one --with same --with other --margin 0") == copies_of(long_gene, kept, 1)
   })
 }
 
 test "the number of passes doesn't change the packed file" with scenarios {
   with_tool(() => {
-    write_file("other", fastq_of(gene[..25] + "T" + gene[26..], wavering, 3))
+    write_file("other", copies_of(gene[..25] + "T" + gene[26..], wavering, 3))
     expect run_command("pack in --with other -o once").exit_code == 0
     expect run_command("pack in --with other -o often --passes 5").exit_code == 0
     expect read_file_bytes("often") == read_file_bytes("once")
-    expect run_command("unpack once").stdout != fastq_of(gene, wavering, 3)
+    expect run_command("unpack once").stdout != copies_of(gene, wavering, 3)
   })
 }
 
 test "a file can't be counted twice, or be both counted and overwritten" with scenarios {
   twice = "a file is named twice, so its reads would vouch for themselves"
   with_tool(() => {
-    write_file("one", fastq_of(gene, wavering, 1))
+    write_file("one", copies_of(gene, wavering, 1))
     expect run_command("pack one --with ./one -o out") == failure(2, "one and ./one: {twice}")
     expect run_command("pack one --with in --with in -o out") == failure(2, "in and in: {twice}")
     expect run_command("pack one --with in -o in") == not_replaceable("in", "pack")
@@ -109,7 +92,7 @@ test "a file can't be counted twice, or be both counted and overwritten" with sc
 }
 
 test "a read can't vouch for itself from a gzipped copy of its file" with scenarios {
-  text = fastq_of(gene, wavering, 1)
+  text = copies_of(gene, wavering, 1)
   with_tool(() => {
     write_file("one", text)
     write_file("one.gz", source.gzipped(text))
@@ -120,7 +103,7 @@ test "a read can't vouch for itself from a gzipped copy of its file" with scenar
 // The files are large, and differ in just one letter if at all, so all of each has to be compared.
 // None of their reads is counted, so they aren't refused for sharing one.
 test "inputs are refused just if two have the same text, however they're stored" with scenarios {
-  text = fastq_of(gene[..21], wavering[..21], 1) + "@{"x".repeat(150_000)}\nA\n+\nI\n"
+  text = copies_of(gene[..21], wavering[..21], 1) + "@{"x".repeat(150_000)}\nA\n+\nI\n"
   changed_at = each<Int?>(none, 10, 70_000, text.size - 6)
   var twin = copy text.bytes
   if changed_at is some(at) { twin[at] = 'N' }
@@ -167,7 +150,7 @@ test "whatever limit is chosen, no score drops by more" with scenarios {
   limit = each(0, 1, 2, 9, 30, 60, 92, 93)
   scores = List.filled_by(90, i => "{Char('!' + u8(i * 31 % 94))}").join("")
   with_tool(() => {
-    write_file("wide", fastq_of(gene, scores, 3) + ballast("ballast"))
+    write_file("wide", copies_of(gene, scores, 3) + ballast("ballast"))
     expect run_command("pack wide -o out --limit {limit}").stderr.contains("\nlimit {limit}, ")
     after = run_command("unpack out").stdout.lines()[3]
     drops = List.filled_by(90, at => Int(scores[at]) - after[at])
@@ -177,13 +160,8 @@ test "whatever limit is chosen, no score drops by more" with scenarios {
 
 test "the spec's promises hold for generated reads" (seed: Int) with scenarios {
   reads = samples.mixed_reads(seed, 30)
-  var rng = random.new(seed), text = ""
-  scores = reads.map(letters => letters.map(_ => u8(rng.between(35, 74))))
-  for i, letters in reads {
-    text.add("@r{i}\n{letters.utf8_lossy()}\n+\n{scores[i].utf8_lossy()}\n")
-  }
-
-  text.add(ballast("ballast"))
+  var rng = random.new(seed)
+  text = scored_fastq(edit rng, "r", reads) + ballast("ballast")
   limit = rng.between(0, 20)
   plain = PlainCounts.of(reads)
   with_tool(() => {
@@ -194,7 +172,7 @@ test "the spec's promises hold for generated reads" (seed: Int) with scenarios {
     for i, letters in reads {
       expect after[4 * i..4 * i + 3] == before[4 * i..4 * i + 3]
       for at, judged in support.plain_support(letters, plain, Rules { min_count: 3, margin: 3 }) {
-        drop = Int(scores[i][at]) - after[4 * i + 3][at]
+        drop = Int(before[4 * i + 3][at]) - after[4 * i + 3][at]
         expect 0 <= drop <= if judged is :low | :medium | :high { limit } else { 0 }
       }
     }
@@ -210,7 +188,7 @@ test "an empty file and unusual layouts come back as they were" with scenarios {
 }
 
 test "standard input and gzipped files are packed like plain ones" with scenarios {
-  text = fastq_of(gene, wavering, 3)
+  text = copies_of(gene, wavering, 3)
   zipped = source.gzipped(text[..100]) + source.gzipped(text[100..])
   with_tool(() => {
     expected = round_trip("in")
@@ -342,7 +320,7 @@ test "a slip with -o doesn't destroy a variety" with scenarios {
 }
 
 test "reads that are piped in aren't replaced by their packed file" with scenarios {
-  text = fastq_of(gene, wavering, 3)
+  text = copies_of(gene, wavering, 3)
   with_tool(() => {
     expect run_command("pack - -o in", input: text).exit_code == 2
     expect read_file("in") == text
@@ -388,10 +366,6 @@ test "an empty pipe doesn't pass for reads" with scenarios {
 
 const navy_1 = fastq_read("navy.1", "GTATCGAAATATTTCCGTAGTTATACGTCT")
 const navy_2 = fastq_read("navy.2", "GCCAAAGTAATGCAGTCCATACTAGTGTAC")
-
-fn fastq_read(name: Str, letters: Str, score: Str = "I") -> Text {
-  "@{name}\n{letters}\n+\n{score.repeat(letters.size)}\n"
-}
 
 fn shared_reads(first: Str, second: Str) -> CommandResult {
   failure(2, "{first} and {second}: two inputs share reads, which would vouch for themselves")
@@ -645,7 +619,7 @@ test "count refuses the inputs that pack does" with scenarios {
     ("in", "missing", 3),
   )
 
-  text = fastq_of(gene, wavering, 3)
+  text = copies_of(gene, wavering, 3)
   with_tool(() => {
     write_file("copy", text)
     write_file("merged", navy_1 + text)
@@ -790,10 +764,6 @@ test "a file that's saved while count reads a pipe isn't replaced" with scenario
 
 fn not_member(name: Str) -> CommandResult { failure(2, "{name}: not a member of these counts") }
 
-fn wavering_read(name: Str, letters: Str) -> Text {
-  "@{name}\n{letters}\n+\n{"IE".repeat(letters.size / 2)}\n"
-}
-
 test "a library is counted once, and a variety is packed from its counts" with scenarios {
   left = "CGGAACCTGGGGACATATAGCCTAATGATTACACGAGAATCCGCCAGTTG"
     + "CCGGAACGTGATCGACCTAGAGACCGACACCTCTATCAGTACTCAAAGTT"
@@ -802,19 +772,19 @@ test "a library is counted once, and a variety is packed from its counts" with s
   own = "ACTTAGTCGGTGGCGCCCCAAGCATCTGCTTCAGTGTCGCCCCCTAACTG"
     + "ATTTCGCATTATACAAAGCAACTGAGGCGGTGGCGCCGGCTCTGTGCCGT"
   (pinto_gene, navy_gene) = (left + "G" + right, left + "T" + right)
-  part = wavering_read("pinto.1", pinto_gene) + wavering_read("pinto.2", own)
+  part = fastq_read("pinto.1", pinto_gene, "IE") + fastq_read("pinto.2", own, "IE")
 
   // Scores that just alternate pack so well that by themselves they aren't worth lowering.
   (more, read_count, scores) =
     each(("", 3, "IE".repeat(100)), (ballast("more"), 33, "{"E".repeat(98)}IEIEI{"E".repeat(97)}"))
 
   with_tool(() => {
-    write_file("pinto.fq", part + wavering_read("pinto.3", own) + more)
+    write_file("pinto.fq", part + fastq_read("pinto.3", own, "IE") + more)
     write_file("part.fq", part)
     write_file(
       "navy.fq",
-      wavering_read("navy.1", navy_gene)
-        + wavering_read("navy.2", samples.other_strand(navy_gene).utf8_lossy()),
+      fastq_read("navy.1", navy_gene, "IE")
+        + fastq_read("navy.2", samples.other_strand(navy_gene), "IE"),
     )
 
     expect run_command("pack navy.fq -o navy.scs").exit_code == 0
@@ -824,8 +794,8 @@ test "a library is counted once, and a variety is packed from its counts" with s
     expect run_command("pack pinto.fq --counts beans.counts -o pinto.scs").exit_code == 0
     expect run_command("unpack pinto.scs").stdout
       == "@pinto.1\n{pinto_gene}\n+\n{scores}\n"
-        + wavering_read("pinto.2", own)
-        + wavering_read("pinto.3", own)
+        + fastq_read("pinto.2", own, "IE")
+        + fastq_read("pinto.3", own, "IE")
         + more.replace("H", "E").replace("I", "E")
 
     navy_packed = read_file_bytes("navy.scs")
@@ -836,16 +806,6 @@ test "a library is counted once, and a variety is packed from its counts" with s
     expect read_file_bytes("navy.scs") == navy_packed
     expect read_file_bytes("part.scs") is none and read_file_bytes("again.scs") is none
   })
-}
-
-fn scored_fastq(edit rng: random.Rng, name: Str, reads: [List<u8>]) -> Text {
-  var text = ""
-  for i, letters in reads {
-    scores = letters.map(_ => u8(rng.between(35, 74)))
-    text.add("@{name}.{i}\n{letters.utf8_lossy()}\n+\n{scores.utf8_lossy()}\n")
-  }
-
-  text
 }
 
 test "packing from saved counts gives just what naming the other members does" (seed: Int)
@@ -1176,7 +1136,7 @@ test "mistakes are reported in a fixed order" with scenarios {
     write_file("short", counted[..20])
     write_file("short.gz", source.gzipped(navy_1)[..20])
     write_file("old", pinto_packed)
-    write_file("copy", fastq_of(gene, wavering, 3))
+    write_file("copy", copies_of(gene, wavering, 3))
     for (arguments, words) in [
       ("pack in --counts beans --with in -o in", "--with can't be used beside --counts"),
       ("count - - -o in", "count only replaces"),

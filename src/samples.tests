@@ -1,4 +1,4 @@
-// Made-up DNA for the other tests, and a plain way to count it.
+// Made-up DNA and FASTQ for the other tests, and a plain way to count it.
 import random
 
 pub fn random_letters(edit rng: random.Rng, size: Size) -> List<u8> {
@@ -43,6 +43,40 @@ pub fn mixed_reads(seed: Int, count: Size) -> List<List<u8>> {
   }
 
   reads
+}
+
+// The scores are repeated until there's one for each letter.
+pub fn fastq_read(name: Str, letters: [u8], scores: [u8] = "I") -> Text {
+  line = List.filled_by(letters.size, at => scores[at % scores.size])
+  "@{name}\n{letters.utf8_lossy()}\n+\n{line.utf8_lossy()}\n"
+}
+
+// Reads that only differ in their names.
+pub fn copies_of(letters: Str, scores: Str, count: Size) -> Text {
+  List.filled_by(count, i => fastq_read("bean.{i}", letters, scores)).join("")
+}
+
+// Gives each letter a random score, from `lowest` to `highest`.
+pub fn scored_fastq(
+  edit rng: random.Rng,
+  name: Str,
+  reads: [List<u8>],
+  lowest: u8 = '#',
+  highest: u8 = 'J',
+) -> Text {
+  var text = ""
+  for i, letters in reads {
+    text.add(fastq_read("{name}.{i}", letters, letters.map(_ => u8(rng.between(lowest, highest)))))
+  }
+
+  text
+}
+
+// Reads that agree, and whose scores waver so much that any limit above 0 saves enough. With these
+// beside them, a few other reads are smoothed too, and so can show which scores are protected.
+pub fn ballast(name: Str) -> Text {
+  var rng = random.new(1)
+  scored_fastq(edit rng, name, List.filled(30, unrelated_letters(400)), 'H', 'I')
 }
 
 // Says how many reads have each sequence of 22 letters, on either strand.
