@@ -1,81 +1,17 @@
 // These tests run the real main on a simulated machine.
 import random
 import tasks
-import server/scenarios { CommandResult, check_all_or_nothing, check_concurrent, run_command }
-import server/scenarios { read_file, read_file_bytes, start_command, write_file }
-import ./samples { PlainCounts, ballast, copies_of, fastq_read, scored_fastq }
+import server/scenarios { CommandResult, check_all_or_nothing, check_concurrent, read_file }
+import server/scenarios { read_file_bytes, run_command, start_command, write_file }
+import ./samples { ballast, copies_of, fastq_read, scored_fastq }
+import ./commands/helpers { Sample, beans_counts, binned, empty_packed, failure, gene, navy }
+import ./commands/helpers { navy_1, navy_2, not_replaceable, packed_copy, pinto, pinto_1, pinto_2 }
+import ./commands/helpers { pinto_packed, random_fastq, random_samples, round_trip, saved_counts }
+import ./commands/helpers { shared_reads, unbinned, varied, varied_packed, wavering }
 
-const gene =
-  "AGCGGAATCATCTCGAGTGGGATGCATCGTGTCTCTTAAGATTACAGGCTTAACCGTAGCTAGGATCCATGCAAGTCGATTGCCTAGAAC"
-
-const wavering =
-  "IGHFIIGHEIHGFIIHGIEFHIGIIHFGIHIEGHIFIHGIGHFIIGHEIHGFIIHGIEFHIGIIHFGIHIEGHIFIHGIIFHGEIHIGFA"
-
-// These differ at 65, which is too far from their ends for anything else to be hidden.
-const long_gene = gene + "TTGACCGATACGGCTAAGTCCATTGCAGGATCTACGTTAGC"
-const long_variant = long_gene[..65] + "A" + long_gene[66..]
-const long_wavering = wavering + wavering[49..]
-
-fn with_tool(scene: fn()) {
+// Runs the scene on a simulated machine, which has three reads that agree in the file "in".
+pub fn with_tool(scene: fn()) {
   scenarios.run(main, autostart: false, files: [("in", copies_of(gene, wavering, 3))], scene)
-}
-
-// Returns what comes back after packing with these arguments.
-fn round_trip(arguments: Str) -> Text {
-  expect run_command("pack {arguments} -o packed").exit_code == 0
-  unpacked = run_command("unpack packed")
-  expect unpacked.exit_code == 0 and unpacked.stderr == ""
-  unpacked.stdout
-}
-
-fn failure(exit_code: Int, message: Str) -> CommandResult {
-  CommandResult { exit_code, stderr: "smoother: {message}\n" }
-}
-
-test "scores are flattened where reads agree, and not otherwise" with scenarios {
-  with_tool(() => {
-    expect round_trip("in") == copies_of(gene, "A".repeat(90), 3)
-    expect round_trip("in --limit 4") == copies_of(gene, "E".repeat(89) + "A", 3)
-    expect round_trip("in --limit 0") == copies_of(gene, wavering, 3)
-    expect round_trip("in --min-count 4") == copies_of(gene, wavering, 3)
-  })
-}
-
-test "scores are kept around a letter where varieties differ" with scenarios {
-  with_tool(() => {
-    write_file(
-      "two",
-      copies_of(long_gene, long_wavering, 3) + copies_of(long_variant, long_wavering, 3),
-    )
-
-    // The levels are A and F, and both runs have an E, which F is too high for.
-    kept = "A".repeat(63) + long_wavering[63..68] + "A".repeat(63)
-    expect round_trip("two --margin 2")
-      == copies_of(long_gene, kept, 3) + copies_of(long_variant, kept, 3)
-  })
-}
-
-test "reads in other files support and dispute letters, and aren't packed" with scenarios {
-  with_tool(() => {
-    write_file("one", copies_of(long_gene, long_wavering, 1))
-    write_file("same", copies_of(long_gene, long_wavering, 3).replace("@bean", "@pea"))
-    expect round_trip("one") == copies_of(long_gene, long_wavering, 1)
-    expect round_trip("one --with same") == copies_of(long_gene, "A".repeat(131), 1)
-
-    write_file("other", copies_of(long_variant, "#".repeat(131), 3))
-    kept = "A".repeat(65) + long_wavering[65..66] + "A".repeat(65)
-    expect round_trip("one --with same --with other --margin 0") == copies_of(long_gene, kept, 1)
-  })
-}
-
-test "the number of passes doesn't change the packed file" with scenarios {
-  with_tool(() => {
-    write_file("other", copies_of(gene[..25] + "T" + gene[26..], wavering, 3))
-    expect run_command("pack in --with other -o once").exit_code == 0
-    expect run_command("pack in --with other -o often --passes 5").exit_code == 0
-    expect read_file_bytes("often") == read_file_bytes("once")
-    expect run_command("unpack once").stdout != copies_of(gene, wavering, 3)
-  })
 }
 
 test "a file can't be counted twice, or be both counted and overwritten" with scenarios {
@@ -136,100 +72,6 @@ test "empty inputs aren't taken for copies of each other" with scenarios {
   })
 }
 
-test "pack reports the changes on standard error" with scenarios {
-  with_tool(() => {
-    result = run_command("pack in -o packed --limit 4")
-    packed = read_file_bytes("packed") else panic("it was just packed")
-    expect result.stdout == ""
-    expect result.stderr.contains("\n3-7 reads       270  100.0%      246       2.62         4\n")
-    expect result.stderr.ends_with("\nreads 3, bytes 576 as FASTQ and {packed.size} packed\n")
-  })
-}
-
-test "whatever limit is chosen, no score drops by more" with scenarios {
-  limit = each(0, 1, 2, 9, 30, 60, 92, 93)
-  scores = List.filled_by(90, i => "{Char('!' + u8(i * 31 % 94))}").join("")
-  with_tool(() => {
-    write_file("wide", copies_of(gene, scores, 3) + ballast("ballast"))
-    expect run_command("pack wide -o out --limit {limit}").stderr.contains("\nlimit {limit}, ")
-    after = run_command("unpack out").stdout.lines()[3]
-    drops = List.filled_by(90, at => Int(scores[at]) - after[at])
-    expect drops.all(drop => 0 <= drop <= limit) and (drops.sum() > 0) == (limit > 0)
-  })
-}
-
-test "the spec's promises hold for generated reads" (seed: Int) with scenarios {
-  reads = samples.mixed_reads(seed, 30)
-  var rng = random.new(seed)
-  text = scored_fastq(edit rng, "r", reads) + ballast("ballast")
-  limit = rng.between(0, 20)
-  plain = PlainCounts.of(reads)
-  with_tool(() => {
-    write_file("reads", text)
-    unpacked = round_trip("reads --limit {limit}")
-    (before, after) = (text.lines(), unpacked.lines())
-    expect unpacked.size == text.size and (unpacked != text) == (limit > 0)
-    for i, letters in reads {
-      expect after[4 * i..4 * i + 3] == before[4 * i..4 * i + 3]
-      for at, judged in support.plain_support(letters, plain, Rules { min_count: 3, margin: 3 }) {
-        drop = Int(before[4 * i + 3][at]) - after[4 * i + 3][at]
-        expect 0 <= drop <= if judged is :low | :medium | :high { limit } else { 0 }
-      }
-    }
-  })
-}
-
-test "an empty file and unusual layouts come back as they were" with scenarios {
-  text = each("", "@\n\n+\n", "@a\r\nACGN\r\n+a\r\n!~5I\r\n\r\n@b\nac\n+b\n@+\n@c\nT\n+\n#")
-  with_tool(() => {
-    write_file("odd", text)
-    expect round_trip("odd") == text
-  })
-}
-
-test "standard input and gzipped files are packed like plain ones" with scenarios {
-  text = copies_of(gene, wavering, 3)
-  zipped = source.gzipped(text[..100]) + source.gzipped(text[100..])
-  with_tool(() => {
-    expected = round_trip("in")
-    write_file("in.gz", zipped)
-    expect round_trip("in.gz") == expected
-
-    for i, input in [text.bytes, zipped[..]] {
-      expect run_command("pack - -o piped{i}", input: input).exit_code == 0
-      piped = read_file_bytes("piped{i}") else panic("it was just packed")
-      expect run_command("unpack -", input: piped) == CommandResult { stdout: expected }
-    }
-
-    write_file("short.gz", zipped[..zipped.size - 1])
-    expect run_command("pack short.gz -o out")
-      == failure(1, "short.gz: the gzip data is damaged or cut short")
-
-    var flipped = copy zipped
-    flipped[zipped.size - 8] ^= 1  // This is in the checksum.
-    write_file("flipped.gz", flipped)
-    expect run_command("pack flipped.gz -o out")
-      == failure(1, "flipped.gz: the gzip data is damaged or cut short")
-  })
-}
-
-const pinto: [u8] = embed "../samples/pinto.fastq"
-const pinto_packed: [u8] = embed "../samples/format-1/pinto.scs"
-const varied: [u8] = embed "../samples/format-1/varied.fastq"
-const varied_packed: [u8] = embed "../samples/format-1/varied.scs"
-const empty_packed: [u8] = embed "../samples/format-1/empty.scs"
-
-// People delete what they've packed, so these files must stay readable. Don't make them again.
-test "files that were packed in the first format still unpack" with scenarios {
-  (packed, text) = each((pinto_packed, pinto), (varied_packed, varied), (empty_packed, "".bytes))
-  with_tool(() => {
-    write_file("old", packed)
-    expect run_command("unpack old -o reads") == CommandResult {}
-    expect read_file_bytes("reads") == text
-  })
-}
-
-const navy: [u8] = embed "../samples/navy.fastq"
 const readme: [u8] = embed "../README.md"
 
 test "the README's example gives the report that it shows" with scenarios {
@@ -239,51 +81,6 @@ test "the README's example gives the report that it shows" with scenarios {
     report = run_command("pack pinto --with navy -o out").stderr
     expect report.lines().size == 11
     expect readme.contains(report.lines().map(line => "    {line}\n").join(""))
-  })
-}
-
-const binned: [u8] = embed "../samples/savings/pinto.fastq"
-const unbinned: [u8] = embed "../samples/savings/navy.fastq"
-
-test "binned scores aren't lowered to a stray one, since that saves nothing" with scenarios {
-  with_tool(() => {
-    write_file("pinto.fq", binned)
-    report = run_command("pack pinto.fq -o pinto.scs").stderr
-    expect run_command("unpack pinto.scs").stdout.bytes == binned
-    expect report.contains(" scores, since lowering them would save under 1%\nlimit 8, ")
-    expect report.ends_with("\nreads 13, bytes 3,055 as FASTQ and 723 packed\n")
-
-    write_file("navy.fq", unbinned)
-    smoothed = run_command("pack navy.fq -o navy.scs").stderr
-    expect smoothed.ends_with("\nreads 12, bytes 3,027 as FASTQ and 690 packed\n")
-    expect not smoothed.contains("kept")
-  })
-}
-
-test "with a limit of 0, every kind of read comes back byte for byte" with scenarios {
-  with_tool(() => {
-    write_file("varied", varied)
-    expect run_command("pack varied --limit 0 -o packed").exit_code == 0
-    expect run_command("unpack packed -o reads") == CommandResult {}
-    expect read_file_bytes("reads") == varied
-  })
-}
-
-test "bad input is refused, and leaves the output alone" with scenarios {
-  with_tool(() => {
-    write_file("old.scs", pinto_packed)
-    write_file("out", navy_1)
-    write_file("bad", "@a\nACGT\n+\nIII\n")
-    expect run_command("pack bad -o old.scs")
-      == failure(1, "bad:4: expected one score for each letter")
-    expect run_command("unpack in -o out") == failure(1, "this isn't a packed file")
-    expect run_command("pack x -o old.scs") == failure(3, "x: no such file or folder")
-
-    _ = round_trip("in")
-    packed = read_file_bytes("packed") else panic("it was just packed")
-    write_file("short", packed[..packed.size - 1])
-    expect run_command("unpack short -o out") == failure(1, "the packed file is cut short")
-    expect read_file("out") == navy_1 and read_file_bytes("old.scs") == pinto_packed
   })
 }
 
@@ -327,9 +124,6 @@ test "reads that are piped in aren't replaced by their packed file" with scenari
   })
 }
 
-const pinto_1 = "@pinto.1\nGGTTGTACTGTACAGGAACTTATAGAATAA\n+\nIIIIIIIIIIIIIIIIIIIIIIIIIIIIII\n"
-const pinto_2 = "@pinto.2\nTTCTGGATGTTCCAAACGAGCCTCCCGATA\n+\nIIIIIIIIIIIIIIIIIIIIIIIIIIIIII\n"
-
 const output_exists =
   failure(2, "the output exists, and with a pipe the old file has to be removed first")
 
@@ -355,20 +149,6 @@ test "a file that's packed while a pipe is being read isn't replaced either" wit
     expect piped.wait_for_exit(10s) == 2 and piped.stderr() == output_exists.stderr
     expect run_command("unpack packed").stdout == expected
   })
-}
-
-test "an empty pipe doesn't pass for reads" with scenarios {
-  with_tool(() => {
-    expect run_command("pack - -o new.scs") == failure(1, "standard input: no reads")
-    expect read_file("new.scs") is none
-  })
-}
-
-const navy_1 = fastq_read("navy.1", "GTATCGAAATATTTCCGTAGTTATACGTCT")
-const navy_2 = fastq_read("navy.2", "GCCAAAGTAATGCAGTCCATACTAGTGTAC")
-
-fn shared_reads(first: Str, second: Str) -> CommandResult {
-  failure(2, "{first} and {second}: two inputs share reads, which would vouch for themselves")
 }
 
 test "reads can't vouch for themselves through a merger" with scenarios {
@@ -403,44 +183,6 @@ test "the two files of a pair don't share reads" with scenarios {
     write_file("two.fq", unread + fastq_read("run.2", right) + fastq_read("run.3", left))
     expect run_command("pack one.fq --with two.fq -o one.scs").exit_code == 0
   })
-}
-
-data Sample { name: Text, letters: Text }
-
-// There are so few names and letters that inputs often have one or both in common.
-fn random_samples(edit rng: random.Rng) -> List<Sample> {
-  names = ["", "r", "R", "r 1", "r 2"]
-  stretches = [
-    "",
-    gene[..21],
-    gene[..22],
-    gene[..23],
-    gene[..22].lower_ascii(),
-    "N" + gene[..22] + "N",
-    gene[..21] + "N" + gene[..21],
-    gene[..22] + "N",
-    gene[..89] + "T",
-    gene,
-  ].map(letters => "{letters}")
-
-  List.filled_by(rng.below(6), _ => Sample {
-    name: names[rng.below(names.size)],
-    letters: stretches[rng.below(stretches.size)],
-  })
-}
-
-// Each read gets its own scores, line endings and text after the +.
-fn random_fastq(edit rng: random.Rng, reads: [Sample]) -> Text {
-  var text = ""
-  for sample in reads {
-    end = ["\n", "\r\n"][rng.below(2)]
-    comment = ["", sample.name[..], "note"][rng.below(3)]
-    scores = wavering[rng.below(wavering.size - sample.letters.size + 1)..][..sample.letters.size]
-    text.add("@{sample.name}{end}{sample.letters}{end}+{comment}{end}{scores}{end}")
-    if rng.chance(0.2) { text.add(end) }
-  }
-
-  text
 }
 
 // Whether `other` has the first counted read of `reads`.
@@ -515,12 +257,6 @@ test "if one input has all the reads of another, they're never counted twice" (s
   })
 }
 
-// Packs a file in a way that may change its scores, and returns what's saved as NAME.scs.
-fn packed_copy(name: Str) -> List<u8> {
-  expect run_command("pack {name} --min-count 2 -o {name}.scs").exit_code == 0
-  read_file_bytes("{name}.scs") else panic("it was just packed")
-}
-
 test "a packed file counts as the FASTQ that it unpacks to" with scenarios {
   with_tool(() => {
     write_file("pinto", pinto)
@@ -566,14 +302,6 @@ test "a packed file that's damaged isn't counted, and is named" with scenarios {
   })
 }
 
-test "the reads to be packed can't be packed already" with scenarios {
-  with_tool(() => {
-    _ = packed_copy("in")
-    expect run_command("pack in.scs")
-      == failure(1, "in.scs:1: expected a read's name, beginning with @")
-  })
-}
-
 test "count saves its members in order, with their numbers of reads" with scenarios {
   with_tool(() => {
     write_file("navy", navy_1 + navy_2)
@@ -585,11 +313,6 @@ test "count saves its members in order, with their numbers of reads" with scenar
     listing = "min-count 4\n2\tnavy.scs\n3\t./in\n1\tstandard input\n0\tempty\n1000\tmany.gz\n"
     expect run_command("members beans") == CommandResult { stdout: listing }
   })
-}
-
-fn saved_counts(arguments: Str) -> List<u8> {
-  expect run_command("count {arguments} -o beans") == CommandResult {}
-  read_file_bytes("beans") else panic("it was just saved")
 }
 
 test "the counts file is the same in any number of passes, and from a packed file" with scenarios {
@@ -647,16 +370,6 @@ test "a mistaken command line for count is refused" with scenarios {
 
     expect read_file_bytes("out") is none
   })
-}
-
-fn not_replaceable(name: Str, command: Str = "count") -> CommandResult {
-  kind = match command {
-    "pack" => "a packed file"
-    "unpack" => "plain FASTQ"
-    else => "a counts file"
-  }
-
-  failure(2, "{name}: {command} only replaces an empty file or {kind}")
 }
 
 test "count only replaces an empty file or a counts file" with scenarios {
@@ -835,8 +548,6 @@ test "packing from saved counts gives just what naming the other members does" (
     expect not expected.stderr.contains("\nkept ")
   })
 }
-
-const beans_counts: [u8] = embed "../samples/counts-1/beans.counts"
 
 test "counts that were saved in the first format still judge as fresh ones do" with scenarios {
   with_tool(() => {
