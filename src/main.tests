@@ -2,8 +2,8 @@
 // a file for each subject. The ones here are about the command line as a whole.
 import server/scenarios { CommandResult, read_file, read_file_bytes, run_command, write_file }
 import ./samples { copies_of, fastq_read }
-import ./commands/helpers { failure, gene, navy, navy_1, not_replaceable, pinto, pinto_1 }
-import ./commands/helpers { pinto_packed, saved_counts, wavering }
+import ./commands/helpers { failure, gene, navy, navy_1, pinto, pinto_1, pinto_packed }
+import ./commands/helpers { saved_counts, wavering }
 
 // Runs the scene on a simulated machine, which has three reads that agree in the file "in".
 pub fn with_tool(scene: fn()) {
@@ -22,10 +22,8 @@ test "the README's example gives the report that it shows" with scenarios {
   })
 }
 
-test "a harmful or mistaken command line is refused" with scenarios {
+test "a mistaken command line for pack is refused" with scenarios {
   with_tool(() => {
-    expect run_command("pack in -o ./in") == not_replaceable("./in", "pack")
-    expect run_command("unpack in -o in") == failure(2, "the output would overwrite an input")
     expect run_command("pack in", has_terminal: true).exit_code == 2
     for option in ["--limit 94", "--limit -1", "--min-count 1", "--min-count 16", "--margin -1"] {
       expect run_command("pack in -o out {option}").exit_code == 2

@@ -9,10 +9,11 @@ pub const gene =
 pub const wavering =
   "IGHFIIGHEIHGFIIHGIEFHIGIIHFGIHIEGHIFIHGIGHFIIGHEIHGFIIHGIEFHIGIIHFGIHIEGHIFIHGIIFHGEIHIGFA"
 
-pub const pinto_1 = "@pinto.1\nGGTTGTACTGTACAGGAACTTATAGAATAA\n+\nIIIIIIIIIIIIIIIIIIIIIIIIIIIIII\n"
-pub const pinto_2 = "@pinto.2\nTTCTGGATGTTCCAAACGAGCCTCCCGATA\n+\nIIIIIIIIIIIIIIIIIIIIIIIIIIIIII\n"
+pub const pinto_1 = fastq_read("pinto.1", "GGTTGTACTGTACAGGAACTTATAGAATAA")
+pub const pinto_2 = fastq_read("pinto.2", "TTCTGGATGTTCCAAACGAGCCTCCCGATA")
 pub const navy_1 = fastq_read("navy.1", "GTATCGAAATATTTCCGTAGTTATACGTCT")
 pub const navy_2 = fastq_read("navy.2", "GCCAAAGTAATGCAGTCCATACTAGTGTAC")
+
 pub const pinto: [u8] = embed "../../samples/pinto.fastq"
 pub const navy: [u8] = embed "../../samples/navy.fastq"
 pub const pinto_packed: [u8] = embed "../../samples/format-1/pinto.scs"
@@ -46,7 +47,7 @@ pub fn failure(exit_code: Int, message: Str) -> CommandResult {
   CommandResult { exit_code, stderr: "smoother: {message}\n" }
 }
 
-pub fn not_replaceable(name: Str, command: Str = "count") -> CommandResult {
+pub fn not_replaceable(name: Str, command: Str) -> CommandResult {
   kind = match command {
     "pack" => "a packed file"
     "unpack" => "plain FASTQ"

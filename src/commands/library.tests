@@ -46,7 +46,7 @@ test "a library is counted once, and a variety is packed from its counts" with s
 
     navy_packed = read_file_bytes("navy.scs")
     expect run_command("pack part.fq --counts beans.counts -o part.scs") == not_member("part.fq")
-    expect run_command("count -o navy.scs pinto.scs") == not_replaceable("navy.scs")
+    expect run_command("count -o navy.scs pinto.scs") == not_replaceable("navy.scs", "count")
     expect run_command("pack navy.fq --with pinto.scs --with navy.scs -o again.scs")
       == shared_reads("navy.fq", "navy.scs")
     expect read_file_bytes("navy.scs") == navy_packed
@@ -222,7 +222,6 @@ test "a harmful or mistaken command line with --counts is refused" with scenario
       == failure(2, "--min-count must be at least 5 with these counts")
     expect run_command("pack navy --counts beans") == not_member("navy")
     expect run_command("pack in --counts beans --with navy -o out").exit_code == 2
-    expect run_command("pack in --counts beans -o ./beans") == not_replaceable("./beans", "pack")
     expect read_file_bytes("beans") == counted and read_file_bytes("out") is none
   })
 }

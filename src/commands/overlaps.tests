@@ -4,19 +4,15 @@ import server/scenarios { read_file, read_file_bytes, run_command, write_file }
 import ../main { with_tool }
 import ../samples { copies_of, fastq_read }
 import ../source
-import ./helpers { Sample, failure, gene, navy_1, navy_2, not_replaceable, packed_copy, pinto_1 }
-import ./helpers { pinto_2, random_fastq, random_samples, round_trip, shared_reads, wavering }
+import ./helpers { Sample, failure, gene, navy_1, navy_2, packed_copy, pinto_1, pinto_2 }
+import ./helpers { random_fastq, random_samples, round_trip, shared_reads, wavering }
 
-test "a file can't be counted twice, or be both counted and overwritten" with scenarios {
+test "a file can't be counted twice" with scenarios {
   twice = "a file is named twice, so its reads would vouch for themselves"
   with_tool(() => {
     write_file("one", copies_of(gene, wavering, 1))
     expect run_command("pack one --with ./one -o out") == failure(2, "one and ./one: {twice}")
     expect run_command("pack one --with in --with in -o out") == failure(2, "in and in: {twice}")
-    expect run_command("pack one --with in -o in") == not_replaceable("in", "pack")
-    _ = packed_copy("in")
-    expect run_command("pack one --with in.scs -o in.scs")
-      == failure(2, "the output would overwrite an input")
   })
 }
 

@@ -5,8 +5,8 @@ import server/scenarios { write_file }
 import ../main { with_tool }
 import ../samples { copies_of, fastq_read }
 import ../source
-import ./helpers { beans_counts, binned, failure, gene, navy_1, not_replaceable, pinto, pinto_1 }
-import ./helpers { pinto_2, pinto_packed, round_trip, saved_counts, unbinned, varied }
+import ./helpers { beans_counts, binned, failure, gene, navy_1, not_replaceable, packed_copy }
+import ./helpers { pinto, pinto_1, pinto_2, pinto_packed, saved_counts, unbinned, varied }
 import ./helpers { varied_packed, wavering }
 
 const output_exists =
@@ -21,7 +21,9 @@ fn old_files() -> List<(List<u8>, Text)> {
     (copy pinto_packed[..20], "pack"),
     (newer, "pack"),
     (copy beans_counts, "count"),
+    (copy beans_counts[..20], "count"),
     (copy varied, "unpack"),
+    (copy navy_1.bytes, "unpack"),
     (copy navy_1.bytes[..12], "unpack"),
     (concat(["@a\r\nAC\r\n+\r\nI\r\n"]), "unpack"),
     (concat([fastq_read("long", "ACGT".repeat(5000))]), "unpack"),
@@ -32,6 +34,7 @@ fn old_files() -> List<(List<u8>, Text)> {
     (concat(["@HD\tVN:1.6\n@SQ\tSN:chr1\tLN:90\n"]), ""),
     (concat(["@Ana\nSow\non 3 May.\n"]), ""),
     (concat(["min-count 3\n"]), ""),
+    (concat(["x"]), ""),
     (concat(["\n"]), ""),
   ]
 }
@@ -78,29 +81,6 @@ test "a slip with -o doesn't destroy a variety" with scenarios {
   })
 }
 
-test "count only replaces an empty file or a counts file" with scenarios {
-  with_tool(() => {
-    counted = saved_counts("in")
-    for earlier in [counted[..0], counted[..], counted[..20]] {
-      write_file("beans", earlier)
-      expect saved_counts("in") == counted
-    }
-
-    // The input is missing, so the refusal can't have waited for it to be counted.
-    for earlier in [pinto_packed, navy_1.bytes, "x".bytes] {
-      write_file("out", earlier)
-      expect run_command("count missing -o out") == not_replaceable("out")
-      expect read_file_bytes("out") == earlier
-    }
-
-    expect run_command("count in -o in") == not_replaceable("in")
-    expect run_command("count in beans -o beans")
-      == failure(2, "the output would overwrite an input")
-    expect run_command("count - -o beans", input: pinto_1) == output_exists
-    expect read_file_bytes("beans") == counted
-  })
-}
-
 test "no command replaces a file of another kind that's saved while it runs" with scenarios {
   (command, input) = each(("pack", pinto), ("unpack", pinto_packed), ("count", pinto))
   with_tool(() => {
@@ -119,49 +99,58 @@ test "no command replaces a file of another kind that's saved while it runs" wit
   })
 }
 
-test "reads that are piped in aren't replaced by their packed file" with scenarios {
+test "no command replaces its own input" with scenarios {
   text = copies_of(gene, wavering, 3)
+  is_input = failure(2, "the output would overwrite an input")
   with_tool(() => {
-    expect run_command("pack - -o in", input: text).exit_code == 2
+    write_file("one", navy_1)
+    (packed, counted) = (packed_copy("in"), saved_counts("in"))
+    for (arguments, refusal) in [
+      ("pack in -o ./in", not_replaceable("./in", "pack")),
+      ("pack - -o in", not_replaceable("in", "pack")),
+      ("pack one --with in -o in", not_replaceable("in", "pack")),
+      ("pack in --with in.scs -o in.scs", is_input),
+      ("pack in --counts beans -o ./beans", not_replaceable("./beans", "pack")),
+      ("unpack in -o in", is_input),
+      ("count in -o in", not_replaceable("in", "count")),
+      ("count in beans -o beans", is_input),
+    ] {
+      expect run_command(arguments, input: text) == refusal
+    }
+
     expect read_file("in") == text
+    expect read_file_bytes("in.scs") == packed and read_file_bytes("beans") == counted
   })
 }
 
-test "a pipe that stops early doesn't replace a packed file" with scenarios {
+test "a pipe, which may have stopped early, doesn't replace a packed or counts file"
+    with scenarios {
+  command = each("pack", "count")
   with_tool(() => {
     write_file("pinto.fq", pinto_1 + pinto_2)
-    expect run_command("pack pinto.fq -o pinto.scs").exit_code == 0
-    expect run_command("pack - -o pinto.scs", input: each(pinto_1, "")) == output_exists
-    expect run_command("unpack pinto.scs") == CommandResult { stdout: pinto_1 + pinto_2 }
+    expect run_command("{command} pinto.fq -o out").exit_code == 0
+    saved = read_file_bytes("out")
+    expect run_command("{command} - -o out", input: each(pinto_1, "")) == output_exists
+    expect read_file_bytes("out") == saved
+    if command == "pack" {
+      expect run_command("unpack out") == CommandResult { stdout: pinto_1 + pinto_2 }
+    }
   })
 }
 
-test "a file that's packed while a pipe is being read isn't replaced either" with scenarios {
-  was_empty = each(false, true)
+test "nor does a pipe replace a file that another run saves while it's being read" with scenarios {
+  (command, other, was_empty) = (each("pack", "count"), each("pack", "count"), each(false, true))
+  refusal = if other == command { output_exists } else { not_replaceable("out", command) }
   with_tool(() => {
-    if was_empty { write_file("packed", "") }
-    piped = start_command("pack - -o packed")
+    if was_empty { write_file("out", "") }
+    piped = start_command("{command} - -o out")
     piped.type_text(pinto_1)
     _ = tasks.sleep(1s)
-    expected = round_trip("in")
-
-    piped.close_input()
-    expect piped.wait_for_exit(10s) == 2 and piped.stderr() == output_exists.stderr
-    expect run_command("unpack packed").stdout == expected
-  })
-}
-
-test "a file that's saved while count reads a pipe isn't replaced" with scenarios {
-  (command, refusal) = each(("pack", not_replaceable("out")), ("count", output_exists))
-  with_tool(() => {
-    piped = start_command("count - -o out")
-    piped.type_text(pinto_1)
-    _ = tasks.sleep(1s)
-    expect run_command("{command} in -o out").exit_code == 0
-    expected = read_file_bytes("out")
+    expect run_command("{other} in -o out").exit_code == 0
+    saved = read_file_bytes("out")
 
     piped.close_input()
     expect piped.wait_for_exit(10s) == 2 and piped.stderr() == refusal.stderr
-    expect read_file_bytes("out") == expected
+    expect read_file_bytes("out") == saved
   })
 }
