@@ -55,3 +55,16 @@ def write(path, contents):
 def read(path):
     with open(path, "rb") as file:
         return file.read()
+
+
+# In each of these, the first {} is a command and the second is its output. Each gives the command
+# the file "in" through a pipe, and has the name that messages know that pipe by.
+PIPE_ROUTES = {
+    "cat in | {} - {}": "standard input",
+    "cat in | {} /dev/stdin {}": "/dev/stdin",
+    "{} <(cat in) {}": "/dev/fd/63",
+    "{} - {} < <(cat in)": "standard input",
+    "{} reads -w <(cat in) {}": "/dev/fd/63",
+    "cat in | {} reads -w /dev/null -w /dev/stdin {}": "/dev/stdin",
+    "{} - -w <(cat in) {} < reads": "/dev/fd/63",
+}
