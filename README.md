@@ -1,16 +1,30 @@
 # smoother
 
-Shrinks the confidence scores of DNA reads. It counts short sequences across the reads, lowers the
-scores that other reads back up to a few levels in long runs, and keeps them exactly where a letter
-is rare or where varieties differ. Everything else in the FASTQ file comes back byte for byte.
+smoother saves room for a seed library that keeps the DNA reads of its varieties. A sequencer writes
+reads as a FASTQ file, with a confidence score for every letter, and once that's compressed the scores
+take more room than the letters do.
 
-## Running it
+Where enough other reads agree with a letter, its exact score hardly matters. So smoother lowers such
+scores a little, to a few levels in long runs, which compress well. Where a letter is rare, or where
+varieties differ, it keeps the score as it was. Everything else in the file comes back byte for byte.
+
+The scores that it lowers are lost for good. So before you delete any FASTQ, read
+[where it serves a seed library poorly](#where-it-serves-a-seed-library-poorly).
+
+## Packing a variety
+
+These commands run as shown, from the top of this project. They build the program, pack the reads of
+a pinto bean, and unpack them again.
 
     stet build -o tmp/smoother
     tmp/smoother pack samples/pinto.fastq --with samples/navy.fastq -o tmp/pinto.scs
     tmp/smoother unpack tmp/pinto.scs -o tmp/pinto.fastq
 
-`pack` reports the changes on standard error:
+The navy bean's reads aren't packed here, but only counted. **Always name the other varieties with
+`--with`,** since a difference can only be seen between reads that are counted together. Do the same
+for the second file of a pair. Any of the FASTQ files may be gzipped.
+
+`pack` reports what it changed, on standard error:
 
     support      scores   share  changed  mean drop  max drop
     rare             62    0.5%        0       0.00         0
@@ -24,132 +38,15 @@ is rare or where varieties differ. Everything else in the FASTQ file comes back 
     limit 8, levels 4 9 14 22 27 32 37
     reads 80, bytes 26,131 as FASTQ and 6,125 packed
 
-**Name the other varieties with `--with`.** A difference can only be seen between reads that are
-counted together. Do the same for the second file of a pair. With more than a few varieties,
-[count them once](#a-library-over-two-seasons) instead.
-
-| Option of `pack` | Default | Meaning |
-|-|-|-|
-| `-o`, `--out FILE` | standard output | Where to save the packed file. `unpack` has it too |
-| `-w`, `--with FILE` | | More reads to count but not pack, as FASTQ or a packed file. It can be repeated |
-| `--counts FILE` | | Judge by the counts that `count` saved. It can't be used with `--with` |
-| `-l`, `--limit POINTS` | 8 | The most that a score may drop, from 0 to 93. With 0, nothing is lost |
-| `--min-count N` | 3, or that of `--counts` | How many reads it takes to support a letter or dispute it, from 2 to 15 |
-| `--margin N` | 3 | How many scores to keep on each side of a rare or conflicting letter |
-| `--passes N` | 1 | Count in up to 1024 passes, to save memory. The result is the same |
-
-To pack or unpack standard input, name it as `-`. FASTQ has four lines to a read, and may be gzipped.
-`pack` reads its input twice, so it first writes a pipe or a gzipped file out in full to `$TMPDIR`.
-A packed file that's named is counted where it is. The exit code is 1 for input that's invalid or
-damaged, 2 for a wrong command line, and 3 if a file can't be read or written.
-
-### Which files are replaced or added to
-
-`-o` only replaces an empty file, or one of the kind that the command makes: a packed file for `pack`,
-plain FASTQ for `unpack` and a counts file for `count`. Otherwise the command names the file, leaves
-it alone and exits with 2, so `unpack -o *.scs` can't cost you a variety. A kind is known by its first
-bytes, so a damaged file is still replaced. Each command looks before it reads and again as it
-finishes, and only misses a file that appears during the final save. Devices and pipes are fine.
-
-`pack` and `count` won't add to a file that has anything in it, as `pack navy.fq >> pinto.scs` would.
-`unpack` and `members` can add their text to FASTQ or a log, but not to a packed or counts file. They
-all exit with 2 and write nothing. If standard error goes to a packed or counts file, any command exits
-with 2 and says nothing, since even a message would spoil it. **Nothing can guard against `>`,** with
-which the shell empties the file before the program starts.
-
-### Links
-
-Any input may be a symbolic link, or be in a linked folder. For that the program may read whatever
-you may, but it can still only write its output, and in /tmp and `$TMPDIR`.
-
-So **`-o` can't follow a link that's under /tmp or `$TMPDIR` and leads out of that folder,** even to the
-other one. The command exits with 2 before it reads anything. Name the real path instead, which
-`realpath` prints. In the same way, `$TMPDIR` itself can't be a link that leads out of /tmp, if a pipe
-or a gzipped file has to be written there.
-
-### A quick look at the first reads
-
-    smoother unpack pinto.scs --first 100000 -o look.fq
-
-`--first N` gives the first N reads just as a whole `unpack` does, with any blank lines after the last
-of them. N is 1 or more, and a file that has no more reads than that comes back whole.
-
-It only decompresses the start, but **it still reads and checks the whole file,** and exits with 1 if
-that's damaged or cut short anywhere. So it can't be quicker than your disk can read the packed file.
-Without `-o`, the reads may have been printed by then, so check the exit code.
-
-| Simulated reads, on four cores, to /dev/null | `--first 1000` | `--first 100000` | All |
-|-|-|-|-|
-| 333,333 reads, 18 MB packed | 0.03 s | 0.05 s | 0.13 s |
-| 25 million reads, 1.34 GB packed | 0.3 s | 0.4 s | 8 s |
-
-Those files were cached in memory. From a fast disk, the second's first thousand took under 1 s.
-
-### A library over two seasons
-
-In the first season, count all the varieties together, and pack each from those counts:
-
-    smoother count pinto.fq navy.fq kidney.fq -o beans.counts
-    for bean in pinto navy kidney; do
-      smoother pack $bean.fq --counts beans.counts -o $bean.scs
-    done
-
-Each packed file and report is byte for byte what naming the others by `--with` gives. The FASTQ can
-now be deleted. In the second season, count again, from the packed files and the new variety:
-
-    smoother count pinto.scs navy.scs kidney.scs lima.fq -o beans.counts
-    smoother pack lima.fq --counts beans.counts -o lima.scs
-    smoother members beans.counts
-
-The last prints `min-count 3`, and then each input's number of reads, a tab and its name.
-
-**A later variety can't bring back scores that were already lowered.** Lima keeps its scores where it
-differs from pinto, but pinto.scs was smoothed there before lima was known, and packing it again won't
-restore them. So count all the varieties that you have before you pack any. If one may have to be
-compared with varieties to come, keep its FASTQ, or pack it with `--limit 0`.
-
-- `count` takes anything that `--with` does, or `-` once, and has `--min-count` and `--passes`. It
-  refuses what `pack` does, as the next two sections say.
-- Each input becomes a *member*. `pack --counts` needs just the reads of one: the same name lines and
-  letters, in the same order. Their case, scores, line endings and text after the `+` don't matter, and
-  nor does the file's name. A 64-bit checksum stands for them. Any other reads exit with 2.
-- The counts leave out whatever fewer than their `--min-count` reads have. So `pack` accepts a higher
-  `--min-count`, but not a lower one. Its `--passes` changes nothing.
-- A counts file that's damaged makes `pack` and `members` exit with 1, before they write anything.
-
-### Pipes
-
-If the reads, a `--with` file or the counts come through a pipe, `pack` won't replace or add to an output that
-has anything in it. It exits with 2 before it reads the pipe, so remove the old file first. It looks
-at `--out` again as it finishes, and only misses a file that appears during the final save. A file
-that's named, gzipped or redirected by `<` isn't a pipe. Use `-o` and not `>`, with which the shell
-empties the old file before `pack` starts.
-
-All the pipes are read at once, so one program can write several, such as the two files of a pair, and
-can open and fill them in any order.
-
-If `-` or a pipe gives no reads, `pack` exits with 1. An empty file that's named is accepted. **A pipe
-that stops between two reads can't be noticed,** and `pack` exits with 0 on the reads that arrived. So
-name the file where you can, even if it's gzipped. Otherwise, before you delete anything, check that
-the pipe's writer succeeded, as `set -o pipefail` does for `|` but not for `<(…)`, or that the report
-has as many reads as you expect. It doesn't count those of a `--with` file, but `members` gives the
-number for each input of `count`.
-
-### Inputs that share reads
-
-A read that's in two inputs would vouch for itself. An input's *first counted read* is its first that
-has 22 letters in a row of A, C, G or T. If any other input has a read with the same name line and the
-same letters, in either case, `pack` names the two and exits with 2. Scores, line endings and text
-after the `+` don't matter. That catches a copy, a merger, a subset and a file that was unpacked from
-another input. The two files of a pair are fine.
-
-It misses reads that were trimmed, renamed or turned to the other strand, two inputs that overlap but
-lack each other's first counted read, and reads that are repeated within one input. Those count twice.
+No score changes in the first four rows, which the next section explains. The three rows after them
+are the letters that other reads back up, by how many reads have them. Here 9,882 scores were lowered,
+none by more than the limit of 8 points. You can choose another `--limit`, and with 0 nothing is lost.
 
 ## How a letter is judged
 
 Each letter is looked up by the 21 letters on its left, and by the 21 on its right, on both strands.
-A read counts once, and its own letter is in the count. The first of these that fits applies.
+A read counts once, and its own letter is in the count. Unless you choose otherwise, `--min-count` and
+`--margin` are both 3. The first of these that fits applies.
 
 - **Rare:** on neither side do `--min-count` reads have this letter.
 - **Conflicting:** that many reads have another letter here. So is everything from where such reads
@@ -161,63 +58,44 @@ A read counts once, and its own letter is in the count. The first of these that 
   Differences could hide each other there.
 - Otherwise it's **supported**, and only then can its score be smoothed.
 
-**Short reads are hardly smoothed,** since most of their letters are unclear. About a quarter of the
-scores are smoothed in reads of 75 letters, and none in reads of 50.
-
-These rules can miss four or more differences in a cluster that's wider than 43 letters. They also
-smooth the middle of a repeat whose length differs between varieties, such as 14 As against 15. **If
-such repeats are markers for you, `--margin 21` is worth it.** It keeps nearly all of them, for about
-8% in size.
-
 Up to eight levels are chosen from the scores that occur. Each run is as long as one level can cover
-within the limit, and a score that has no level within the limit stays as it is. The limit is in Phred
-points, for each score in each run of `pack`. So **packing an unpacked file can lower scores again.**
+within the limit, and a score that has no level within the limit stays as it is.
 
-### Scores are only lowered for a saving
-
-The reads are packed in parts of about 4 MB of FASTQ. **A part's scores are only lowered if that saves
-at least 1%** of the size that the part would have with `--limit 0`, as a packed file of its own.
-Otherwise all of its scores stay as they are. So if any score was lowered, the file is smaller than
-`--limit 0` would make it, though by less than 1% if only some parts were smoothed.
-
-Scores that the sequencer has already binned, such as 11, 25 and 37, are often kept like this, and so
-are those of a very small file. The report's table shows only what really changed, and a line before
-`limit` says how many more scores would have:
+**Scores are only lowered for a saving.** The reads are packed in parts of about 4 MB of FASTQ. A
+part's scores are only lowered if that saves at least 1% of the size that the part would have with
+`--limit 0`, as a packed file of its own. So if any score was lowered, the file is smaller than
+`--limit 0` would make it, though by less than 1% if only some parts were smoothed. The report's table
+shows only what really changed, and a line before `limit` says how many more scores would have:
 
     kept 1,234 scores, since lowering them would save under 1%
 
-## Size and speed
+## Packing a whole library
 
-These are for simulated reads of 150 letters, covering two varieties 25 times, on four cores. The
-varieties differ at one letter in 300. No real sequencer's data was at hand, and a real genome's
-repeats will cause more conflicts.
+With more than a few varieties, it's quicker to count them all once, and to pack each from the saved
+counts. Each packed file and report is byte for byte what naming the others by `--with` gives.
 
-| Genome | FASTQ | Packed | `pack` | Its memory | `unpack` |
-|-|-|-|-|-|-|
-| 2 million letters | 112 MB | 17.9 MB (`--limit 0`: 31.5, xz: 32.6, gzip: 43.6) | 0.7 s | 0.2 GB | 0.1 s |
-| 150 million letters | 8.4 GB | 1.34 GB | about a minute | 4.1 GB | 5 s |
+    tmp/smoother count samples/pinto.fastq samples/navy.fastq -o tmp/beans.counts
+    for bean in pinto navy; do
+      tmp/smoother pack samples/$bean.fastq --counts tmp/beans.counts -o tmp/$bean.scs
+    done
+    tmp/smoother members tmp/beans.counts
 
-In the first, the letters take 12 MB, and the scores go from about 18 MB to 5. Memory grows with the
-number of different sequences, so expect 16 GB or more for a whole bean genome. With `--passes 8`, the
-second took 2.3 GB and two minutes.
+Each input of `count` becomes a *member* of the counts. The last command prints `min-count 3`, and then
+each member's number of reads, a tab and its name.
 
-These are for a library of twelve such varieties, each covered 12.5 times. Times varied by up to half
-from run to run.
+A packed file can be counted just as its FASTQ can. So when a variety arrives in a later season, say as
+lima.fq, you don't need the old FASTQ:
 
-| | Genome of 2 million letters | Of 20 million |
-|-|-|-|
-| All the FASTQ, and packed | 665 MB, 115 MB | 6.7 GB, 1.15 GB |
-| The counts file | 8.3 MB | 73 MB |
-| `count`, from FASTQ | 2.5 s, 0.3 GB of memory | 30 s, 2.2 GB |
-| `count`, from packed files | 4 s, 0.3 GB | 35 s, 2.2 GB |
-| `count --passes 4`, from FASTQ | 5 s, 0.2 GB | 58 s, 0.8 GB |
-| `pack --counts`, for each variety | 0.6 s, 0.14 GB | 5 s, 0.5 GB |
-| `pack` with eleven `--with`, for each | 2.5 s, 0.3 GB | 30 s, 2.2 GB |
-| `members`, which checks the whole file | 0.03 s, 0.02 GB | 0.6 s, 0.02 GB |
+    tmp/smoother count tmp/pinto.scs tmp/navy.scs lima.fq -o tmp/beans.counts
+    tmp/smoother pack lima.fq --counts tmp/beans.counts -o tmp/lima.scs
 
-So expect counts of about four bytes for each letter of the genome.
+## What's proved, and what's only tested
 
-## What's proved, and what isn't
+In short, it's proved for each part of a file that no score is raised or drops by more than the limit,
+that none changes at a letter that's judged rare or conflicting, and that everything else comes back
+exactly. The last relies on compression, which is checked on every run. It's only tested that the parts
+add up to your file, that the judgments find real differences between varieties, and that damaged files
+and harmful command lines are refused. The rest of this section says just how far each proof goes.
 
 A run cuts the FASTQ into *pieces* of about 4 MB, and packs each as a *block*. It takes a few at a
 time, as a *batch*. The proofs are about single steps of that work, when they succeed. **That the
@@ -229,13 +107,6 @@ exit code.
 - The pieces cover the FASTQ file with no gap or overlap, as long as nothing changes it meanwhile.
 - Each block unpacks to the very bytes of its piece, apart from the scores. This relies on the check
   of compression that's described below.
-
-**Proved about `--first`**
-- What it takes from a block is byte for byte the start of what that block unpacks to. It's as many
-  whole reads as it asked the block for, or all if there are fewer, with the blank lines after them.
-- Its plan for each batch skips no read, and comes to the number that's still wanted, unless the batch
-  runs out. **That you get exactly N reads is only tested,** since that also takes reading each
-  block's number of reads, following the plan, and keeping count from batch to batch.
 
 **Proved about scores,** for each block and whatever the counts are
 - Each letter is judged by exactly [the rules above](#how-a-letter-is-judged).
@@ -259,8 +130,8 @@ pass, which is only tested.
   letters, and on neither side do that many have another letter there.
 - Nor is it supported in a stretch of up to 43 letters where that many reads have several letters
   changed, if they match its read for 21 letters on each side. That holds for any number of varieties.
-  Insertions and deletions are only tested, and **most of an insertion that's much longer than a read
-  is smoothed.**
+  Insertions and deletions are only tested, and
+  [some are smoothed](#where-it-serves-a-seed-library-poorly).
 - Saved counts judge every letter as fresh counts of the same reads would, at their `--min-count` or
   any higher one. That all of them are saved, and loaded back in their places, is only tested.
 
@@ -270,9 +141,16 @@ pass, which is only tested.
 - `pack --counts` only smooths if its `--min-count` is no lower than the file's, and the reads' number
   and checksum are a member's. What goes into that checksum is only tested.
 
+**Proved about `--first`**
+- What it takes from a block is byte for byte the start of what that block unpacks to. It's as many
+  whole reads as it asked the block for, or all if there are fewer, with the blank lines after them.
+- Its plan for each batch skips no read, and comes to the number that's still wanted, unless the batch
+  runs out. **That you get exactly N reads is only tested,** since that also takes reading each
+  block's number of reads, following the plan, and keeping count from batch to batch.
+
 **Proved about files**
-- A run writes only its output, and temporary copies that have no name. `--out` is saved by way of a
-  hidden file beside it, which a run that's killed can leave behind.
+- A run writes only its output, which is saved by way of a hidden file beside it, and temporary copies
+  that have no name.
 - The output isn't touched until what it holds has been looked at, and it has been checked against
   each input. What those checks refuse, and the second look, are only tested.
 - `unpack`, with or without `--first`, only succeeds once it has read to the packed file's end and
@@ -283,20 +161,217 @@ the run stops unless that gives what was encoded. That goes for counts too. What
 file or a counts file checks CRC-32s that cover all blocks, in order. `pack` and `count` check that
 the sizes and times of their reads' files haven't changed.
 
-**Only tested,** besides what's named above:
-- Copying pipes, even several with one writer, or a gzipped file, noticing that two inputs are the same
-  or share reads, and which bytes count as A, C, G and T.
-- That a packed file counts as its FASTQ does, that a counts file is the same on any number of cores or
-  passes, and that the whole packed file and report from it are those from `--with`.
-- That the rules keep the real differences between two made-up varieties.
-- The choice of levels, that they're used in the fewest runs, and the report.
-- That a failure leaves `--out` as it was, that no file of another kind is replaced, and that nothing is
-  added to a packed or counts file.
-- That a pipe never replaces a packed file, and that an empty one is refused.
-- That inputs work through links, and that a link which `-o` can't follow is refused in plain words.
-- That files from the first version still unpack. Those in samples/format-1 have every kind of name,
+**Only tested,** besides what's named above
+- Pipes and gzipped files are copied faithfully, even if several pipes have one writer.
+- Two inputs that are the same or share reads are noticed.
+- The right bytes count as A, C, G and T.
+- A packed file counts as its FASTQ does, and a counts file is the same on any number of cores or
+  passes. Packing from it gives the same file and report as `--with` does.
+- The rules keep the real differences between two made-up varieties.
+- The levels are well chosen and are used in the fewest runs, and the report is right.
+- A failure leaves `--out` as it was, no file of another kind is replaced, and nothing is added to a
+  packed or counts file.
+- A pipe never replaces a packed file, and an empty one is refused.
+- Inputs work through links, and a link that `-o` can't follow is refused in plain words.
+- Files from the first version still unpack. Those in samples/format-1 have every kind of name,
   letter, score and line ending, and one has six blocks.
 
-The claims stand beside the code, and their lemmas are in src/proofs. The packed format is described
-at the top of src/frames.stet and src/block.stet, and the counts format in src/counts_file.stet and
-src/count_block.stet.
+## Where it serves a seed library poorly
+
+No real sequencer's data was at hand, so every figure here is for simulated reads. Try a file from your
+own sequencer before you rely on the program, and compare its size with what `--limit 0` gives.
+
+### It may save little
+
+The first three of these were measured on reads of 150 letters, which covered 20 times a genome of
+3 million letters that's 45% diverged repeats.
+
+- **Repeats look like differences.** In one variety alone, 32% of the letters are conflicting.
+- **Each variety protects its differences in all the others.** With twelve varieties, each with its own
+  difference at one letter in 300, only 17% of the scores are supported. That saves 7% against
+  `--limit 0`.
+- **Scores that the sequencer has already binned gain almost nothing.** With scores of 11, 25 and 37,
+  the default limit changes nothing, and the report doesn't say why. The reason is that no score is
+  within 8 points of a lower one. `--limit 12` saves under 1%.
+- **Short reads are hardly smoothed,** since most of their letters are unclear. About a quarter of the
+  scores are smoothed in reads of 75 letters, and none in reads of 50.
+- **Very deep coverage stops the smoothing,** since misread letters reach `--min-count`. At 3,000 times,
+  as in 120 varieties of 25, and with one letter in 500 always misread as the same other, 95% of the
+  letters were conflicting. With `--min-count 15`, about 85% were supported.
+- **Lower-case letters pack badly.** A file that packs to 2.3 MB takes 4.2 MB in lower case, which is
+  more than gzip needs.
+
+### It may lower scores that you want
+
+- **A later variety can't bring back scores that were already lowered.** Lima keeps its scores where it
+  differs from pinto, but pinto.scs was smoothed there before lima was known. So count all the
+  varieties that you have before you pack any. If one may have to be compared with varieties to come,
+  keep its FASTQ, or pack it with `--limit 0`.
+- **Packing an unpacked file can lower its scores again,** since the limit is for each run of `pack`.
+- **Most of a long insertion is smoothed.** Where one variety had 300 letters that the other lacked, in
+  reads of 150, 64% of the scores inside them that could drop did. With 100 letters, hardly any did.
+- **The middle of a repeat whose length differs is smoothed,** as with 14 As against 15. If such repeats
+  are markers for you, use `--margin 21`. It keeps about nine in ten of those scores, for about 8% in
+  size.
+- **Four or more differences in a cluster that's wider than 43 letters can be missed.** With six that
+  were 15 letters apart, and a misread letter in three reads of ten, 1.6% of their scores dropped.
+- **Some reads that are given twice vouch for themselves.** That goes for reads that were trimmed,
+  renamed or turned to the other strand, for reads that are repeated within one input, and for two
+  inputs that overlap but lack each other's [first counted read](#inputs-that-share-reads).
+
+### It may lose reads without telling you
+
+Before you delete anything, check that the report has as many reads as you expect. It doesn't count
+those of a `--with` file, but `members` gives the number for each input of `count`.
+
+- **`pack /dev/stdin -o old.scs < /dev/null` replaces old.scs with no reads,** and exits with 0. Many
+  scheduled jobs have /dev/null as their standard input. Write `-` in place of /dev/stdin, and the same
+  run is refused.
+- **A pipe that stops between two reads can't be noticed,** and `pack` exits with 0 on the reads that
+  arrived. So name the file where you can, or check that the pipe's writer succeeded, as
+  `set -o pipefail` does for `|` but not for `<(…)`.
+- **A gzipped file in several parts, such as bgzip writes, can lose its end unnoticed.** If it's cut
+  just after a part, or its last part is all zeros, it packs with exit code 0 so long as the rest ends
+  between two reads.
+- **Nothing can guard against the shell's `>`,** which empties the file before the program starts. Use
+  `-o` instead.
+
+### It may refuse a job, or need a large machine
+
+- **The two files of a pair can be refused as sharing reads.** That happens if their first counted reads
+  have one name line, as in SRA's files, and the same letters, as when a failed cluster is all G. No
+  option allows it.
+- **Expect to need 16 GB of memory or more for a whole bean genome.** `--passes` trades time for memory.
+- **A gzipped library needs its whole FASTQ size in `$TMPDIR`.** Reads are read more than once, so every
+  input that's gzipped or piped is written out there in full, and all are kept until the run ends.
+
+## Size and speed
+
+These are for simulated reads of 150 letters, covering two varieties 25 times, on four cores. The
+varieties differ at one letter in 300. Their genome has no repeats, so a real one will save less.
+
+| | Genome of 2 million letters | Of 150 million |
+|-|-|-|
+| The FASTQ | 112 MB, 333,333 reads | 8.4 GB, 25 million reads |
+| The packed file | 17.9 MB (`--limit 0`: 31.5, xz: 32.6, gzip: 43.6) | 1.34 GB |
+| `pack` | 0.7 s, 0.2 GB of memory | about a minute, 4.1 GB |
+| `pack --passes 8` | | two minutes, 2.3 GB |
+| `unpack` | 0.13 s | 8 s |
+| `unpack --first 1000` | 0.03 s | 0.3 s |
+| `unpack --first 100000` | 0.05 s | 0.4 s |
+
+In the first, the letters take 12 MB, and the scores go from about 18 MB to 5. Memory grows with the
+number of different sequences. `unpack` was timed from a file that was cached in memory to /dev/null,
+so a disk adds to those times.
+
+The next are for a library of twelve such varieties, each covered 12.5 times. Times varied by up to half
+from run to run.
+
+| | Genome of 2 million letters | Of 20 million |
+|-|-|-|
+| All the FASTQ, and packed | 665 MB, 115 MB | 6.7 GB, 1.15 GB |
+| The counts file | 8.3 MB | 73 MB |
+| `count`, from FASTQ | 2.5 s, 0.3 GB of memory | 30 s, 2.2 GB |
+| `count`, from packed files | 4 s, 0.3 GB | 35 s, 2.2 GB |
+| `count --passes 4`, from FASTQ | 5 s, 0.2 GB | 58 s, 0.8 GB |
+| `pack --counts`, for each variety | 0.6 s, 0.14 GB | 5 s, 0.5 GB |
+| `pack` with eleven `--with`, for each | 2.5 s, 0.3 GB | 30 s, 2.2 GB |
+| `members`, which checks the whole file | 0.03 s, 0.02 GB | 0.6 s, 0.02 GB |
+
+So expect counts of about four bytes for each letter of the genome.
+
+## Options and rarer cases
+
+| Option | Commands | Default | Meaning |
+|-|-|-|-|
+| `-o`, `--out FILE` | `pack`, `unpack`, `count` | standard output, but `count` needs it | Where to save the result |
+| `-w`, `--with FILE` | `pack` | | More reads to count but not pack, as FASTQ or a packed file. It can be repeated |
+| `--counts FILE` | `pack` | | Judge by the counts that `count` saved. It can't be used with `--with` |
+| `-l`, `--limit POINTS` | `pack` | 8 | The most that a score may drop, in Phred points from 0 to 93 |
+| `--min-count N` | `pack`, `count` | 3, or that of `--counts` | How many reads it takes to support a letter or dispute it, from 2 to 15 |
+| `--margin N` | `pack` | 3 | How many scores to keep on each side of a rare or conflicting letter |
+| `--passes N` | `pack`, `count` | 1 | Count in up to 1024 passes, to save memory. The result is the same |
+| `--first N` | `unpack` | | Give only the first N reads |
+
+FASTQ has four lines to a read. Every command can read standard input, if you name it once as `-`.
+
+The exit code is 1 for input that's invalid or damaged, 2 for a wrong command line, and 3 if a file
+can't be read or written. Without `-o`, some output may have been printed before a failure, so check
+the exit code.
+
+### A quick look at the first reads
+
+    tmp/smoother unpack tmp/pinto.scs --first 10 -o tmp/look.fastq
+
+`--first N` gives the first N reads just as a whole `unpack` does, with any blank lines after the last
+of them. N is 1 or more, and a file that has no more reads than that comes back whole.
+
+It only decompresses the start, but it still reads and checks the whole file, and exits with 1 if
+that's damaged or cut short anywhere. So it can't be quicker than your disk can read the packed file.
+
+### Saved counts
+
+- `count` takes any input that `--with` does, and refuses the pipes and shared reads that `pack` does.
+  A packed file that's named is counted where it is, with no temporary copy.
+- `pack --counts` needs just the reads of one member: the same name lines and letters, in the same
+  order. Their case, scores, line endings and text after the `+` don't matter, and nor does the file's
+  name. A 64-bit checksum stands for them. Any other reads exit with 2.
+- The counts leave out whatever fewer than their `--min-count` reads have. So `pack` accepts a higher
+  `--min-count`, but not a lower one. Its `--passes` changes nothing.
+- A counts file that's damaged makes `pack` and `members` exit with 1, before they write anything.
+
+### Inputs that share reads
+
+A read that's in two inputs would vouch for itself. An input's *first counted read* is its first that
+has 22 letters in a row of A, C, G or T. If any other input has a read with the same name line and the
+same letters, in either case, `pack` names the two and exits with 2. Scores, line endings and text
+after the `+` don't matter. That catches a copy, a merger, a subset and a file that was unpacked from
+another input. The two files of a pair are fine, unless such a read is the same in both.
+
+### Which files are replaced or added to
+
+`-o` only replaces an empty file, or one of the kind that the command makes: a packed file for `pack`,
+plain FASTQ for `unpack` and a counts file for `count`. Otherwise the command names the file, leaves
+it alone and exits with 2, so `unpack -o *.scs` can't cost you a variety. A kind is known by its first
+bytes, so a damaged file is still replaced. Each command looks before it reads and again as it
+finishes, and only misses a file that appears during the final save. Devices and pipes are fine.
+
+`pack` and `count` won't add to a file that has anything in it, as `pack navy.fq >> pinto.scs` would.
+`unpack` and `members` can add their text to FASTQ or a log, but not to a packed or counts file. They
+all exit with 2 and write nothing. If standard error goes to a packed or counts file, any command exits
+with 2 and says nothing, since even a message would spoil it.
+
+A run that's killed can leave a hidden file beside `--out`. The next run that saves it removes that.
+
+### Pipes
+
+If the reads, a `--with` file or the counts come through a pipe, `pack` won't replace or add to an output
+that has anything in it. It exits with 2 before it reads the pipe, so remove the old file first. It looks
+at `--out` again as it finishes. A file that's named, gzipped or redirected by `<` isn't a pipe.
+
+All the pipes are read at once, so one program can write several, such as the two files of a pair, and
+can open and fill them in any order.
+
+If `-` or a pipe gives no reads, `pack` exits with 1. An empty file that's named is accepted.
+
+### Links
+
+Any input may be a symbolic link, or be in a linked folder. For that the program may read whatever
+you may, but it can still only write its output, and in /tmp and `$TMPDIR`.
+
+So **`-o` can't follow a link that's under /tmp or `$TMPDIR` and leads out of that folder,** even to the
+other one. The command exits with 2 before it reads anything. Name the real path instead, which
+`realpath` prints. In the same way, `$TMPDIR` itself can't be a link that leads out of /tmp, if a pipe
+or a gzipped file has to be written there.
+
+## Finding your way in the code
+
+src/main.stet has the commands. Each gets its output from output.stet and its inputs from inputs.stet,
+and leaves the work to packing.stet, unpacking.stet or counting.stet. The packed format is described at
+the top of frames.stet and block.stet, and the counts format in counts_file.stet and count_block.stet.
+NOTES.md has the rules that must always hold.
+
+The claims stand beside the code, and their lemmas are in src/proofs. A module's tests are beside it
+too. Tests of whole commands run on a simulated machine, and are in src/commands by subject. The
+scripts in test/ try the built program on real pipes, links and large files, and each begins by saying
+which cases it's for. `stet prove` checks the claims, and `stet test --scripts` runs all the tests.

@@ -1,4 +1,4 @@
-// Which files `-o` may replace. What the shell's `>>` may add to is tried in test/appending.py.
+// Which files `-o` may replace. What the shell's `>>` may add to is tried in test/outputs.py.
 import tasks
 import server/scenarios { CommandResult, read_file, read_file_bytes, run_command, start_command }
 import server/scenarios { write_file }
