@@ -262,7 +262,8 @@ varieties differ at one letter in 300. Their genome has no repeats, so a real on
 
 In the first, the letters take 12 MB, and the scores go from about 18 MB to 5. Memory grows with the
 number of different sequences. `unpack` was timed from a file that was cached in memory to /dev/null,
-so a disk adds to those times.
+so a disk adds to those times. The larger file takes about 32 s of processor time, so its 8 s needs all
+four cores to be free.
 
 The next are for a library of twelve such varieties, each covered 12.5 times. Times varied by up to half
 from run to run.
